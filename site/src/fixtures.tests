@@ -1,0 +1,33 @@
+// Boards and moves for the tests, written so that they can be checked by eye.
+import ./board { Board }
+import ./compass { Direction }
+import ./maze { Edge, Maze, Square }
+
+// S is the start, X is the exit, and @ spins the die clockwise.
+//
+//     +---+---+---+---+
+//     | S           @ |
+//     +   +---+   +   +
+//     |       |       |
+//     +   +   +   +   +
+//     |             X |
+//     +---+---+---+---+
+pub fn yard() -> Board {
+  walls = Set.of([Edge.south_of(at(1, 0)), Edge.east_of(at(1, 1))])
+  var board = Board(Maze { columns: 4, rows: 3, walls }, at(0, 0), at(3, 2))
+  board.add_spinner(at(3, 0), :clockwise)
+  board
+}
+
+pub fn at(column: Int, row: Int) -> Square { Square { column, row } }
+
+// Reads compass letters, such as "EES".
+pub fn moves(letters: Str) -> List<Direction> {
+  letters.bytes.map(letter => match letter {
+    'N' => Direction.north
+    'E' => Direction.east
+    'S' => Direction.south
+    'W' => Direction.west
+    else => panic("that isn't a compass letter")
+  })
+}

@@ -1,0 +1,76 @@
+// A way across the board, and how the die lies at each step of it. Letters play no part here.
+import ./board { Board }
+import ./compass { Direction }
+import ./die { Pose }
+import ./maze { Square }
+
+// Where the die is at rest.
+pub data Place { square: Square, pose: Pose }
+
+// One roll, and where it left the die, after any spin.
+pub data Step { direction: Direction, place: Place }
+
+pub fn first_place(board: Board) -> Place { Place { square: board.start, pose: Pose.start() } }
+
+// Where one roll leads, or none if a wall is in the way.
+pub fn next_place(board: Board, from: Place, direction: Direction) -> Place? {
+  claim (result is not none) == board.maze.is_open(from.square, direction)
+  claim if result is some(to) {
+    board.maze.has(to.square) and to.pose.top.touches(from.pose.top)
+  }
+
+  if not board.maze.is_open(from.square, direction) { return none }
+  square = from.square.toward(direction)
+  landed = from.pose.rolled(direction)
+  pose = if board.spinners.get(square) is some(spin) { landed.spun(spin) } else { landed }
+  Place { square, pose }
+}
+
+pub type Route { pub readonly board: Board, pub readonly steps: List<Step> = [] }
+  // Each step is one roll on from the step before.
+  claim every i in 0..@steps.size {
+    next_place(@board, place_along(@board, @steps, i), @steps[i].direction) == some(@steps[i].place)
+  }
+
+pub fn Route.new(take board: Board) -> Route { Route { board } }
+
+// Where the die is after the first `rolls` steps.
+pub fn Route.place_after(self, rolls: Int) -> Place { place_along(@board, @steps, rolls) }
+
+fn place_along(board: Board, steps: [Step], rolls: Int) -> Place {
+  if rolls == 0 { first_place(board) } else { steps[rolls - 1].place }
+}
+
+pub fn Route.end(self) -> Place { @place_after(@steps.size) }
+
+pub fn Route.is_at_exit(self) -> Bool { @end().square == @board.exit }
+
+pub fn Route.directions(self) -> List<Direction> { @steps.map(step => step.direction) }
+
+// Where one more roll would lead.
+pub fn Route.peek(self, direction: Direction) -> Place? { next_place(@board, @end(), direction) }
+
+// Returns false if a wall is in the way.
+pub fn Route.extend(edit self, direction: Direction) -> Bool {
+  place = @peek(direction) else return false
+  @steps.push(Step { direction, place })
+  true
+}
+
+// Keeps only the first `rolls` steps.
+pub fn Route.rewind(edit self, rolls: Size) { @steps.truncate(rolls) }
+
+// The route that follows `directions` as far as the first wall.
+pub fn Route.along(take board: Board, directions: [Direction]) -> Route {
+  var route = Route(board)
+  for direction in directions {
+    if not route.extend(direction) { break }
+  }
+
+  route
+}
+
+pub proof fn opposite_faces_never_follow(route: Route, roll: Int) {
+  require 0 <= roll < route.steps.size
+  claim route.place_after(roll).pose.top.number + route.place_after(roll + 1).pose.top.number != 7
+}
