@@ -1,0 +1,18 @@
+test "the list has words of three to six capitals, each once" {
+  words = built_in.words
+  expect words.all(word => 3 <= word.size <= 6 and word.bytes.all(it => it is 'A'..='Z'))
+  expect Set.of(words).size == words.size
+  expect words.size > 13_000
+}
+
+test "a word is found, and so is its beginning" {
+  expect built_in.has("STREAM") and built_in.has("AAH") and built_in.has("ZOOS")
+  expect not built_in.has("STREA") and built_in.has_beginning("STREA")
+  expect not built_in.has_beginning("STX") and not built_in.has_beginning("ZZ")
+}
+
+test "words are listed by how they begin" {
+  lexicon = Lexicon(["TEN", "TEAR", "ANT", "TEA", "TOE"])
+  expect lexicon.beginning_with("TEA") == ["TEA", "TEAR"]
+  expect lexicon.beginning_with("TI").is_empty() and lexicon.beginning_with("").size == 5
+}
