@@ -7,7 +7,7 @@ const everyday_text: Str = embed "words/everyday.txt"
 const other_text: Str = embed "words/other.txt"
 
 pub const everyday_words: List<Text> = split(everyday_text)
-pub const built_in = Lexicon(everyday_words + split(other_text))
+pub const built_in = Frozen.of(Lexicon(everyday_words + split(other_text)))
 
 fn split(text: Str) -> List<Text> { text.words().list().map(word => Text(word)) }
 
