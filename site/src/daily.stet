@@ -1,0 +1,25 @@
+// Which puzzle belongs to which day.
+import time { Date }
+import ./setter { Puzzle, Recipe, set_puzzle }
+
+pub type PuzzleId = warm_up | daily(Date)
+
+const warm_up_recipe = Recipe { columns: 4, rows: 4, par: 6, spinners: 0, decoys: 0 }
+
+// The puzzles grow through the week, from Monday to Sunday.
+const weekday_recipes = [
+  Recipe { columns: 5, rows: 5, par: 7, spinners: 1, decoys: 1 },
+  Recipe { columns: 6, rows: 5, par: 8, spinners: 1, decoys: 1 },
+  Recipe { columns: 6, rows: 5, par: 8, spinners: 2, decoys: 1 },
+  Recipe { columns: 6, rows: 5, par: 9, spinners: 1, decoys: 2 },
+  Recipe { columns: 6, rows: 6, par: 10, spinners: 2, decoys: 2 },
+  Recipe { columns: 7, rows: 6, par: 10, spinners: 2, decoys: 2 },
+  Recipe { columns: 7, rows: 6, par: 12, spinners: 3, decoys: 2 },
+]
+
+pub fn puzzle_for(id: PuzzleId) -> Puzzle {
+  match id {
+    :warm_up => set_puzzle(warm_up_recipe, 1)
+    :daily(day) => set_puzzle(weekday_recipes[day.weekday() - 1], day.day_number())
+  }
+}
