@@ -1,5 +1,144 @@
 @import "stet/look";
 
-/* The build works out the page's colors from this one. `stet doc PAGE-PARTS.look` has the other settings, and the classes. */
-@palette { color: #2a5bd7 }
-canvas { width: 100%; max-width: 780px; background: #17403c }
+@palette { color: #17705a; gray: warm }
+
+:root {
+  --radius: 10px;
+  --font-heading: Rockwell, "Roboto Slab", Georgia, "DejaVu Serif", serif;
+  --ink: #23202e;
+  --paper: light-dark(#f7f1e3, #151a19);
+  --panel: light-dark(#fffdf7, #1f2625);
+  --gold: #f7c231;
+}
+
+body { background: var(--paper) }
+h1, h2, h3, p { margin: 0 }
+
+/* The frame */
+
+.app {
+  display: grid;
+  grid-template: auto minmax(0, 1fr) / minmax(0, 1fr);
+  gap: 12px;
+  height: 100dvh;
+  min-height: 640px;
+  max-width: 1320px;
+  margin: auto;
+  padding: 12px 20px 20px;
+}
+
+.masthead { display: flex; align-items: center; gap: 8px 20px }
+.masthead h1 { font-size: 1.6rem; white-space: nowrap }
+
+main {
+  display: grid;
+  grid-template: minmax(0, 1fr) / minmax(0, 1fr) 340px;
+  gap: 16px;
+}
+
+aside { display: flex; flex-direction: column; gap: 12px; overflow-y: auto }
+
+.panel {
+  display: flex;
+  flex-direction: column;
+  gap: 10px;
+  padding: 14px 18px;
+  border: 1px solid var(--border);
+  border-radius: 16px;
+  background: var(--panel);
+}
+
+.panel > header { display: flex; align-items: center; justify-content: space-between }
+.panel h2 { font-size: 1.05rem }
+.panel p { font-size: 0.85rem; line-height: 1.4 }
+
+/* The table */
+
+.felt {
+  display: flex;
+  flex-direction: column;
+  gap: 8px;
+  padding: 12px 16px 16px;
+  border-radius: 20px;
+  color: #f4f1e6;
+  background: radial-gradient(ellipse at 50% 35%, #226056, #123835 80%);
+}
+
+/* The canvas keeps its shape and fills its element, which the pointer's arithmetic relies on. */
+.stage { position: relative; flex: 1; min-height: 0 }
+.stage canvas { position: absolute; inset: 0; margin: auto; max-width: 100%; max-height: 100%; outline: none }
+
+.commentary { min-height: 1.5em; text-align: center }
+.commentary.refused { color: #ffc4b4 }
+
+.controls { display: flex; flex-wrap: wrap; justify-content: center; gap: 8px 24px }
+.button-set { display: flex; gap: 6px }
+.felt button { border-color: transparent; color: inherit; background: rgb(255 255 255 / 0.12) }
+.felt button:hover:enabled { background: rgb(255 255 255 / 0.22) }
+
+/* Letters */
+
+.tile, .slot { flex: none; width: var(--tile); height: var(--tile); border-radius: calc(var(--tile) / 5) }
+
+.tile {
+  display: inline-grid;
+  place-items: center;
+  min-height: 0;
+  padding: 0;
+  border: 0;
+  color: var(--ink);
+  font: 700 calc(var(--tile) * 0.56) / 1 var(--font-heading);
+  text-align: center;
+  box-shadow: inset 0 -3px rgb(0 0 0 / 0.16);
+}
+
+input.tile { caret-color: transparent; cursor: pointer }
+input.tile::placeholder { color: rgb(35 32 46 / 0.5); font-size: 0.7em; font-weight: 400 }
+input.tile::selection { background: transparent }
+input.tile:focus { outline: 3px solid var(--foreground); outline-offset: 1px }
+
+.rack {
+  --tile: 40px;
+  display: flex;
+  flex-wrap: wrap;
+  align-items: start;
+  justify-content: center;
+  gap: 4px;
+  min-height: calc(var(--tile) + 8px);
+}
+
+.group { display: flex; gap: 4px; padding-bottom: 5px; border-bottom: 3px solid transparent }
+.group.word { margin-inline: 5px; border-color: #7fe0b4 }
+.slot { background: rgb(0 0 0 / 0.2) }
+
+.net {
+  --tile: 62px;
+  display: grid;
+  grid-template-areas: ". top . ." "left front right back" ". bottom . .";
+  justify-content: center;
+  gap: 4px;
+}
+
+.net > div { position: relative; display: grid }
+.net .tile { padding-bottom: 12px; font-size: 30px }
+.net small { position: absolute; inset: auto 0 5px; color: var(--ink); font-size: 11px; text-align: center; pointer-events: none }
+.side-top { grid-area: top }
+.side-left { grid-area: left }
+.side-front { grid-area: front }
+.side-right { grid-area: right }
+.side-back { grid-area: back }
+.side-bottom { grid-area: bottom }
+
+/* A phone */
+
+@media (max-width: 860px) {
+  .app { height: auto; padding: 8px 8px 20px }
+  .masthead h1 { font-size: 1.25rem }
+  main { grid-template: none / minmax(0, 1fr); gap: 12px }
+  .felt { padding: 8px 8px 12px }
+  .stage { flex: none }
+  .stage canvas { position: static; display: block; max-height: 60dvh }
+  .rack { --tile: 30px; gap: 3px }
+  .group { gap: 3px }
+  .commentary { min-height: 3em; font-size: 0.9rem }
+}

@@ -1,5 +1,75 @@
-import test_tabs { open_tab, role }
+import test_tabs { css, open_tab }
+import ./player { commentary_of, die_of, open_with_die, par_die, record_of, steer }
 
-test "the page opens on a board" with test_tabs {
-  expect open_tab("/").is_visible(role(:img, "The board"))
+with test_tabs
+
+test "six letters and the right route spell the way out" {
+  tab = open_with_die(par_die)
+  expect tab.count(css(".slot")) == 7
+  steer(tab, "DDLLD")
+  expect record_of(tab) == ["UGLY", "P"] and tab.count(css(".word")) == 1
+  expect tab.count(css(".slot")) == 2
+  expect commentary_of(tab) == "P… could still become a word."
+  steer(tab, "LD")
+  expect record_of(tab) == ["UGLY", "POP"] and tab.count(css(".word")) == 2
+  expect commentary_of(tab) == "You’re out, in 7 rolls."
+}
+
+test "a roll that spells nothing is refused, with the reason" {
+  tab = open_with_die(par_die)
+  steer(tab, "DDR")
+  expect record_of(tab) == ["UG"]
+  expect commentary_of(tab) == "That would bring up O, and no word begins with UGO."
+  steer(tab, "LU")
+  expect record_of(tab) == ["UGL"] and commentary_of(tab) == "There’s a wall in the way."
+}
+
+test "the exit doesn't count partway through a word" {
+  tab = open_with_die("YPLEUG")
+  steer(tab, "DDLLDLD")
+  expect commentary_of(tab) == "You’re out, in 7 rolls."
+  tab.type("Face 2, front", "D")
+  steer(tab, "DDLLDLD")
+  expect commentary_of(tab) == "This is the exit, but DED isn’t a whole word yet."
+}
+
+test "a die that can't go on says so" {
+  expect commentary_of(open_with_die("XXXXXX"))
+    == "No roll from here spells anything. Undo, or change a letter."
+}
+
+test "the buttons roll, undo and restart" {
+  tab = open_with_die(par_die)
+  expect tab.is_disabled("Undo") and tab.is_disabled("Restart")
+  for label in ["Roll down", "Roll down", "Roll left", "Undo"] { tab.click(label) }
+  expect record_of(tab) == ["UG"]
+  tab.click("Restart")
+  expect record_of(tab).is_empty() and die_of(tab) == par_die
+}
+
+test "changing a letter restarts the route, and retyping it or mistyping doesn't" {
+  tab = open_with_die(par_die)
+  steer(tab, "DDL")
+  tab.type("Face 4, left", "o")
+  tab.type("Face 4, left", "7")
+  expect record_of(tab) == ["UGL"] and die_of(tab) == par_die
+  tab.type("Face 4, left", "e")
+  expect record_of(tab).is_empty() and die_of(tab) == "YPLEUG"
+}
+
+test "typing moves along the net, and then to the board" {
+  tab = open_tab("/")
+  tab.click("Face 1, top")
+  for key in ["y", "o", "p", "l", "u", "g"] { tab.press(key) }
+  expect die_of(tab) == par_die and tab.is_focused(css("#board"))
+  tab.click("Wipe")
+  expect die_of(tab) == "......"
+}
+
+test "Backspace after an arrow undoes the roll, even if a face had the focus" {
+  tab = open_with_die(par_die)
+  tab.click("Face 1, top")
+  steer(tab, "DD")
+  tab.press("backspace")
+  expect record_of(tab) == ["U"] and die_of(tab) == par_die
 }

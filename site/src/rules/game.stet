@@ -87,3 +87,10 @@ pub fn Game.roll_along(edit self, directions: [Direction]) {
     @roll(direction) catch _ { break }
   }
 }
+
+pub fn Game.can_roll(self, direction: Direction) -> Bool {
+  _ = @try_roll(direction) catch _ { return false }
+  true
+}
+
+pub fn Game.is_stuck(self) -> Bool { not Direction.all.any(direction => @can_roll(direction)) }

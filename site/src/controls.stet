@@ -1,0 +1,55 @@
+// The buttons under the board, and the keys that do the same.
+import icons { Icon }
+import ./rules/compass { Direction }
+import ./session
+
+table arrow_icon(direction: Direction) -> icons.Drawing {
+  :north => icons.arrow_up
+  :east  => icons.arrow_right
+  :south => icons.arrow_down
+  :west  => icons.arrow_left
+}
+
+table arrow_key(key: Str) -> Direction? {
+  "ArrowUp"    => :north
+  "ArrowRight" => :east
+  "ArrowDown"  => :south
+  "ArrowLeft"  => :west
+  else         => none
+}
+
+// A field holds only one letter, so the arrows move the die even from there. They also take the
+// focus away, or else Backspace would rub out a letter in place of a move.
+pub fn press_key(event: KeyEvent) {
+  if event.ctrl or event.alt or event.meta { return }
+  if arrow_key(event.key) is some(direction) {
+    event.prevent_default()
+    Window.focus("board")
+    session.move(direction)
+  } else if event.key == "Backspace" and not event.in_text_field {
+    event.prevent_default()
+    session.undo()
+  }
+}
+
+pub view Controls() {
+  live has_moved = session.game.rolls() > 0
+
+  <div class="controls">
+    <div class="button-set">
+      for direction in [Direction.west, :north, :south, :east] {
+        <button class="icon" aria-label="Roll {direction.word}" on.click={session.move(direction)}>
+          <Icon name={arrow_icon(direction)}/>
+        </button>
+      }
+    </div>
+    <div class="button-set">
+      <button disabled={not @has_moved} on.click={session.undo()}>
+        <Icon name={icons.undo_2}/>"Undo"
+      </button>
+      <button disabled={not @has_moved} on.click={session.rewind(0)}>
+        <Icon name={icons.rotate_ccw}/>"Restart"
+      </button>
+    </div>
+  </div>
+}

@@ -1,0 +1,32 @@
+// A tile that shows the letter on one face of the die, and can be typed over.
+import browser
+import ./picture/cube { face_color }
+import ./rules/die { Face }
+import ./rules/labels { letter_from, letter_text, retyped }
+import ./session
+
+// `on.advance` asks for the focus to move on, once a letter has been typed.
+pub view LetterField(face: Face, on.advance, ...input) {
+  fn write(typed: Str) {
+    labels = session.game.labels
+    session.relabel(labels.with_letter(face, retyped(labels.on(face), typed)))
+    if typed.bytes.last() is some(byte) and letter_from(byte) is not none { on.advance() }
+  }
+
+  <input
+    class="tile"
+    style.background-color={face_color(face)}
+    placeholder="{face.number}"
+    autocomplete="off"
+    autocapitalize="characters"
+    spellcheck="false"
+    value={letter_text(session.game.labels.on(face))}
+    on.input={write(value)}
+    on.focus={select_text(event.handle)}
+    ...
+  />
+}
+
+fn select_text(event: EventHandle) {
+  if browser.event_of(event)?.target?.as<HTMLInputElement>() is some(field) { field.select() }
+}

@@ -1,0 +1,57 @@
+// The die unfolded, with a field for each face.
+import icons { Icon }
+import ./letter_field { LetterField }
+import ./rules/die { Face }
+import ./rules/labels { Labels }
+import ./session
+
+// Where each face is while the die is on the start, in the order that the net is read.
+table Side | face: Face {
+  top      | :one
+  left     | :four
+  front    | :two
+  right    | :three
+  back     | :five
+  bottom   | :six
+}
+
+// After the last face comes any that was skipped, and then the board.
+fn focus_after(side: Side) {
+  skipped = Side.all.first_where(it => session.game.labels.on(it.face) is none)
+  if Side.all.get(Int(side) + 1) is some(next) {
+    Window.focus("face-{next.name}")
+  } else {
+    Window.focus(if skipped is some(blank) { "face-{blank.name}" } else { "board" })
+  }
+}
+
+pub view Net() {
+  <section class="panel">
+    <header>
+      <h2>"Letter your die"</h2>
+      <button
+        class="ghost small"
+        disabled={session.game.labels == Labels.blank()}
+        on.click={session.relabel(Labels.blank())}
+      >
+        <Icon name={icons.eraser}/>"Wipe"
+      </button>
+    </header>
+    <div class="net">
+      for side in Side.all {
+        <div class="side-{side.name}">
+          <LetterField
+            id="face-{side.name}"
+            face={side.face}
+            aria-label="Face {side.face.number}, {side.name}"
+            on.advance={focus_after(side)}
+          />
+          <small aria-hidden="true">{side.name}</small>
+        </div>
+      }
+    </div>
+    <p class="muted">
+      "Faces of one color are opposite, so they never follow each other. Changing a letter restarts the route."
+    </p>
+  </section>
+}

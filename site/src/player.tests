@@ -1,0 +1,58 @@
+// Steps that the page tests share.
+//
+// A test's clock starts on Monday, March 1, 2027, which has this board. Each @ spins clockwise.
+//
+//     +---+---+---+---+---+
+//     |             S     |
+//     +   +   +---+   +   +
+//     | @                 |
+//     +---+   +---+   +   +
+//     |                   |
+//     +---+   +   +   +   +
+//     | @                 |
+//     +   +---+---+   +---+
+//     | X         |       |
+//     +---+---+---+---+---+
+import test_tabs { BrowserTab, css, open_tab, role }
+
+// Faces 1 to 6. Along `par_route`, faces 5, 6, 3, 1, 2, 4 and 2 come up, which spells UGLY POP.
+pub const par_die = "YPLOUG"
+pub const par_route = "DDLLDLD"
+
+const fields = [
+  "Face 1, top", "Face 2, front", "Face 3, right", "Face 4, left", "Face 5, back", "Face 6, bottom",
+]
+
+pub fn open_with_die(letters: Str) -> BrowserTab {
+  tab = open_tab("/")
+  write_die(tab, letters)
+  tab
+}
+
+pub fn write_die(tab: BrowserTab, letters: Str) {
+  for i, field in fields { tab.type(field, letters[i..i + 1]) }
+}
+
+// The letters on faces 1 to 6, with a dot for a blank.
+pub fn die_of(tab: BrowserTab) -> Text {
+  fields.map(field => tab.value(field).pad_end(1, fill: '.')).join("")
+}
+
+// Presses an arrow key for each of U, D, L and R.
+pub fn steer(tab: BrowserTab, route: Str) {
+  for letter in route.bytes {
+    tab.press(match letter {
+      'U' => "up"
+      'D' => "down"
+      'L' => "left"
+      else => "right"
+    })
+  }
+}
+
+// The groups of letters in the rack, such as ["UGLY", "PO"].
+pub fn record_of(tab: BrowserTab) -> List<Text> {
+  tab.texts(css(".rack .group")).map(group => group.words().list().join(""))
+}
+
+pub fn commentary_of(tab: BrowserTab) -> Text { tab.texts(css(".commentary")).join("") }

@@ -1,0 +1,58 @@
+import test_tabs { BrowserTab, css, wait }
+import ./picture/camera { Vector, center_of }
+import ./picture/cube { face_color }
+import ./picture/solid { die_size }
+import ./player { open_with_die, par_die, steer }
+import ./rules/fixtures { at }
+import ./rules/maze { Maze }
+
+with test_tabs
+
+// Where a point of Monday's board is in the canvas's element.
+fn on_screen(tab: BrowserTab, point: Vector) -> (F64, F64) {
+  monday = Camera.framing(Maze { columns: 5, rows: 5 })
+  scale = tab.bounding_box(css("#board")).width / monday.size.x
+  (monday.pixel(point).x * scale, monday.pixel(point).y * scale)
+}
+
+fn color_of(tab: BrowserTab, point: Vector) -> Text {
+  (x, y) = on_screen(tab, point)
+  color = tab.color_at(css("#board"), x, y)
+  "#{color.r.hex(2)}{color.g.hex(2)}{color.b.hex(2)}"
+}
+
+// These look to one side of the letter.
+fn mark_color(tab: BrowserTab, column: Int, row: Int) -> Text {
+  color_of(tab, center_of(at(column, row)).plus(Vector { x: -0.155 }))
+}
+
+fn top_color(tab: BrowserTab, column: Int, row: Int) -> Text {
+  color_of(tab, center_of(at(column, row)).plus(Vector { x: -0.21, y: 0.21, z: die_size }))
+}
+
+test "the picture shows the face on top, the track, and which rolls are allowed" {
+  tab = open_with_die(par_die)
+  wait(1s)
+  expect top_color(tab, 3, 0) == face_color(:one)
+  steer(tab, "DD")
+  wait(1s)
+  expect top_color(tab, 3, 2) == face_color(:six)
+  expect mark_color(tab, 3, 1) == face_color(:five)
+
+  // UGL begins a word, but UGO and UGP don't.
+  expect mark_color(tab, 2, 2) == face_color(:three)
+  expect mark_color(tab, 4, 2) == "#e9e2d2" and mark_color(tab, 3, 3) == "#e9e2d2"
+
+  tab.click("Restart")
+  wait(1s)
+  expect top_color(tab, 3, 0) == face_color(:one) and mark_color(tab, 3, 2) == "#f3e7cc"
+}
+
+test "walls and the exit are drawn where they are" {
+  tab = open_with_die(par_die)
+  wait(1s)
+  expect color_of(tab, Vector { x: 2.5, y: -1.0, z: 0.13 }) == "#b9783f"
+  expect color_of(tab, Vector { x: 3.0, y: -4.5, z: 0.13 }) == "#b9783f"
+  expect color_of(tab, Vector { x: 1.5, y: -1.0, z: 0.13 }) == "#f3e7cc"
+  expect color_of(tab, Vector { x: 0.5, y: -4.25 }) == "#1f9d6b"
+}
