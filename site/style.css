@@ -71,10 +71,15 @@ aside { display: flex; flex-direction: column; gap: 12px; overflow-y: auto }
 .commentary { min-height: 1.5em; text-align: center }
 .commentary.refused { color: #ffc4b4 }
 
-.controls { display: flex; flex-wrap: wrap; justify-content: center; gap: 8px 24px }
+.controls { display: flex; flex-wrap: wrap; justify-content: center; align-items: center; gap: 8px 16px }
 .button-set { display: flex; gap: 6px }
 .felt button { border-color: transparent; color: inherit; background: rgb(255 255 255 / 0.12) }
 .felt button:hover:enabled { background: rgb(255 255 255 / 0.22) }
+
+.felt .tools { gap: 0; padding: 2px; border-radius: var(--radius); background: rgb(0 0 0 / 0.25) }
+.felt .tools button { background: none }
+.felt .tools button[aria-pressed="true"]:enabled { color: var(--ink); background: #f4f1e6 }
+.felt button.ready:enabled { color: var(--ink); background: var(--gold) }
 
 /* Letters */
 
@@ -92,12 +97,13 @@ aside { display: flex; flex-direction: column; gap: 12px; overflow-y: auto }
   box-shadow: inset 0 -3px rgb(0 0 0 / 0.16);
 }
 
-input.tile { caret-color: transparent; cursor: pointer }
+input.tile { display: block; place-items: normal; caret-color: transparent; cursor: pointer }
 input.tile::placeholder { color: rgb(35 32 46 / 0.5); font-size: 0.7em; font-weight: 400 }
 input.tile::selection { background: transparent }
 input.tile:focus { outline: 3px solid var(--foreground); outline-offset: 1px }
 
 .rack {
+  flex: none;
   --tile: 40px;
   display: flex;
   flex-wrap: wrap;
@@ -105,10 +111,16 @@ input.tile:focus { outline: 3px solid var(--foreground); outline-offset: 1px }
   justify-content: center;
   gap: 4px;
   min-height: calc(var(--tile) + 8px);
+  max-height: calc(2 * var(--tile) + 28px);
+  padding-top: 4px;
+  overflow-y: auto;
 }
 
 .group { display: flex; gap: 4px; padding-bottom: 5px; border-bottom: 3px solid transparent }
 .group.word { margin-inline: 5px; border-color: #7fe0b4 }
+.group.in-word { margin-inline-end: -4px; padding-inline-end: 4px; border-color: #7fe0b4 }
+.group.word-end { margin-inline-end: 8px; padding-inline-end: 0 }
+.group.unreadable { border-color: #ff8a70 }
 .slot { background: rgb(0 0 0 / 0.2) }
 
 .net {

@@ -1,12 +1,14 @@
-import ./commentary { describe_game, explain_refusal }
+import ./commentary { describe_game, describe_sketch, explain_refusal }
 import ./controls { Controls, press_key }
 import ./net { Net }
-import ./rack { Record }
+import ./rack { Record, SketchTiles }
 import ./session
 import ./stage { Stage }
 
 live commentary = match session.refused {
   some(refused) => explain_refusal(session.game, refused.reason)
+  none if session.is_sketching =>
+    describe_sketch(session.sketch, session.game.labels, session.forecast)
   none => describe_game(session.game)
 }
 
@@ -18,7 +20,7 @@ view Page() {
     <main>
       <section class="felt dark" aria-label="The table">
         <div class="stage"><Stage/></div>
-        <Record game={session.game} par={session.puzzle.par()}/>
+        if session.is_sketching { <SketchTiles/> } else { <Record/> }
         <p class="commentary" class.refused={session.refused is not none} role="status">
           {@commentary}
         </p>

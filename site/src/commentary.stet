@@ -1,7 +1,9 @@
 // The sentence under the board, which says what's happening or what to try.
+import ./rules/forecast { Forecast }
 import ./rules/game { Game, Refusal }
-import ./rules/labels { letter_text }
+import ./rules/labels { Labels, letter_text }
 import ./rules/reading { reading_of }
+import ./rules/route { Route }
 
 pub fn explain_refusal(game: Game, refusal: Refusal) -> Text {
   match refusal {
@@ -16,7 +18,6 @@ pub fn explain_refusal(game: Game, refusal: Refusal) -> Text {
 }
 
 pub fn describe_game(game: Game) -> Text {
-  if not game.labels.is_complete() { return "Write a letter on each of the die’s six faces." }
   if game.is_won() { return "You’re out, in {game.rolls()} rolls." }
 
   rest = unfinished_word(game)
@@ -37,6 +38,37 @@ pub fn describe_game(game: Game) -> Text {
   } else {
     "{rest}… could still become a word."
   }
+}
+
+pub fn describe_sketch(sketch: Route, labels: Labels, forecast: Forecast) -> Text {
+  if sketch.steps.is_empty() {
+    if labels.is_complete() { return "Pencil a route to see what it would spell." }
+    return "Write six letters on the die, or pencil a route first to see which faces come up."
+  }
+
+  rest = forecast.reading.rest
+  if forecast.halt == :unreadable {
+    next = labels.on(sketch.steps[forecast.rolls].place.pose.top)
+    return "No word begins with {rest}{letter_text(next)}."
+  }
+
+  if not sketch.is_at_exit() {
+    return "Pencil on to the exit. Each tile is the face that would land on top."
+  }
+
+  if forecast.halt == :blank_face {
+    return "Now type on the tiles to make words. Tiles with one number share a letter."
+  }
+
+  if not forecast.is_whole() {
+    return "That reaches the exit, but {rest} isn’t a whole word."
+  }
+
+  if labels.blank_faces().first() is some(face) {
+    return "That works! Give face {face.number} any letter, and then roll."
+  }
+
+  "That works! Now roll it."
 }
 
 fn unfinished_word(game: Game) -> Text { reading_of(game.lexicon, game.record).rest }

@@ -33,12 +33,30 @@ pub fn press_key(event: KeyEvent) {
 }
 
 pub view Controls() {
-  live has_moved = session.game.rolls() > 0
+  live has_moved = not session.active_route.steps.is_empty()
+  live verb = if session.is_sketching { "Pencil" } else { "Roll" }
+  live can_follow = session.game.labels.is_complete() and not session.sketch.steps.is_empty()
 
   <div class="controls">
+    <div class="button-set tools" role="group" aria-label="Tool">
+      <button aria-pressed={session.is_sketching} on.click={session.use_pencil(true)}>
+        <Icon name={icons.pencil}/>"Pencil"
+      </button>
+      <button
+        aria-pressed={not session.is_sketching}
+        disabled={not session.game.labels.is_complete()}
+        on.click={session.use_pencil(false)}
+      >
+        <Icon name={icons.box}/>"Roll"
+      </button>
+    </div>
     <div class="button-set">
       for direction in [Direction.west, :north, :south, :east] {
-        <button class="icon" aria-label="Roll {direction.word}" on.click={session.move(direction)}>
+        <button
+          class="icon"
+          aria-label="{@verb} {direction.word}"
+          on.click={session.move(direction)}
+        >
           <Icon name={arrow_icon(direction)}/>
         </button>
       }
@@ -51,5 +69,14 @@ pub view Controls() {
         <Icon name={icons.rotate_ccw}/>"Restart"
       </button>
     </div>
+    <button
+      class.ready={
+        session.is_sketching and session.sketch.is_at_exit() and session.forecast.is_whole()
+      }
+      disabled={not @can_follow}
+      on.click={session.follow_sketch()}
+    >
+      <Icon name={icons.play}/>"Roll the sketch"
+    </button>
   </div>
 }

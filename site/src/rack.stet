@@ -1,39 +1,80 @@
-// The letters that have come up, grouped into words.
+// The row of tiles under the board.
+import ./letter_field { LetterField }
 import ./picture/cube { face_color }
-import ./rules/game { Game }
 import ./rules/labels { letter_text }
-import ./rules/reading { reading_of }
+import ./rules/reading { Reading, reading_of }
+import ./session
 
-// A run of rolls, from `start` up to `end`.
+// The rolls from `start` up to `end`.
 data Group { key start: Int, end: Int, is_word: Bool }
 
-fn groups_of(game: Game) -> List<Group> {
+fn groups_of(reading: Reading) -> List<Group> {
   var groups = List<Group>(), start = 0
-  for word in reading_of(game.lexicon, game.record).words {
+  for word in reading.words {
     groups.push(Group { start, end: start + word.size, is_word: true })
     start += word.size
   }
 
-  if start < game.rolls() {
-    groups.push(Group { start, end: game.rolls(), is_word: false })
+  if not reading.rest.is_empty() {
+    groups.push(Group { start, end: start + reading.rest.size, is_word: false })
   }
 
   groups
 }
 
-// Empty slots show how many rolls are left within par.
-pub view Record(game: Game, par: Int) {
-  <div class="rack" role="group" aria-label="Record">
-    for group in groups_of(game) {
+// The letters that have come up, grouped into words.
+pub view Record() {
+  live game = session.game
+
+  <div class="rack" role="group" aria-label="Record" follow={@game.rolls()}>
+    for group in groups_of(reading_of(@game.lexicon, @game.record)) {
       <span class="group" class.word={group.is_word}>
-        for roll in group.start..group.end {
-          face = game.route.steps[roll].place.pose.top
+        for i, step in @game.route.steps[group.start..group.end] key i {
+          face = step.place.pose.top
           <span class="tile" style.background-color={face_color(face)}>
-            {letter_text(game.labels.on(face))}
+            {letter_text(@game.labels.on(face))}
           </span>
         }
       </span>
     }
-    for _ in game.rolls()..par { <span class="slot"></span> }
+    <Slots used={@game.rolls()}/>
   </div>
+}
+
+// The faces that the sketch would bring up. Their fields stay in one flat row, since regrouping
+// them would take the focus from someone who's typing.
+pub view SketchTiles() {
+  live words = groups_of(session.forecast.reading).filter(group => group.is_word)
+
+  <div class="rack" role="group" aria-label="Sketch" follow={session.sketch.steps.size}>
+    for roll, step in session.sketch.steps key roll {
+      face = step.place.pose.top
+      <span
+        class="group"
+        class.in-word={@words.any(word => word.start <= roll < word.end)}
+        class.word-end={@words.any(word => word.end == roll + 1)}
+        class.unreadable={session.forecast.halt == :unreadable and session.forecast.rolls == roll}
+      >
+        <LetterField
+          id="sketch-{roll}"
+          face={face}
+          aria-label="Roll {roll + 1}, face {face.number}"
+          on.advance={focus_after(roll)}
+          on.keydown.enter={session.follow_sketch()}
+        />
+      </span>
+    }
+    <Slots used={session.sketch.steps.size}/>
+  </div>
+}
+
+// Tiles that repeat an earlier face are filled already, but they still take a keystroke, so that a
+// word can be typed as it's spelled.
+fn focus_after(roll: Int) {
+  if roll + 1 < session.sketch.steps.size { Window.focus("sketch-{roll + 1}") }
+}
+
+// An empty slot for each roll that's left within par.
+view Slots(used: Int) {
+  for _ in used..session.puzzle.par() { <span class="slot"></span> }
 }

@@ -3,8 +3,8 @@ import browser
 import math { pi }
 import ./picture/brush { Brush }
 import ./picture/camera { Camera }
-import ./picture/cube { paint_die }
-import ./picture/marks { paint_choices, paint_track }
+import ./picture/cube { paint_die, paint_ghost }
+import ./picture/marks { paint_choices, paint_pencil_line, paint_tiles, paint_track }
 import ./picture/motion { Motion }
 import ./picture/scenery { paint_floor, paint_walls }
 import ./picture/solid { Solid }
@@ -12,24 +12,24 @@ import ./session
 
 const wobble_seconds = 0.3
 
-var motion = Motion.resting(session.game.route)
+var motion = Motion.resting(session.active_route)
 
-live camera = Camera.framing(session.game.route.board.maze)
+live camera = Camera.framing(session.active_route.board.maze)
 
 task animate {
-  restart on session.game.route, session.game.labels, session.refused
+  restart on session.active_route, session.game.labels, session.refused, session.is_sketching
 
   await next_draw()
   pen = document.element("canvas#board").get_context("2d") else return
   is_calm = Window.matches_media("(prefers-reduced-motion: reduce)")
-  if is_calm { @motion = Motion.resting(session.game.route) }
+  if is_calm { @motion = Motion.resting(session.active_route) }
   var elapsed = if is_calm { wobble_seconds } else { 0.0 }
   var last_frame = await Window.next_frame(), seconds = 0.016
   loop {
-    @motion.advance(session.game.route, seconds)
+    @motion.advance(session.active_route, seconds)
     elapsed += seconds
     paint(Brush { pen, camera: @camera }, elapsed)
-    if elapsed >= wobble_seconds and @motion.is_resting(session.game.route) { return }
+    if elapsed >= wobble_seconds and @motion.is_resting(session.active_route) { return }
     now = await Window.next_frame()
 
     // A hidden tab gets no frames, so a long gap counts as a short one.
@@ -40,20 +40,33 @@ task animate {
 
 // `elapsed` is the seconds since the player last did something.
 fn paint(brush: Brush, elapsed: F64) {
-  game = session.game
+  (game, sketch, board) = (session.game, session.sketch, session.game.route.board)
+  landed = @motion.landed(session.active_route)
+  solid = wobbled(@motion.solid(), elapsed)
   brush.pen.reset_transform()
   brush.pen.clear_rect(0, 0, @camera.size.x, @camera.size.y)
-  paint_floor(brush, game.route.board)
-  paint_track(brush, game, @motion.landed(game.route))
-  paint_walls(brush, game.route.board.maze)
-  if @motion.is_resting(game.route) { paint_choices(brush, game) }
-  paint_die(brush, wobbled(@motion.solid(), elapsed), game.labels)
+  paint_floor(brush, board)
+  paint_walls(brush, board.maze)
+  if session.is_sketching and not sketch.steps.is_empty() {
+    paint_pencil_line(brush, sketch, landed)
+    paint_tiles(brush, sketch, game.labels, landed)
+    paint_ghost(brush, solid, game.labels)
+    return
+  }
+
+  if not session.is_sketching {
+    paint_pencil_line(brush, sketch, sketch.steps.size)
+    paint_track(brush, game, landed)
+    if @motion.is_resting(game.route) { paint_choices(brush, game) }
+  }
+
+  paint_die(brush, solid, game.labels)
 }
 
 // After a refused roll, the die leans that way and falls back.
 fn wobbled(solid: Solid, elapsed: F64) -> Solid {
   refused = session.refused else return solid
-  if elapsed >= wobble_seconds or not @motion.is_resting(session.game.route) { return solid }
+  if elapsed >= wobble_seconds or not @motion.is_resting(session.active_route) { return solid }
   solid.tipped(refused.direction, 0.12 * (pi * elapsed / wobble_seconds).sin())
 }
 

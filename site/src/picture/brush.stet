@@ -4,6 +4,8 @@ import math { tau }
 import ./camera { Camera, Vector }
 
 pub const ink = "#23202e"
+pub const faint_ink = "rgb(35 32 46 / 0.5)"
+pub const solid_line: List<F64> = []
 
 pub data Brush { pen: CanvasRenderingContext2D, camera: Camera }
 

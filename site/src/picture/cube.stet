@@ -2,7 +2,7 @@
 import browser
 import ../rules/die { Face }
 import ../rules/labels { Labels, letter_text }
-import ./brush { Brush, ink }
+import ./brush { Brush, faint_ink, ink, solid_line }
 import ./camera { Vector, faces_viewer }
 import ./solid { Solid, die_size }
 
@@ -20,7 +20,7 @@ const light = Vector { x: -0.2, y: -0.35, z: 0.91 }
 
 pub fn paint_die(brush: Brush, solid: Solid, labels: Labels) {
   paint_shadow(brush, solid)
-  visible = Face.all.filter(face => faces_viewer(solid.normal(face)))
+  visible = visible_faces(solid)
 
   // Outlining every face first leaves a line round only the outside of the die.
   for face in visible {
@@ -31,6 +31,21 @@ pub fn paint_die(brush: Brush, solid: Solid, labels: Labels) {
   }
 
   for face in visible { paint_face(brush, solid, face, letter_text(labels.on(face))) }
+}
+
+// The die as it would lie at the end of a sketch: pale, and outlined in pencil.
+pub fn paint_ghost(brush: Brush, solid: Solid, labels: Labels) {
+  for face in visible_faces(solid) {
+    paint_face(brush, solid, face, letter_text(labels.on(face)))
+    brush.fill("rgb(255 253 247 / 0.35)")
+    brush.pen.set_line_dash([11.0, 9.0])
+    brush.stroke(ink, 3.0)
+    brush.pen.set_line_dash(solid_line)
+  }
+}
+
+fn visible_faces(solid: Solid) -> List<Face> {
+  Face.all.filter(face => faces_viewer(solid.normal(face)))
 }
 
 fn on_face(brush: Brush, solid: Solid, face: Face) {
@@ -46,7 +61,7 @@ fn paint_face(brush: Brush, solid: Solid, face: Face, letter: Str) {
   brush.tile(88.0, 14.0)
   brush.fill(face_color(face))
   if letter.is_empty() {
-    brush.write("{face.number}", 44.0, "rgb(35 32 46 / 0.4)")
+    brush.write("{face.number}", 44.0, faint_ink)
   } else {
     brush.write(letter, 64.0, ink, y: -4.0)
 

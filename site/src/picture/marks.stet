@@ -2,9 +2,9 @@
 import browser
 import ../rules/compass { Direction }
 import ../rules/game { Game }
-import ../rules/labels { letter_text }
+import ../rules/labels { Labels, letter_text }
 import ../rules/route { Route }
-import ./brush { Brush, ink }
+import ./brush { Brush, faint_ink, ink, solid_line }
 import ./camera { Vector, center_of }
 import ./cube { face_color }
 
@@ -22,13 +22,29 @@ fn trace_route(brush: Brush, route: Route, rolls: Int) {
 pub fn paint_track(brush: Brush, game: Game, rolls: Int) {
   trace_route(brush, game.route, rolls)
   brush.stroke("rgb(120 85 40 / 0.3)", 11.0)
-  for step in game.route.steps[..rolls] {
+  paint_tiles(brush, game.route, game.labels, rolls)
+}
+
+pub fn paint_pencil_line(brush: Brush, sketch: Route, rolls: Int) {
+  trace_route(brush, sketch, rolls)
+  brush.pen.set_line_dash([5.0, 8.0])
+  brush.stroke("rgb(70 66 84 / 0.6)", 3.0)
+  brush.pen.set_line_dash(solid_line)
+}
+
+// On each square, the face that lands on top there.
+pub fn paint_tiles(brush: Brush, route: Route, labels: Labels, rolls: Int) {
+  for step in route.steps[..rolls] {
     face = step.place.pose.top
     brush.on_level(center_of(step.place.square))
     brush.tile(42.0, 9.0)
     brush.fill(face_color(face))
     brush.stroke(ink, 1.5)
-    brush.write(letter_text(game.labels.on(face)), 29.0, ink)
+    if labels.on(face) is some(letter) {
+      brush.write(letter_text(letter), 29.0, ink)
+    } else {
+      brush.write("{face.number}", 22.0, faint_ink)
+    }
   }
 }
 

@@ -11,27 +11,18 @@ pub type Motion { route: Route, position: F64 }
 pub fn Motion.resting(route: Route) -> Motion { Motion { route, position: F64(route.steps.size) } }
 
 pub fn Motion.is_resting(self, target: Route) -> Bool {
-  @position == F64(target.steps.size) and @shared_rolls(target) == target.steps.size
+  @position == F64(target.steps.size) and @route.shared_rolls(target) == target.steps.size
 }
 
 // How many of the target's rolls have finished on the screen.
 pub fn Motion.landed(self, target: Route) -> Int {
-  @position.floor().to_int_clamped(0, @shared_rolls(target))
-}
-
-fn Motion.shared_rolls(self, target: Route) -> Int {
-  most = min(@route.steps.size, target.steps.size)
-  for roll in 0..most {
-    if @route.steps[roll] != target.steps[roll] { return roll }
-  }
-
-  most
+  @position.floor().to_int_clamped(0, @route.shared_rolls(target))
 }
 
 // Rolls back to where the two routes part, and then on along the target.
 pub fn Motion.advance(edit self, target: Route, seconds: F64) {
   if @route.board != target.board { self = Motion.resting(target) }
-  (fork, end) = (F64(@shared_rolls(target)), F64(target.steps.size))
+  (fork, end) = (F64(@route.shared_rolls(target)), F64(target.steps.size))
   if @position > fork {
     @position =
       max(fork, @position - seconds * rolls_a_second * (@position + end - 2.0 * fork + 1.0))

@@ -47,6 +47,16 @@ pub fn Route.is_at_exit(self) -> Bool { @end().square == @board.exit }
 
 pub fn Route.directions(self) -> List<Direction> { @steps.map(step => step.direction) }
 
+// How many rolls two routes have in common before they part.
+pub fn Route.shared_rolls(self, other: Route) -> Size {
+  most = min(@steps.size, other.steps.size)
+  for roll in 0..most {
+    if @steps[roll] != other.steps[roll] { return roll }
+  }
+
+  most
+}
+
 // Where one more roll would lead.
 pub fn Route.peek(self, direction: Direction) -> Place? { next_place(@board, @end(), direction) }
 

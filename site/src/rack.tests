@@ -1,0 +1,83 @@
+import test_tabs { BrowserTab, css, open_tab, wait }
+import ./player { commentary_of, die_of, open_with_die, par_die, par_route, record_of, steer }
+
+with test_tabs
+
+fn sketched_faces(tab: BrowserTab) -> Text {
+  List
+    .filled_by(
+      tab.count(css(".rack input")),
+      roll => tab.attribute(css("#sketch-{roll}"), "placeholder") else "?",
+    )
+    .join("")
+}
+
+fn type_on_sketch(tab: BrowserTab, letters: Str) {
+  tab.click(css("#sketch-0"))
+  for letter in letters.chars { tab.press("{letter}") }
+}
+
+test "a blank die moves in pencil, which shows the faces that would come up" {
+  tab = open_tab("/")
+  expect tab.is_disabled("Roll") and tab.is_disabled("Roll the sketch")
+  steer(tab, par_route)
+  expect sketched_faces(tab) == "5631242"
+  steer(tab, "D")
+  expect commentary_of(tab) == "There’s a wall in the way."
+  tab.click("Undo")
+  expect sketched_faces(tab) == "563124"
+}
+
+test "words typed on the sketch letter the die, which can then roll it" {
+  tab = open_tab("/")
+  steer(tab, par_route)
+  type_on_sketch(tab, "uglypop")
+  expect die_of(tab) == par_die and commentary_of(tab) == "That works! Now roll it."
+  expect tab.count(css(".in-word")) == 7 and tab.count(css(".word-end")) == 2
+  tab.press("enter")
+  wait(3s)
+  expect record_of(tab) == ["UGLY", "POP"] and commentary_of(tab) == "You’re out, in 7 rolls."
+}
+
+test "a sketch that misspells is marked, and the real die stops there" {
+  tab = open_tab("/")
+  steer(tab, par_route)
+  type_on_sketch(tab, "ugxypop")
+  expect commentary_of(tab) == "No word begins with UGX."
+  expect tab.attribute(css(".unreadable input"), "id") == "sketch-2"
+  tab.click("Roll the sketch")
+  wait(3s)
+  expect record_of(tab) == ["UG"]
+  expect commentary_of(tab) == "That would bring up X, and no word begins with UGX."
+}
+
+test "a route that's lost to a new letter stays in pencil" {
+  tab = open_with_die(par_die)
+  steer(tab, "DDLLD")
+  tab.type("Face 2, front", "t")
+  expect record_of(tab).is_empty()
+  tab.click("Roll the sketch")
+  wait(3s)
+  expect record_of(tab) == ["UGLY", "T"]
+}
+
+test "a short route doesn't rub out a longer sketch" {
+  tab = open_with_die(par_die)
+  tab.click("Pencil")
+  steer(tab, par_route)
+  tab.click("Roll")
+  steer(tab, "D")
+  tab.click("Wipe")
+  expect sketched_faces(tab) == "5631242"
+}
+
+test "the die stops following the sketch when the player steps in" {
+  tab = open_with_die(par_die)
+  tab.click("Pencil")
+  steer(tab, par_route)
+  tab.double_click("Roll the sketch")
+  wait(1s)
+  tab.click("Undo")
+  wait(3s)
+  expect record_of(tab) == ["UG"]
+}
