@@ -66,7 +66,8 @@ aside { display: flex; flex-direction: column; gap: 12px; overflow-y: auto }
 
 /* The canvas keeps its shape and fills its element, which the pointer's arithmetic relies on. */
 .stage { position: relative; flex: 1; min-height: 0 }
-.stage canvas { position: absolute; inset: 0; margin: auto; max-width: 100%; max-height: 100%; outline: none }
+.stage canvas { position: absolute; inset: 0; margin: auto; max-width: 100%; max-height: 100% }
+.stage canvas { outline: none; cursor: pointer; touch-action: none }
 
 .commentary { min-height: 1.5em; text-align: center }
 .commentary.refused { color: #ffc4b4 }

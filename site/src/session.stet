@@ -7,6 +7,7 @@ import ./rules/forecast { forecast_of }
 import ./rules/game { Game, Refusal }
 import ./rules/labels { Labels }
 import ./rules/lexicon { built_in }
+import ./rules/maze { Square }
 import ./rules/route { Route }
 
 // `streak` counts refusals in a row, so that the same one twice can be told apart.
@@ -36,6 +37,15 @@ fn interrupt() {
 pub fn move(direction: Direction) {
   follow_sketch.stop()
   step(direction)
+}
+
+// Moves in a straight line to a square, until a move is refused.
+pub fn head_for(target: Square) {
+  if not @puzzle.board().maze.has(target) { return }
+  while @active_route.end().square.direction_to(target) is some(direction) {
+    move(direction)
+    if @refused is not none or (@game.is_won() and not @is_sketching) { return }
+  }
 }
 
 fn step(direction: Direction) {

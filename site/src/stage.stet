@@ -8,6 +8,7 @@ import ./picture/marks { paint_choices, paint_pencil_line, paint_tiles, paint_tr
 import ./picture/motion { Motion }
 import ./picture/scenery { paint_floor, paint_walls }
 import ./picture/solid { Solid }
+import ./pointer
 import ./session
 
 const wobble_seconds = 0.3
@@ -78,5 +79,9 @@ pub view Stage() {
     tabindex="0"
     role="img"
     aria-label="The board"
+    on.pointerdown={pointer.press(event, @camera)}
+    on.pointermove={pointer.follow(event, @camera)}
+    on.pointerup={pointer.release()}
+    on.pointercancel={pointer.release()}
   ></canvas>
 }

@@ -1,8 +1,8 @@
-import test_tabs { BrowserTab, css, wait }
+import test_tabs { BrowserTab, css, open_tab, wait }
 import ./picture/camera { Vector, center_of }
 import ./picture/cube { face_color }
 import ./picture/solid { die_size }
-import ./player { open_with_die, par_die, steer }
+import ./player { open_with_die, par_die, record_of, steer }
 import ./rules/fixtures { at }
 import ./rules/maze { Maze }
 
@@ -55,4 +55,52 @@ test "walls and the exit are drawn where they are" {
   expect color_of(tab, Vector { x: 3.0, y: -4.5, z: 0.13 }) == "#b9783f"
   expect color_of(tab, Vector { x: 1.5, y: -1.0, z: 0.13 }) == "#f3e7cc"
   expect color_of(tab, Vector { x: 0.5, y: -4.25 }) == "#1f9d6b"
+}
+
+fn point_to(tab: BrowserTab, point: Vector) {
+  (x, y) = on_screen(tab, point)
+  tab.point_at(css("#board"), x, y)
+}
+
+fn click_square(tab: BrowserTab, column: Int, row: Int) {
+  point_to(tab, center_of(at(column, row)))
+  tab.pointer_down()
+  tab.pointer_up()
+}
+
+test "a click rolls the die in a straight line, as far as it can spell" {
+  tab = open_with_die(par_die)
+  click_square(tab, 1, 3)
+  expect record_of(tab).is_empty()
+  click_square(tab, 3, 4)
+  expect record_of(tab) == ["UG"]
+
+  // The pointer does nothing once its button is up.
+  point_to(tab, center_of(at(1, 2)))
+  expect record_of(tab) == ["UG"]
+}
+
+test "the die can be dragged by its top, which is drawn over the square behind" {
+  tab = open_with_die(par_die)
+  steer(tab, "DD")
+  grip = Vector { y: 0.25, z: die_size }
+  point_to(tab, center_of(at(3, 2)).plus(grip))
+  tab.pointer_down()
+  for square in [at(2, 2), at(1, 2), at(1, 3), at(0, 3), at(0, 4)] {
+    point_to(tab, center_of(square).plus(grip))
+  }
+
+  expect record_of(tab) == ["UGLY", "POP"]
+}
+
+test "a finger draws in pencil until the touch is canceled" {
+  tab = open_tab("/")
+  (x, y) = on_screen(tab, center_of(at(3, 1)))
+  (_, lower) = on_screen(tab, center_of(at(3, 2)))
+  tab.finger_down(css("#board"), x, y)
+  tab.finger_move(css("#board"), x, lower)
+  tab.cancel_touch()
+  point_to(tab, center_of(at(2, 2)))
+  wait(1s)
+  expect tab.count(css(".rack input")) == 2 and mark_color(tab, 3, 1) == face_color(:five)
 }

@@ -41,6 +41,11 @@ pub fn center_of(square: Square) -> Vector {
   Vector { x: F64(square.column) + 0.5, y: -F64(square.row) - 0.5 }
 }
 
+// The square under a point, which may be off the board.
+pub fn Vector.square(self) -> Square {
+  Square { column: @x.floor().to_int_clamped(-1, 99), row: (-@y).floor().to_int_clamped(-1, 99) }
+}
+
 // Whether the viewer can see a surface that faces this way.
 pub fn faces_viewer(normal: Vector) -> Bool {
   normal.dot(Vector { x: lean, y: -rise / depth, z: 1.0 }) > 0.01
@@ -72,9 +77,9 @@ pub fn Camera.pixel(self, point: Vector) -> Pixel {
   Pixel { x: @origin.x + offset.x, y: @origin.y + offset.y }
 }
 
-// The square of floor under a pixel, which may be off the board.
-pub fn Camera.square_at(self, pixel: Pixel) -> Square {
-  column = ((pixel.x - @origin.x) / @unit).floor()
-  row = ((pixel.y - @origin.y) / (@unit * depth)).floor()
-  Square { column: column.to_int_clamped(-1, 99), row: row.to_int_clamped(-1, 99) }
+// The point at height `z` that's drawn at a pixel.
+pub fn Camera.point_at(self, pixel: Pixel, z: F64) -> Vector {
+  x = (pixel.x - @origin.x) / @unit + z * lean
+  y = ((@origin.y - pixel.y) / @unit - z * rise) / depth
+  Vector { x, y, z }
 }

@@ -5,7 +5,9 @@ test "a square is found where it's drawn, and the whole board is on the canvas" 
   camera = Camera.framing(maze)
   for square in maze.squares() {
     pixel = camera.pixel(center_of(square))
-    expect camera.square_at(pixel) == square
+    expect camera.point_at(pixel, 0.0).square() == square
+    expect camera.point_at(camera.pixel(Vector { ..center_of(square), z: 2.0 }), 2.0).square()
+      == square
     expect 0.0 < pixel.x < camera.size.x and 0.0 < pixel.y < camera.size.y
   }
 }

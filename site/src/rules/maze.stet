@@ -8,6 +8,12 @@ pub fn Square.toward(self, direction: Direction) -> Square {
   Square { column: @column + direction.columns, row: @row + direction.rows }
 }
 
+// The way to another square in the same row or column.
+pub fn Square.direction_to(self, other: Square) -> Direction? {
+  heading = ((other.column - @column).clamp(-1, 1), (other.row - @row).clamp(-1, 1))
+  Direction.all.first_where(it => (it.columns, it.rows) == heading)
+}
+
 // The line between two squares. It has one name, whichever side it's seen from.
 pub type Edge = east_of(Square) | south_of(Square)
 
