@@ -52,6 +52,34 @@ aside { display: flex; flex-direction: column; gap: 12px; overflow-y: auto }
 .panel h2 { font-size: 1.05rem }
 .panel p { font-size: 0.85rem; line-height: 1.4 }
 
+/* Days and scores */
+
+.week { display: flex; align-items: center; gap: 2px; margin-inline: auto }
+
+.day {
+  display: grid;
+  justify-items: center;
+  gap: 2px;
+  width: 62px;
+  padding: 5px 0;
+  border-radius: var(--radius);
+  font-size: 0.8rem;
+  white-space: nowrap;
+}
+
+.day:hover { background: var(--panel) }
+.day[aria-pressed="true"] { color: #f4f1e6; background: #1c524a; font-weight: 600 }
+
+.stars { display: inline-flex; gap: 1px; line-height: 0 }
+.stars svg { width: 1em; height: 1em; stroke: none; fill: currentColor; opacity: 0.22 }
+.stars .earned svg { fill: #f0b014; opacity: 1 }
+
+.scoreline { display: flex; align-items: center; gap: 16px; padding-inline: 6px; white-space: nowrap }
+.scoreline h2 { margin-right: auto; font-size: 1rem; color: inherit }
+.scoreline p { color: #b9d3cb }
+.scoreline b { color: #fff; font-variant-numeric: tabular-nums }
+.scoreline .stars { font-size: 1.2rem }
+
 /* The table */
 
 .felt {
@@ -146,7 +174,13 @@ input.tile:focus { outline: 3px solid var(--foreground); outline-offset: 1px }
 
 @media (max-width: 860px) {
   .app { height: auto; padding: 8px 8px 20px }
-  .masthead h1 { font-size: 1.25rem }
+  .masthead { flex-wrap: wrap; gap: 4px }
+  .masthead h1 { margin: 0 auto 0 6px; font-size: 1.25rem }
+  .week { order: 1; width: 100%; gap: 0 }
+  .week .icon { width: 24px; min-width: 0; padding: 0 }
+  .day { flex: 1; width: auto; font-size: 0.7rem }
+  .scoreline { flex-wrap: wrap; gap: 0 10px; font-size: 0.8rem }
+  .scoreline h2 { font-size: 0.85rem }
   main { grid-template: none / minmax(0, 1fr); gap: 12px }
   .felt { padding: 8px 8px 12px }
   .stage { flex: none }

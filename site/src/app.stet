@@ -2,8 +2,10 @@ import ./commentary { describe_game, describe_sketch, explain_refusal }
 import ./controls { Controls, press_key }
 import ./net { Net }
 import ./rack { Record, SketchTiles }
+import ./score { Scoreline }
 import ./session
 import ./stage { Stage }
+import ./week { Week }
 
 live commentary = match session.refused {
   some(refused) => explain_refusal(session.game, refused.reason)
@@ -16,9 +18,11 @@ view Page() {
   <div class="app" on.keydown={press_key(event)}>
     <header class="masthead">
       <h1>"The Spelling Die"</h1>
+      <Week/>
     </header>
     <main>
       <section class="felt dark" aria-label="The table">
+        <Scoreline/>
         <div class="stage"><Stage/></div>
         if session.is_sketching { <SketchTiles/> } else { <Record/> }
         <p class="commentary" class.refused={session.refused is not none} role="status">

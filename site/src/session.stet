@@ -1,24 +1,26 @@
 // The puzzle on the table, and all that the player has done with it.
-import locale
-import time
+import ./progress
 import ./rules/compass { Direction }
-import ./rules/daily { puzzle_for }
+import ./rules/daily { PuzzleId, puzzle_for }
 import ./rules/forecast { forecast_of }
 import ./rules/game { Game, Refusal }
+import ./rules/journal { Draft }
 import ./rules/labels { Labels }
 import ./rules/lexicon { built_in }
 import ./rules/maze { Square }
 import ./rules/route { Route }
+import ./rules/setter { Puzzle }
 
 // `streak` counts refusals in a row, so that the same one twice can be told apart.
 pub data Refused { direction: Direction, reason: Refusal, streak: Int }
 
-pub var puzzle = puzzle_for(:daily(locale.local_date(Clock.now()) else time.date(Clock.now())))
-pub var game = Game(built_in, @puzzle.board(), Labels.blank())
+pub var puzzle_id = PuzzleId.daily(progress.today)
+pub var puzzle = puzzle_for(@puzzle_id)
+pub var game = saved_game(@puzzle_id, @puzzle)
 
 // A route in pencil. It minds the walls but not the spelling, and never counts as a solution.
-pub var sketch = Route(@puzzle.board())
-var has_picked_up_pencil = false
+pub var sketch = saved_sketch(@puzzle_id, @puzzle)
+var has_picked_up_pencil = was_sketching(@game, @sketch)
 
 // The last move, if it was refused and the player has done nothing since.
 pub var refused: Refused? = none
@@ -27,6 +29,41 @@ pub var refused: Refused? = none
 pub live is_sketching = @has_picked_up_pencil or not @game.labels.is_complete()
 pub live active_route = if @is_sketching { @sketch } else { @game.route }
 pub live forecast = forecast_of(built_in, @game.labels, @sketch)
+
+fn saved_game(id: PuzzleId, puzzle: Puzzle) -> Game {
+  draft = progress.entry(id).draft
+  var replay = Game(built_in, puzzle.board(), Labels.from_spelled(draft.labels))
+  replay.roll_along(draft.route)
+  replay
+}
+
+fn saved_sketch(id: PuzzleId, puzzle: Puzzle) -> Route {
+  Route.along(puzzle.board(), progress.entry(id).draft.sketch)
+}
+
+fn was_sketching(game: Game, sketch: Route) -> Bool {
+  game.rolls() == 0 and not sketch.steps.is_empty()
+}
+
+fn save() {
+  draft = Draft {
+    labels: @game.labels.spelled(),
+    route: @game.route.directions(),
+    sketch: @sketch.directions(),
+  }
+
+  progress.keep(@puzzle_id, draft, if @game.is_won() { @game.rolls() } else { none })
+}
+
+pub fn open(id: PuzzleId) {
+  if id == @puzzle_id { return }
+  interrupt()
+  @puzzle_id = id
+  @puzzle = puzzle_for(id)
+  @game = saved_game(id, @puzzle)
+  @sketch = saved_sketch(id, @puzzle)
+  @has_picked_up_pencil = was_sketching(@game, @sketch)
+}
 
 // Whatever the player does takes over from a die that's following the sketch.
 fn interrupt() {
@@ -56,6 +93,8 @@ fn step(direction: Direction) {
   } else {
     @game.roll(direction) catch reason { @refused = Refused { ..refusal, reason } }
   }
+
+  save()
 }
 
 pub fn undo() { rewind(max(0, @active_route.steps.size - 1)) }
@@ -63,6 +102,7 @@ pub fn undo() { rewind(max(0, @active_route.steps.size - 1)) }
 pub fn rewind(rolls: Size) {
   interrupt()
   if @is_sketching { @sketch.rewind(rolls) } else { @game.rewind(rolls) }
+  save()
 }
 
 // The route that's lost is kept in pencil, unless that would rub out a longer sketch.
@@ -70,6 +110,7 @@ pub fn relabel(labels: Labels) {
   interrupt()
   if labels != @game.labels and @game.rolls() > @sketch.steps.size { @sketch = @game.route }
   @game.relabel(labels)
+  save()
 }
 
 pub fn use_pencil(is_wanted: Bool) {
@@ -85,6 +126,7 @@ pub action follow_sketch() {
   @has_picked_up_pencil = false
   @refused = none
   @game.rewind(@game.route.shared_rolls(@sketch))
+  save()
   for next in copy @sketch.steps[@game.rolls()..] {
     await sleep(300ms)
     step(next.direction)

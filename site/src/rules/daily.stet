@@ -17,9 +17,10 @@ const weekday_recipes = [
   Recipe { columns: 7, rows: 6, par: 12, spinners: 3, decoys: 2 },
 ]
 
+pub fn recipe_for(id: PuzzleId) -> Recipe {
+  if id is :daily(day) { weekday_recipes[day.weekday() - 1] } else { warm_up_recipe }
+}
+
 pub fn puzzle_for(id: PuzzleId) -> Puzzle {
-  match id {
-    :warm_up => set_puzzle(warm_up_recipe, 1)
-    :daily(day) => set_puzzle(weekday_recipes[day.weekday() - 1], day.day_number())
-  }
+  set_puzzle(recipe_for(id), if id is :daily(day) { day.day_number() } else { 1 })
 }

@@ -18,12 +18,12 @@ pub fn forecast_of(lexicon: Lexicon, labels: Labels, sketch: Route) -> Forecast 
       break
     }
 
-    if not is_readable(lexicon, record + [letter]) {
+    record.push(letter)
+    if not is_readable(lexicon, record) {
+      _ = record.pop()
       halt = :unreadable
       break
     }
-
-    record.push(letter)
   }
 
   Forecast { reading: reading_of(lexicon, record), rolls: record.size, halt }

@@ -1,0 +1,102 @@
+import test_tabs { BrowserTab, css, open_blank_tab, open_tab, wait }
+import ./player { die_of, open_with_die, par_die, par_route, record_of, steer, write_die }
+
+with test_tabs
+
+fn figures(tab: BrowserTab) -> List<Text> { tab.texts(css(".scoreline p")) }
+
+fn stars(tab: BrowserTab, place: Str) -> Text? {
+  tab.attribute(css("{place} .stars"), "aria-label")
+}
+
+test "a reload keeps the die, the route and the sketch" {
+  tab = open_tab("/")
+  steer(tab, "DDL")
+  write_die(tab, par_die)
+  tab.click("Roll")
+  steer(tab, "DD")
+  tab.reload()
+  expect die_of(tab) == par_die and record_of(tab) == ["UG"]
+  tab.click("Pencil")
+  expect tab.count(css(".rack input")) == 3
+}
+
+test "the best score outlasts a restart, and shows in the week" {
+  tab = open_with_die(par_die)
+  expect figures(tab) == ["Rolls 0", "Par 7"] and stars(tab, ".scoreline") == "0 of 3 stars"
+  steer(tab, par_route)
+  tab.click("Restart")
+  tab.reload()
+  steer(tab, "D")
+  expect figures(tab) == ["Rolls 1", "Par 7", "Best 7"]
+  expect stars(tab, ".scoreline") == "3 of 3 stars"
+    and stars(tab, ".day:nth-of-type(8)") == "3 of 3 stars"
+  expect tab.count(css(".week .earned")) == 3
+}
+
+test "a sketch that reaches the exit earns nothing" {
+  tab = open_with_die(par_die)
+  tab.click("Pencil")
+  steer(tab, par_route)
+  expect figures(tab) == ["Rolls 0", "Par 7"]
+}
+
+test "each day has its own puzzle and its own work" {
+  tab = open_with_die(par_die)
+  tab.click("Pencil")
+  steer(tab, par_route)
+  tab.click("Roll the sketch")
+  wait(700ms)
+  tab.click("Sunday, Feb 28, 2027")
+  wait(3s)
+  expect die_of(tab) == "......" and figures(tab) == ["Rolls 0", "Par 12"]
+  expect tab.count(css(".rack input")) == 0
+  tab.click("Monday, Mar 1, 2027")
+  expect die_of(tab) == par_die and record_of(tab) == ["UG"]
+}
+
+test "earlier weeks can be opened, but not the future" {
+  tab = open_tab("/")
+  expect tab.is_disabled("Later days")
+  tab.click("Earlier days")
+  expect tab.texts(css(".day"))
+    == ["Tue 16", "Wed 17", "Thu 18", "Fri 19", "Sat 20", "Sun 21", "Mon 22"]
+}
+
+test "the day is the player's own, and midnight doesn't take the open puzzle away" {
+  tab = open_blank_tab()
+  tab.set_time_zone("Pacific/Honolulu")
+  tab.visit("/")
+  expect tab.texts(css(".scoreline h2")) == ["Sunday, Feb 28, 2027"]
+  wait(62m)
+  expect tab.texts(css(".scoreline h2")) == ["Sunday, Feb 28, 2027"]
+  tab.click(css(".day", text: "Today"))
+  expect tab.texts(css(".scoreline h2")) == ["Monday, Mar 1, 2027"]
+}
+
+test "a second tab doesn't erase the first one's score" {
+  (first, second) = (open_with_die(par_die), open_tab("/"))
+  steer(first, par_route)
+  steer(second, "D")
+  first.reload()
+  expect figures(first) == ["Rolls 1", "Par 7", "Best 7"]
+}
+
+test "a saved route is replayed only as far as the rules allow" {
+  tab = open_tab("/")
+  draft = `{"labels":"YPLOUG","route":["south","south","east","east"]}`
+  tab.store(:local, "spelling-die", "\{\"entries\":\{\"2027-03-01\":\{\"draft\":{draft}}}}")
+  tab.reload()
+  expect record_of(tab) == ["UG"]
+  tab.store(:local, "spelling-die", "not JSON")
+  tab.reload()
+  expect die_of(tab) == "......"
+}
+
+test "the game still plays when nothing can be saved" {
+  tab = open_tab("/")
+  tab.set_storage_full(true)
+  write_die(tab, par_die)
+  steer(tab, par_route)
+  expect record_of(tab) == ["UGLY", "POP"]
+}

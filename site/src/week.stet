@@ -1,0 +1,49 @@
+// Seven days of puzzles to choose from, with the stars that each has earned.
+import icons { Icon }
+import locale
+import time { Date }
+import ./progress
+import ./rules/daily { PuzzleId, recipe_for }
+import ./score { Stars, star_count, title_of }
+import ./session
+
+pub view Week() {
+  var weeks_back = 0
+  live days =
+    List.filled_by(7, i => progress.today.plus_days(i - 6 - 7 * @weeks_back)).filter_map(day => day)
+
+  <nav class="week" aria-label="Puzzles">
+    <button class="ghost icon" aria-label="Earlier days" on.click={@weeks_back += 1}>
+      <Icon name={icons.chevron_left}/>
+    </button>
+    for day in @days key "{day}" { <Day day={day}/> }
+    <button
+      class="ghost icon"
+      aria-label="Later days"
+      disabled={@weeks_back == 0}
+      on.click={@weeks_back -= 1}
+    >
+      <Icon name={icons.chevron_right}/>
+    </button>
+  </nav>
+}
+
+view Day(day: Date) {
+  live id = PuzzleId.daily(day)
+  live stars = star_count(progress.entry(@id).best, recipe_for(@id).par)
+
+  <button
+    class="plain day"
+    aria-label={title_of(@id)}
+    aria-description="{@stars} of 3 stars"
+    aria-pressed={session.puzzle_id == @id}
+    on.click={session.open(@id)}
+  >
+    if day == progress.today {
+      "Today"
+    } else {
+      "{locale.weekday_name(day.weekday(), short: true)} {day.day}"
+    }
+    <Stars count={@stars}/>
+  </button>
+}
