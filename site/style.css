@@ -170,6 +170,15 @@ input.tile:focus { outline: 3px solid var(--foreground); outline-offset: 1px }
 .side-back { grid-area: back }
 .side-bottom { grid-area: bottom }
 
+/* The word list */
+
+.word-list { flex: 1; min-height: 150px }
+.word-list input { width: 170px; min-height: 32px }
+.scroller { display: flex; flex-direction: column; gap: 6px; min-height: 0; overflow-y: auto }
+.words { display: flex; flex-wrap: wrap; gap: 4px; margin: 0; padding: 0; list-style: none }
+.words li { margin: 0; padding: 1px 6px; border-radius: 6px; background: var(--paper); font-size: 0.78rem; letter-spacing: 0.04em }
+.under-way li { color: var(--ink); background: #b5efd3; font-weight: 600 }
+
 /* A phone */
 
 @media (max-width: 860px) {
@@ -184,6 +193,8 @@ input.tile:focus { outline: 3px solid var(--foreground); outline-offset: 1px }
   main { grid-template: none / minmax(0, 1fr); gap: 12px }
   .felt { padding: 8px 8px 12px }
   .stage { flex: none }
+  .scroller { max-height: 220px }
+  .word-list { min-height: 0 }
   .stage canvas { position: static; display: block; max-height: 60dvh }
   .rack { --tile: 30px; gap: 3px }
   .group { gap: 3px }

@@ -6,6 +6,7 @@ import ./score { Scoreline }
 import ./session
 import ./stage { Stage }
 import ./week { Week }
+import ./word_list { WordList }
 
 live commentary = match session.refused {
   some(refused) => explain_refusal(session.game, refused.reason)
@@ -32,6 +33,7 @@ view Page() {
       </section>
       <aside>
         <Net/>
+        <WordList/>
       </aside>
     </main>
   </div>

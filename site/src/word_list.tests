@@ -1,0 +1,33 @@
+import test_tabs { css, open_tab }
+import ./player { open_with_die, par_die, record_of, steer }
+
+with test_tabs
+
+test "the list follows the die, even a half-lettered one" {
+  tab = open_tab("/")
+  tab.type("Face 1, top", "d")
+  tab.type("Face 2, front", "o")
+  tab.type("Face 3, right", "g")
+  expect tab.texts(css(".spellable li")) == ["DOG", "GOD", "DODO"]
+  expect tab.is_visible("On an open floor, this die spells 3 words.")
+  tab.type("Face 3, right", "")
+  tab.type("Face 5, back", "g")
+  expect tab.texts(css(".spellable li")) == ["DODO"]
+}
+
+test "a word that's under way is offered" {
+  tab = open_with_die(par_die)
+  steer(tab, "DD")
+  expect tab.texts(css(".under-way li")) == ["UGLY"]
+}
+
+test "a word can be looked up without moving the die" {
+  tab = open_with_die(par_die)
+  steer(tab, "D")
+  tab.type("Look up a word", " zeb")
+  expect tab.is_visible("ZEB isn’t in the list.")
+  expect tab.texts(css(".matches li")) == ["ZEBRA", "ZEBRAS"]
+  tab.press("down")
+  tab.type("Look up a word", "zebra")
+  expect tab.is_visible("ZEBRA is in the list.") and record_of(tab) == ["U"]
+}
