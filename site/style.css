@@ -170,6 +170,20 @@ input.tile:focus { outline: 3px solid var(--foreground); outline-offset: 1px }
 .side-back { grid-area: back }
 .side-bottom { grid-area: bottom }
 
+/* Hints and the result */
+
+.hints { gap: 4px; padding-block: 10px }
+.hints b { letter-spacing: 0.12em }
+
+.result { border-color: var(--gold); background: light-dark(#fff6d6, #38321a) }
+.result h2, .result .stars { font-size: 1.6rem }
+
+@media (prefers-reduced-motion: no-preference) {
+  .result, .rack .tile { animation: arrive 0.25s ease-out }
+}
+
+@keyframes arrive { from { opacity: 0; translate: 0 -6px } }
+
 /* The word list */
 
 .word-list { flex: 1; min-height: 150px }

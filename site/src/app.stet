@@ -1,7 +1,10 @@
+import widgets/toasts
 import ./commentary { describe_game, describe_sketch, explain_refusal }
 import ./controls { Controls, press_key }
+import ./hints { Hints }
 import ./net { Net }
 import ./rack { Record, SketchTiles }
+import ./result { Result }
 import ./score { Scoreline }
 import ./session
 import ./stage { Stage }
@@ -32,9 +35,12 @@ view Page() {
         <Controls/>
       </section>
       <aside>
+        if session.is_out { <Result/> }
         <Net/>
         <WordList/>
+        if not session.is_out { <Hints/> }
       </aside>
     </main>
+    <toasts.ToastList/>
   </div>
 }

@@ -28,6 +28,7 @@ pub var refused: Refused? = none
 // A die with a blank face can't roll, so until it's lettered every move is in pencil.
 pub live is_sketching = @has_picked_up_pencil or not @game.labels.is_complete()
 pub live active_route = if @is_sketching { @sketch } else { @game.route }
+pub live is_out = not @is_sketching and @game.is_won()
 pub live forecast = forecast_of(built_in, @game.labels, @sketch)
 
 fn saved_game(id: PuzzleId, puzzle: Puzzle) -> Game {
@@ -81,7 +82,7 @@ pub fn head_for(target: Square) {
   if not @puzzle.board().maze.has(target) { return }
   while @active_route.end().square.direction_to(target) is some(direction) {
     move(direction)
-    if @refused is not none or (@game.is_won() and not @is_sketching) { return }
+    if @refused is not none or @is_out { return }
   }
 }
 
@@ -116,6 +117,12 @@ pub fn relabel(labels: Labels) {
 pub fn use_pencil(is_wanted: Bool) {
   interrupt()
   @has_picked_up_pencil = is_wanted
+}
+
+pub fn sketch_answer() {
+  use_pencil(true)
+  @sketch = @puzzle.answer.route
+  save()
 }
 
 // Rolls the real die along the sketch, from where their routes part, until a roll is refused.

@@ -28,6 +28,10 @@ pub fn Journal.keep(edit self, id: PuzzleId, draft: Draft, winning_rolls: Int?) 
   @entries.get_or_insert(key_of(id), Entry {}).keep(draft, winning_rolls)
 }
 
+pub fn Journal.count_hint(edit self, id: PuzzleId) {
+  @entries.get_or_insert(key_of(id), Entry {}).hints += 1
+}
+
 // `winning_rolls` is the length of the draft's route, if that gets out.
 fn Entry.keep(edit self, draft: Draft, winning_rolls: Int?) {
   // A best score is never lost or made worse, and is always at least as good as this game.
