@@ -170,6 +170,20 @@ input.tile:focus { outline: 3px solid var(--foreground); outline-offset: 1px }
 .side-back { grid-area: back }
 .side-bottom { grid-area: bottom }
 
+/* Help */
+
+.primer { flex: 1 }
+.primer ol { display: grid; gap: 4px; margin: 0; padding-left: 1.3em; font-size: 0.92rem; line-height: 1.4 }
+.primer li { margin: 0 }
+.primer li::marker { color: var(--primary-text); font-weight: 700 }
+.primer button { margin-top: auto }
+
+.help { width: 38rem }
+.help dl { display: grid; grid-template-columns: auto 1fr; align-items: baseline; gap: 10px 16px; margin: 16px 0 0 }
+.help h2 { margin-bottom: 8px }
+.help dt { color: var(--primary-text); font-weight: 700 }
+.help dd { margin: 0 }
+
 /* Hints and the result */
 
 .hints { gap: 4px; padding-block: 10px }

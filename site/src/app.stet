@@ -1,10 +1,13 @@
+import icons { Icon }
 import widgets/toasts
 import ./commentary { describe_game, describe_sketch, explain_refusal }
 import ./controls { Controls, press_key }
+import ./help { Help, Primer }
 import ./hints { Hints }
 import ./net { Net }
 import ./rack { Record, SketchTiles }
 import ./result { Result }
+import ./rules/labels { Labels }
 import ./score { Scoreline }
 import ./session
 import ./stage { Stage }
@@ -19,10 +22,15 @@ live commentary = match session.refused {
 }
 
 view Page() {
+  var shows_help = false
+
   <div class="app" on.keydown={press_key(event)}>
     <header class="masthead">
       <h1>"The Spelling Die"</h1>
       <Week/>
+      <button class="ghost icon" aria-label="How to play" on.click={@shows_help = true}>
+        <Icon name={icons.circle_help}/>
+      </button>
     </header>
     <main>
       <section class="felt dark" aria-label="The table">
@@ -37,10 +45,11 @@ view Page() {
       <aside>
         if session.is_out { <Result/> }
         <Net/>
-        <WordList/>
+        if session.game.labels == Labels.blank() { <Primer/> } else { <WordList/> }
         if not session.is_out { <Hints/> }
       </aside>
     </main>
+    if @shows_help { <Help on.close={@shows_help = false}/> }
     <toasts.ToastList/>
   </div>
 }

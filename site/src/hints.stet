@@ -6,7 +6,9 @@ import ./session
 const offers = ["Show a route", "Show initials", "Show the words"]
 
 // Each word's first letter, and a dot for each of its others.
-fn initials(words: [Text]) -> Text { words.map(word => word[..1] + "·".repeat(word.size - 1)).join(" ") }
+fn initials(words: [Text]) -> Text {
+  words.map(word => word[..1] + "·".repeat(word.size - 1)).join(" ")
+}
 
 pub view Hints() {
   live taken = progress.entry(session.puzzle_id).hints

@@ -1,5 +1,4 @@
 // The words that the die can spell, and a way to look up any other.
-import ./rules/labels { Labels }
 import ./rules/lexicon { built_in }
 import ./rules/vocabulary { words_on, words_under_way }
 import ./session
@@ -35,10 +34,6 @@ pub view WordList() {
     <div class="scroller" tabindex="0" role="group" aria-label="Words">
       if not @query.is_empty() {
         <Matches query={@query}/>
-      } else if @labels == Labels.blank() {
-        <p class="muted">
-          "The words that your die can spell will show here. Words have three to six letters."
-        </p>
       } else {
         if not @under_way.is_empty() {
           <p class="muted">"You could be spelling:"</p>

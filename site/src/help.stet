@@ -1,0 +1,67 @@
+// The rules, in brief for a newcomer and in full on request.
+import widgets/dialog
+import ./rules/journal { near_par }
+import ./session
+
+pub view Primer() {
+  <section class="panel primer">
+    <h2>"How it goes"</h2>
+    <ol>
+      <li>"Write six letters on the die."</li>
+      <li>"Roll it to the exit, by arrow keys or by dragging."</li>
+      <li>"The letters that land on top must spell words, one after another."</li>
+    </ol>
+    <p class="muted">
+      "It helps to pencil a route first, and then fit words to the faces that come up."
+    </p>
+    if session.puzzle_id != :warm_up {
+      <button on.click={session.open(:warm_up)}>"New here? Try the warm-up"</button>
+    }
+  </section>
+}
+
+pub view Help(on.close) {
+  <dialog.Dialog class="help" aria-label="How to play" on.close={on.close()}>
+    <h2>"How to play"</h2>
+    <p>
+      "Write six letters on the die, and roll it to the exit. Each roll records the letter that lands on top. You’re out when you reach the exit with whole words, such as STAR TEA."
+    </p>
+    <dl>
+      <dt>"Spelling"</dt>
+      <dd>
+        "A roll is refused if the record couldn’t be read as words and then the beginning of another. Words have three to six letters, and come from a built-in list."
+      </dd>
+      <dt>"The die"</dt>
+      <dd>
+        "Opposite faces, which share a color, never follow each other. You may use a letter twice. Changing a letter restarts the route."
+      </dd>
+      <dt>"Spinners"</dt>
+      <dd>
+        "A purple corner gives the die a quarter turn, the way that its arrows point. The top letter stays, but the sides change places."
+      </dd>
+      <dt>"The pencil"</dt>
+      <dd>
+        "Sketch any route to see which faces would come up, and type words straight onto its tiles."
+      </dd>
+      <dt>"Stars"</dt>
+      <dd>
+        "Getting out earns one, within {near_par} rolls of par two, and in par three. Par is the shortest way to the exit, and can always be spelled."
+      </dd>
+      <dt>"Moving"</dt>
+      <dd>
+        "Drag the die, click a square in line with it, or use the arrow keys. Backspace undoes a move."
+      </dd>
+    </dl>
+    <footer>
+      <button
+        on.click={
+          session.open(:warm_up)
+          on.close()
+        }
+      >
+        "Try the warm-up"
+      </button>
+      <button class="primary" on.click={on.close()}>"Got it"</button>
+    </footer>
+  </dialog.Dialog>
+}
