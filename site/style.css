@@ -27,7 +27,8 @@ h1, h2, h3, p { margin: 0 }
   padding: 12px 20px 20px;
 }
 
-.masthead { display: flex; align-items: center; gap: 8px 20px }
+.masthead { display: flex; align-items: center; gap: 4px }
+.masthead > button[aria-pressed] { color: var(--muted-foreground); background: none }
 .masthead h1 { font-size: 1.6rem; white-space: nowrap }
 
 main {

@@ -10,6 +10,7 @@ import ./result { Result }
 import ./rules/labels { Labels }
 import ./score { Scoreline }
 import ./session
+import ./sound { SoundSwitch }
 import ./stage { Stage }
 import ./week { Week }
 import ./word_list { WordList }
@@ -28,6 +29,7 @@ view Page() {
     <header class="masthead">
       <h1>"The Spelling Die"</h1>
       <Week/>
+      <SoundSwitch/>
       <button class="ghost icon" aria-label="How to play" on.click={@shows_help = true}>
         <Icon name={icons.circle_help}/>
       </button>

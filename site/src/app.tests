@@ -73,3 +73,11 @@ test "Backspace after an arrow undoes the roll, even if a face had the focus" {
   tab.press("backspace")
   expect record_of(tab) == ["U"] and die_of(tab) == par_die
 }
+
+test "the sound stays off once it's turned off" {
+  tab = open_tab("/")
+  expect tab.attribute("Sound", "aria-pressed") == "true"
+  tab.click("Sound")
+  tab.reload()
+  expect tab.attribute("Sound", "aria-pressed") == "false"
+}

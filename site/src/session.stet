@@ -10,6 +10,7 @@ import ./rules/lexicon { built_in }
 import ./rules/maze { Square }
 import ./rules/route { Route }
 import ./rules/setter { Puzzle }
+import ./sound
 
 // `streak` counts refusals in a row, so that the same one twice can be told apart.
 pub data Refused { direction: Direction, reason: Refusal, streak: Int }
@@ -96,6 +97,13 @@ fn step(direction: Direction) {
   }
 
   save()
+  sound_move()
+}
+
+fn sound_move() {
+  if @refused is not none { return sound.refusal() }
+  if not @is_sketching { sound.landing(@game.route.end().pose.top) }
+  if @is_out { sound.fanfare() }
 }
 
 pub fn undo() { rewind(max(0, @active_route.steps.size - 1)) }

@@ -3,6 +3,7 @@ import browser
 import math { pi }
 import ./picture/brush { Brush }
 import ./picture/camera { Camera }
+import ./picture/confetti { confetti_seconds, paint_confetti }
 import ./picture/cube { paint_die, paint_ghost }
 import ./picture/marks { paint_choices, paint_pencil_line, paint_tiles, paint_track }
 import ./picture/motion { Motion }
@@ -17,20 +18,25 @@ var motion = Motion.resting(session.active_route)
 
 live camera = Camera.framing(session.active_route.board.maze)
 
+live is_celebrating = session.is_out and session.refused is none
+
 task animate {
   restart on session.active_route, session.game.labels, session.refused, session.is_sketching
 
   await next_draw()
   pen = document.element("canvas#board").get_context("2d") else return
-  is_calm = Window.matches_media("(prefers-reduced-motion: reduce)")
-  if is_calm { @motion = Motion.resting(session.active_route) }
-  var elapsed = if is_calm { wobble_seconds } else { 0.0 }
-  var last_frame = await Window.next_frame(), seconds = 0.016
+  brush = Brush { pen, camera: @camera }
+  if Window.matches_media("(prefers-reduced-motion: reduce)") {
+    @motion = Motion.resting(session.active_route)
+    return paint(brush, 0.0)
+  }
+
+  var last_frame = await Window.next_frame(), seconds = 0.016, rested = 0.0
   loop {
     @motion.advance(session.active_route, seconds)
-    elapsed += seconds
-    paint(Brush { pen, camera: @camera }, elapsed)
-    if elapsed >= wobble_seconds and @motion.is_resting(session.active_route) { return }
+    if @motion.is_resting(session.active_route) { rested += seconds }
+    paint(brush, rested)
+    if rested >= if @is_celebrating { confetti_seconds } else { wobble_seconds } { return }
     now = await Window.next_frame()
 
     // A hidden tab gets no frames, so a long gap counts as a short one.
@@ -39,36 +45,34 @@ task animate {
   }
 }
 
-// `elapsed` is the seconds since the player last did something.
-fn paint(brush: Brush, elapsed: F64) {
-  (game, sketch, board) = (session.game, session.sketch, session.game.route.board)
+// `rested` is how many seconds ago the drawn die caught up with the game.
+fn paint(brush: Brush, rested: F64) {
+  (game, sketch) = (session.game, session.sketch)
   landed = @motion.landed(session.active_route)
-  solid = wobbled(@motion.solid(), elapsed)
+  solid = wobbled(@motion.solid(), rested)
   brush.pen.reset_transform()
   brush.pen.clear_rect(0, 0, @camera.size.x, @camera.size.y)
-  paint_floor(brush, board)
-  paint_walls(brush, board.maze)
-  if session.is_sketching and not sketch.steps.is_empty() {
-    paint_pencil_line(brush, sketch, landed)
-    paint_tiles(brush, sketch, game.labels, landed)
-    paint_ghost(brush, solid, game.labels)
-    return
-  }
-
+  paint_floor(brush, game.route.board)
+  paint_walls(brush, game.route.board.maze)
   if not session.is_sketching {
     paint_pencil_line(brush, sketch, sketch.steps.size)
     paint_track(brush, game, landed)
     if @motion.is_resting(game.route) { paint_choices(brush, game) }
+    paint_die(brush, solid, game.labels)
+    if @is_celebrating { paint_confetti(brush, game, rested) }
+  } else if sketch.steps.is_empty() {
+    paint_die(brush, solid, game.labels)
+  } else {
+    paint_pencil_line(brush, sketch, landed)
+    paint_tiles(brush, sketch, game.labels, landed)
+    paint_ghost(brush, solid, game.labels)
   }
-
-  paint_die(brush, solid, game.labels)
 }
 
 // After a refused roll, the die leans that way and falls back.
-fn wobbled(solid: Solid, elapsed: F64) -> Solid {
+fn wobbled(solid: Solid, rested: F64) -> Solid {
   refused = session.refused else return solid
-  if elapsed >= wobble_seconds or not @motion.is_resting(session.active_route) { return solid }
-  solid.tipped(refused.direction, 0.12 * (pi * elapsed / wobble_seconds).sin())
+  solid.tipped(refused.direction, 0.12 * (pi * min(1.0, rested / wobble_seconds)).sin())
 }
 
 pub view Stage() {

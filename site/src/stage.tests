@@ -104,3 +104,21 @@ test "a finger draws in pencil until the touch is canceled" {
   wait(1s)
   expect tab.count(css(".rack input")) == 2 and mark_color(tab, 3, 1) == face_color(:five)
 }
+
+test "with reduced motion, the die is in its place at once" {
+  tab = open_with_die(par_die)
+  tab.set_reduced_motion(true)
+  steer(tab, "DD")
+  wait(40ms)
+  expect top_color(tab, 3, 2) == face_color(:six)
+}
+
+test "the confetti clears away" {
+  tab = open_with_die(par_die)
+  steer(tab, "DDLLDLD")
+  wait(5s)
+  expect top_color(tab, 0, 4) == face_color(:two)
+  expect [at(0, 0), at(2, 0), at(4, 0), at(4, 2), at(2, 4), at(4, 4)].all(
+    it => color_of(tab, center_of(it)) == "#fbf3e0"
+  )
+}
