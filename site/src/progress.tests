@@ -100,3 +100,19 @@ test "the game still plays when nothing can be saved" {
   steer(tab, par_route)
   expect record_of(tab) == ["UGLY", "POP"]
 }
+
+test "a very long game is restored, and goes on" {
+  // Rolling down and back up again spells MAMA for as long as anyone likes.
+  tab = open_tab("/")
+  route = List.filled(200, `"south","north"`).join(",")
+  draft = "\{\"labels\":\"ABCDMF\",\"route\":[{route}]}"
+  tab.store(:local, "spelling-die", "\{\"entries\":\{\"2027-03-01\":\{\"draft\":{draft}}}}")
+  tab.reload()
+  steer(tab, "DU")
+  wait(1s)
+  expect figures(tab) == ["Rolls 402", "Par 7"]
+  tab.type("Face 2, front", "x")
+  tab.click("Pencil")
+  steer(tab, "DU")
+  expect tab.count(css(".rack input")) == 404
+}

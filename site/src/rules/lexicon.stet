@@ -11,12 +11,15 @@ pub const built_in = Frozen.of(Lexicon(everyday_words + split(other_text)))
 
 fn split(text: Str) -> List<Text> { text.words().list().map(word => Text(word)) }
 
-pub type Lexicon { pub readonly words: List<Text> }
+pub type Lexicon { pub readonly words: List<Text>, pub readonly longest: Size }
+  claim every word in @words { word.size <= @longest }
   claim every later in 0..@words.size {
     every earlier in 0..later { @words[earlier].bytes <= @words[later].bytes }
   }
 
-pub fn Lexicon.new(words: [Text]) -> Lexicon { Lexicon { words: words.sorted() } }
+pub fn Lexicon.new(words: [Text]) -> Lexicon {
+  Lexicon { words: words.sorted(), longest: words.map(word => word.size).max() else 0 }
+}
 
 // The position of the first word that doesn't come before `letters` in the alphabet.
 fn Lexicon.position_of(self, letters: [u8]) -> Int {

@@ -33,7 +33,7 @@ fn word_ends(lexicon: Lexicon, record: [u8]) -> List<Bool> {
 }
 
 fn ends_in_word(lexicon: Lexicon, record: [u8], ends: [Bool]) -> Bool {
-  for cut in 0..record.size {
+  for cut in max(0, record.size - lexicon.longest)..record.size {
     if ends[cut] and lexicon.has(record[cut..]) { return true }
   }
 
