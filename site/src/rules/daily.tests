@@ -26,7 +26,7 @@ fn expect_fair(puzzle: Puzzle, recipe: Recipe) {
   expect puzzle.answer.record == puzzle.words.join("")
   expect puzzle.words.all(word => everyday_words.has(word))
   expect board.maze.distances(board.start).size == recipe.columns * recipe.rows
-  expect board.spinners.size >= recipe.spinners
+  expect board.spinners.size >= recipe.spinners and board.maze.walls.size >= recipe.walls
   expect not board.spinners.has(board.start) and not board.spinners.has(board.exit)
 }
 

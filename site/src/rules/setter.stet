@@ -9,8 +9,8 @@ import ./lexicon { built_in }
 import ./maze { Edge, Maze, Square }
 import ./phrase { Phrase, try_phrase }
 
-// `spinners` counts those on the setter's route, and `decoys` those elsewhere.
-pub data Recipe { columns: Int, rows: Int, par: Int, spinners: Int, decoys: Int }
+// `walls` is the least number of inner walls. `spinners` counts those on the setter's route, and `decoys` is the most that are put elsewhere.
+pub data Recipe { columns: Int, rows: Int, par: Int, walls: Int, spinners: Int, decoys: Int }
 
 // A puzzle carries a finished game, so there can't be one without a solution.
 pub type Puzzle { pub readonly answer: Game, pub readonly words: List<Text> }
@@ -108,7 +108,7 @@ fn try_maze(edit rng: Rng, recipe: Recipe, trail: Trail) -> Maze? {
   }
 
   block_shortcuts(edit rng, edit maze, trail)
-  while maze.walls.size < recipe.columns * recipe.rows / 3 {
+  while maze.walls.size < recipe.walls {
     square = try rng.choice(maze.squares())
     build_wall(edit maze, trail, square, try rng.choice(Direction.all))
   }
