@@ -29,7 +29,8 @@ h1, h2, h3, p { margin: 0 }
 
 .masthead { display: flex; align-items: center; gap: 4px }
 .masthead > button[aria-pressed] { color: var(--muted-foreground); background: none }
-.masthead h1 { font-size: 1.6rem; white-space: nowrap }
+.masthead h1 { display: flex; align-items: center; gap: 10px; font-size: 1.6rem; white-space: nowrap }
+.masthead img { width: 1.35em; height: 1.35em }
 
 main {
   display: grid;
@@ -128,7 +129,7 @@ aside { display: flex; flex-direction: column; gap: 12px; overflow-y: auto }
 }
 
 input.tile { display: block; place-items: normal; caret-color: transparent; cursor: pointer }
-input.tile::placeholder { color: rgb(35 32 46 / 0.5); font-size: 0.7em; font-weight: 400 }
+input.tile::placeholder { color: rgb(35 32 46 / 0.62); font-size: 0.75em; font-weight: 400 }
 input.tile::selection { background: transparent }
 input.tile:focus { outline: 3px solid var(--foreground); outline-offset: 1px }
 
@@ -208,9 +209,24 @@ input.tile:focus { outline: 3px solid var(--foreground); outline-offset: 1px }
 .words li { margin: 0; padding: 1px 6px; border-radius: 6px; background: var(--paper); font-size: 0.78rem; letter-spacing: 0.04em }
 .under-way li { color: var(--ink); background: #b5efd3; font-weight: 600 }
 
+/* With room for two lines, a long sentence doesn't resize the board in the middle of a drag. */
+@media (max-width: 1100px) {
+  .commentary { min-height: 3em }
+}
+
+/* A short window */
+
+@media (max-height: 780px) and (min-width: 901px) {
+  .panel { gap: 6px; padding-block: 8px }
+  .net { --tile: 48px }
+  .net .tile { font-size: 22px }
+  .net small { bottom: 3px }
+  .primer ol { font-size: 0.85rem }
+}
+
 /* A phone */
 
-@media (max-width: 860px) {
+@media (max-width: 900px) {
   .app { height: auto; padding: 8px 8px 20px }
   .masthead { flex-wrap: wrap; gap: 4px }
   .masthead h1 { margin: 0 auto 0 6px; font-size: 1.25rem }
@@ -227,5 +243,5 @@ input.tile:focus { outline: 3px solid var(--foreground); outline-offset: 1px }
   .stage canvas { position: static; display: block; max-height: 60dvh }
   .rack { --tile: 30px; gap: 3px }
   .group { gap: 3px }
-  .commentary { min-height: 3em; font-size: 0.9rem }
+  .commentary { font-size: 0.9rem }
 }

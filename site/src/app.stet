@@ -22,12 +22,14 @@ live commentary = match session.refused {
   none => describe_game(session.game)
 }
 
+live is_untouched = session.game.labels == Labels.blank() and session.sketch.steps.is_empty()
+
 view Page() {
   var shows_help = false
 
   <div class="app" on.keydown={press_key(event)}>
     <header class="masthead">
-      <h1>"The Spelling Die"</h1>
+      <h1><img src="/die.svg" alt=""/>"The Spelling Die"</h1>
       <Week/>
       <SoundSwitch/>
       <button class="ghost icon" aria-label="How to play" on.click={@shows_help = true}>
@@ -47,7 +49,7 @@ view Page() {
       <aside>
         if session.is_out { <Result/> }
         <Net/>
-        if session.game.labels == Labels.blank() { <Primer/> } else { <WordList/> }
+        if @is_untouched { <Primer/> } else { <WordList/> }
         if not session.is_out { <Hints/> }
       </aside>
     </main>

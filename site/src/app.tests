@@ -81,3 +81,14 @@ test "the sound stays off once it's turned off" {
   tab.reload()
   expect tab.attribute("Sound", "aria-pressed") == "false"
 }
+
+test "the page fits a phone, and a laptop's short window" {
+  tab = open_tab("/")
+  tab.resize(1366, 660)
+  hints = tab.bounding_box(css(".hints"))
+  expect hints.y + hints.height <= 660.0
+  tab.resize(340, 700)
+  tab.click("Sunday, Feb 28, 2027")
+  tab.click("Show a route")
+  expect not tab.overflows_horizontally(css("html"))
+}

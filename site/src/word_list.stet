@@ -34,6 +34,8 @@ pub view WordList() {
     <div class="scroller" tabindex="0" role="group" aria-label="Words">
       if not @query.is_empty() {
         <Matches query={@query}/>
+      } else if @spellable.is_empty() {
+        <p class="muted">"The words that your die can spell will show here. It has none so far."</p>
       } else {
         if not @under_way.is_empty() {
           <p class="muted">"You could be spelling:"</p>

@@ -6,6 +6,7 @@ with test_tabs
 test "the list follows the die, even a half-lettered one" {
   tab = open_tab("/")
   tab.type("Face 1, top", "d")
+  expect tab.is_visible("The words that your die can spell will show here. It has none so far.")
   tab.type("Face 2, front", "o")
   tab.type("Face 3, right", "g")
   expect tab.texts(css(".spellable li")) == ["DOG", "GOD", "DODO"]
