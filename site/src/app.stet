@@ -1,6 +1,6 @@
 import icons { Icon }
 import widgets/toasts
-import ./commentary { describe_game, describe_sketch, explain_refusal }
+import ./commentary { describe_game, describe_sketch, describe_surroundings, explain_refusal }
 import ./controls { Controls, press_key }
 import ./help { Help, Primer }
 import ./hints { Hints }
@@ -40,6 +40,9 @@ view Page() {
       <section class="felt dark" aria-label="The table">
         <Scoreline/>
         <div class="stage"><Stage/></div>
+        <p id="surroundings" class="sr-only" aria-live="polite">
+          {describe_surroundings(session.active_route)}
+        </p>
         if session.is_sketching { <SketchTiles/> } else { <Record/> }
         <p class="commentary" class.refused={session.refused is not none} role="status">
           {@commentary}

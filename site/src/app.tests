@@ -92,3 +92,29 @@ test "the page fits a phone, and a laptop's short window" {
   tab.click("Show a route")
   expect not tab.overflows_horizontally(css("html"))
 }
+
+test "Backspace works back through the faces" {
+  tab = open_tab("/")
+  tab.click("Face 1, top")
+  for key in ["a", "b", "c", "backspace", "backspace", "backspace", "x"] { tab.press(key) }
+  expect die_of(tab) == "A..X.."
+}
+
+test "a word that the die can't finish is pointed out" {
+  tab = open_with_die("XPLOUG")
+  steer(tab, "DD")
+  expect commentary_of(tab) == "UG… begins a word, but not one that this die can finish."
+}
+
+test "a screen reader is told where the die is" {
+  tab = open_tab("/")
+  steer(tab, "DDLLDL")
+  expect tab.texts(css("#surroundings")) == [
+    "The die is at column 1, row 4, on a clockwise spinner. Open ways: right, down. The exit is at column 1, row 5.",
+  ]
+}
+
+test "clicking and typing at random breaks nothing" {
+  set_time_limit(120s)
+  open_with_die(each(par_die, "AETSRN")).run_random_steps(80)
+}

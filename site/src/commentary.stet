@@ -1,9 +1,12 @@
 // The sentence under the board, which says what's happening or what to try.
+import ./rules/compass { Direction }
 import ./rules/forecast { Forecast }
 import ./rules/game { Game, Refusal }
 import ./rules/labels { Labels, letter_text }
+import ./rules/maze { Square }
 import ./rules/reading { reading_of }
 import ./rules/route { Route }
+import ./rules/vocabulary { words_under_way }
 
 pub fn explain_refusal(game: Game, refusal: Refusal) -> Text {
   match refusal {
@@ -33,11 +36,12 @@ pub fn describe_game(game: Game) -> Text {
     return "Now roll to the exit. The letters that land on top have to spell words."
   }
 
-  if rest.is_empty() {
-    "All whole words so far. Roll on."
-  } else {
-    "{rest}… could still become a word."
+  if rest.is_empty() { return "All whole words so far. Roll on." }
+  if words_under_way(game).is_empty() {
+    return "{rest}… begins a word, but not one that this die can finish."
   }
+
+  "{rest}… could still become a word."
 }
 
 pub fn describe_sketch(sketch: Route, labels: Labels, forecast: Forecast) -> Text {
@@ -53,6 +57,10 @@ pub fn describe_sketch(sketch: Route, labels: Labels, forecast: Forecast) -> Tex
   }
 
   if not sketch.is_at_exit() {
+    if labels.is_complete() {
+      return "This is only a sketch. Pencil on to the exit, or switch to Roll."
+    }
+
     return "Pencil on to the exit. Each tile is the face that would land on top."
   }
 
@@ -72,3 +80,13 @@ pub fn describe_sketch(sketch: Route, labels: Labels, forecast: Forecast) -> Tex
 }
 
 fn unfinished_word(game: Game) -> Text { reading_of(game.lexicon, game.record).rest }
+
+// The picture in words, for someone who can't see it.
+pub fn describe_surroundings(route: Route) -> Text {
+  (board, here) = (route.board, route.end().square)
+  ways = Direction.all.filter(it => board.maze.is_open(here, it)).map(it => Text(it.word))
+  spinner = if board.spinners.get(here) is some(spin) { ", on a {spin.name} spinner" } else { "" }
+  "The die is at {address(here)}{spinner}. Open ways: {ways.join(", ")}. The exit is at {address(board.exit)}."
+}
+
+fn address(square: Square) -> Text { "column {square.column + 1}, row {square.row + 1}" }

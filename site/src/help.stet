@@ -14,7 +14,11 @@ pub view Primer() {
     <p class="muted">
       "It helps to pencil a route first, and then fit words to the faces that come up."
     </p>
-    if session.puzzle_id != :warm_up {
+    if session.puzzle_id == :warm_up {
+      <p class="muted">
+        "On this board, one way out brings up six different faces. Find it, and any six-letter word in the list will do."
+      </p>
+    } else {
       <button on.click={session.open(:warm_up)}>"New here? Try the warm-up"</button>
     }
   </section>

@@ -5,8 +5,9 @@ import ./rules/die { Face }
 import ./rules/labels { letter_from, letter_text, retyped }
 import ./session
 
-// `on.advance` asks for the focus to move on, once a letter has been typed.
-pub view LetterField(face: Face, on.advance, ...input) {
+// `on.advance` asks for the focus to move on, once a letter has been typed. `on.retreat` asks for
+// it to go back, at a Backspace on a blank.
+pub view LetterField(face: Face, on.advance, on.retreat, ...input) {
   fn write(typed: Str) {
     labels = session.game.labels
     session.relabel(labels.with_letter(face, retyped(labels.on(face), typed)))
@@ -22,6 +23,12 @@ pub view LetterField(face: Face, on.advance, ...input) {
     spellcheck="false"
     value={letter_text(session.game.labels.on(face))}
     on.input={write(value)}
+    on.keydown={
+      if event.key == "Backspace" and session.game.labels.on(face) is none {
+        event.prevent_default()
+        on.retreat()
+      }
+    }
     on.focus={select_text(event.handle)}
     ...
   />

@@ -45,6 +45,9 @@ pub view Net() {
             face={side.face}
             aria-label="Face {side.face.number}, {side.name}"
             on.advance={focus_after(side)}
+            on.retreat={
+              if Side.all.get(Int(side) - 1) is some(before) { Window.focus("face-{before.name}") }
+            }
           />
           <small aria-hidden="true">{side.name}</small>
         </div>

@@ -60,6 +60,7 @@ pub view SketchTiles() {
           face={face}
           aria-label="Roll {roll + 1}, face {face.number}"
           on.advance={focus_after(roll)}
+          on.retreat={if roll > 0 { Window.focus("sketch-{roll - 1}") }}
           on.keydown.enter={session.follow_sketch()}
         />
       </span>

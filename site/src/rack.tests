@@ -81,3 +81,17 @@ test "the die stops following the sketch when the player steps in" {
   wait(3s)
   expect record_of(tab) == ["UG"]
 }
+
+test "the advice follows a sketch from blank to ready" {
+  tab = open_tab("/")
+  steer(tab, "RDDDLLLL")
+  expect commentary_of(tab)
+    == "Pencil on to the exit. Each tile is the face that would land on top."
+  tab.click("Restart")
+  steer(tab, par_route)
+  expect commentary_of(tab).starts_with("Now type on the tiles")
+  type_on_sketch(tab, "uglyded")
+  expect commentary_of(tab) == "That reaches the exit, but DED isn’t a whole word."
+  tab.click("Undo")
+  expect commentary_of(tab) == "This is only a sketch. Pencil on to the exit, or switch to Roll."
+}

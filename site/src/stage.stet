@@ -83,6 +83,7 @@ pub view Stage() {
     tabindex="0"
     role="img"
     aria-label="The board"
+    aria-describedby="surroundings"
     on.pointerdown={pointer.press(event, @camera)}
     on.pointermove={pointer.follow(event, @camera)}
     on.pointerup={pointer.release()}

@@ -9,7 +9,8 @@ import ./lexicon { built_in }
 import ./maze { Edge, Maze, Square }
 import ./phrase { Phrase, try_phrase }
 
-// `walls` is the least number of inner walls. `spinners` counts those on the setter's route, and `decoys` is the most that are put elsewhere.
+// `walls` is the least number of inner walls. `spinners` counts those on the setter's route, and
+// `decoys` is the most that are put elsewhere.
 pub data Recipe { columns: Int, rows: Int, par: Int, walls: Int, spinners: Int, decoys: Int }
 
 // A puzzle carries a finished game, so there can't be one without a solution.
