@@ -18,6 +18,8 @@ pub type Lexicon { pub readonly words: List<Text>, pub readonly longest: Size }
   }
 
 pub fn Lexicon.new(words: [Text]) -> Lexicon {
+  claim is_permutation(result.words, words)
+
   Lexicon { words: words.sorted(), longest: words.map(word => word.size).max() else 0 }
 }
 

@@ -16,6 +16,26 @@ pub spec fn can_be_read(lexicon: Lexicon, record: [u8]) -> Bool {
   }
 }
 
+// Nobody is stopped partway through words that they could have finished: if a record divides, it
+// could be read after each of its letters.
+pub proof fn whole_words_are_never_refused(lexicon: Lexicon, record: [u8], rolls: Int) {
+  require divides(lexicon, record) and 0 <= rolls <= record.size
+  claim can_be_read(lexicon, record[..rolls])
+
+  // These rolls end either among the earlier words, or inside the last one.
+  prove every cut in 0..record.size {
+    if divides(lexicon, record[..cut]) and lexicon.has(record[cut..]) {
+      can_be_read(lexicon, record[..rolls])
+    }
+  } by {
+    if rolls <= cut {
+      whole_words_are_never_refused(lexicon, record[..cut], rolls)
+    } else {
+      prove lexicon.has_beginning(record[..rolls][cut..])
+    }
+  }
+}
+
 // For each length from none to the whole record, whether that much of it divides into words.
 fn word_ends(lexicon: Lexicon, record: [u8]) -> List<Bool> {
   claim result.size == record.size + 1

@@ -16,6 +16,14 @@ pub fn first_place(board: Board) -> Place { Place { square: board.start, pose: P
 pub fn next_place(board: Board, from: Place, direction: Direction) -> Place? {
   claim (result is not none) == board.maze.is_open(from.square, direction)
   claim if result is some(to) {
+    tipped = from.pose.rolled(direction)
+    to.square == from.square.toward(direction) and match board.spinners.get(to.square) {
+      some(spin) => to.pose == tipped.spun(spin)
+      none => to.pose == tipped
+    }
+  }
+
+  claim if result is some(to) {
     board.maze.has(to.square) and to.pose.top.touches(from.pose.top)
   }
 
