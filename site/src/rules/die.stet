@@ -52,6 +52,8 @@ pub fn Pose.heading_of(self, face: Face) -> Axis {
 }
 
 fn alignment(a: Face, b: Face) -> Int {
+  claim result == a.normal.x * b.normal.x + a.normal.y * b.normal.y + a.normal.z * b.normal.z
+
   if a == b { 1 } else if a == b.opposite() { -1 } else { 0 }
 }
 

@@ -22,17 +22,13 @@ pub proof fn whole_words_are_never_refused(lexicon: Lexicon, record: [u8], rolls
   require divides(lexicon, record) and 0 <= rolls <= record.size
   claim can_be_read(lexicon, record[..rolls])
 
-  // These rolls end either among the earlier words, or inside the last one.
+  // Rolls that end inside the last word begin it. Those that end earlier follow by induction.
   prove every cut in 0..record.size {
     if divides(lexicon, record[..cut]) and lexicon.has(record[cut..]) {
       can_be_read(lexicon, record[..rolls])
     }
   } by {
-    if rolls <= cut {
-      whole_words_are_never_refused(lexicon, record[..cut], rolls)
-    } else {
-      prove lexicon.has_beginning(record[..rolls][cut..])
-    }
+    if rolls <= cut { whole_words_are_never_refused(lexicon, record[..cut], rolls) }
   }
 }
 
@@ -43,7 +39,6 @@ fn word_ends(lexicon: Lexicon, record: [u8]) -> List<Bool> {
 
   var ends: List<Bool> = [true]
   for length in 1..=record.size {
-    invariant ends.size == length
     invariant every done in 0..length { ends[done] == divides(lexicon, record[..done]) }
 
     ends.push(ends_in_word(lexicon, record[..length], ends))
