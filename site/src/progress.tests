@@ -116,3 +116,10 @@ test "a very long game is restored, and goes on" {
   steer(tab, "DU")
   expect tab.count(css(".rack input")) == 404
 }
+
+test "a day's stars go by its own par, whichever puzzle is open" {
+  tab = open_with_die("AETSRN")
+  steer(tab, "LRDDLDLLDUD")
+  tab.click("Sunday, Feb 28, 2027")
+  expect tab.count(css(".week .earned")) == 2 and stars(tab, ".scoreline") == "0 of 3 stars"
+}

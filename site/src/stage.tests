@@ -122,3 +122,34 @@ test "the confetti clears away" {
     it => color_of(tab, center_of(it)) == "#fbf3e0"
   )
 }
+
+test "a clockwise spinner's arrows point clockwise" {
+  tab = open_with_die(par_die)
+  wait(1s)
+
+  // One arrowhead spreads just short of three o'clock. Drawn the other way, it would be at nine.
+  center = center_of(at(0, 1))
+  expect color_of(tab, center.plus(Vector { x: 0.25, y: 0.01 })) == "#6f4bc4"
+  expect color_of(tab, center.plus(Vector { x: -0.25, y: 0.01 })) == "#e3d7fa"
+}
+
+// Whether there's ink to the left of a point, and to its right, within `reach` squares.
+fn ink_beside(tab: BrowserTab, point: Vector, reach: F64) -> (Bool, Bool) {
+  inked = List.filled_by(21, i => {
+    (x, y) = on_screen(tab, point.plus(Vector { x: reach * F64(i - 10) / 10.0 }))
+    tab.color_at(css("#board"), x, y).r < 110
+  })
+
+  (inked[..10].has(true), inked[12..].has(true))
+}
+
+// Above its foot, an L has ink only on its left, whatever the font.
+test "letters are drawn the right way round, on the die and on its choices" {
+  tab = open_with_die("LPLOUG")
+  wait(1s)
+  expect ink_beside(tab, center_of(at(3, 0)).plus(Vector { y: 0.07, z: die_size }), 0.2)
+    == (true, false)
+  steer(tab, "DD")
+  wait(1s)
+  expect ink_beside(tab, center_of(at(2, 2)).plus(Vector { y: 0.03 }), 0.12) == (true, false)
+}
