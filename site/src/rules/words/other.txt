@@ -12,24 +12,24 @@ AIRY AISLES AJAR AKIN ALACK ALARMS ALAS ALB ALBEIT ALBS ALBUMS ALCOVE ALDER ALDE
 ALES ALGAE ALGAL ALIAS ALIBI ALIBIS ALIENS ALIGHT ALIGNS ALIT ALLAY ALLAYS ALLEGE ALLEYS ALLIED
 ALLIES ALLOT ALLOTS ALLOWS ALLOY ALLOYS ALLUDE ALLURE ALMOND ALMS ALOE ALOES ALOHA ALOHAS ALOOF ALP
 ALPACA ALPHA ALPHAS ALPINE ALPS ALTARS ALTERS ALTO ALTOS ALUM ALUMS ALWAYS AMAIN AMASS AMAZED AMAZES
-AMBERS AMBLE AMBLED AMBLES AMEN AMENDS AMENS AMID AMIDST AMIGO AMIGOS AMINO AMINOS AMISS AMITY
-AMOEBA AMOK AMORAL AMOUNT AMP AMPERE AMPLY AMPS AMULET AMUSED AMUSES ANALOG ANCHOR ANEMIA ANEW
-ANGELS ANGERS ANGLED ANGLER ANGLES ANIL ANION ANIONS ANISE ANKLES ANNAL ANNEX ANNOYS ANNUAL ANNUL
-ANNULS ANODE ANODES ANOINT ANON ANTE ANTES ANTI ANTIC ANTICS ANTS ANTSY ANVIL ANVILS ANYHOW ANYONE
-ANYWAY AORTA AORTAS APACE APATHY APED APES APEX APHID APHIDS APIECE APING APISH APP APPEAL APPEAR
-APPEND APPLES APPS APRONS APSE APSES APT APTLY AQUA ARBOR ARBORS ARCADE ARCANE ARCED ARCHED ARCHER
-ARCHES ARCING ARCS ARCTIC ARDENT ARDOR ARDORS AREAL AREAS ARENAS ARGENT ARGON ARGONS ARGUED ARGUES
-ARIA ARIAS ARIL ARILS ARISEN ARISES ARK ARKS ARMADA ARMED ARMFUL ARMIES ARMING ARMOR ARMORS ARMOUR
-ARMS AROMAS AROUND AROUSE ARRANT ARRAYS ARREST ARRIVE ARROWS ARSON ARSONS ARTERY ARTFUL ARTS ARTSY
-ARTY ASCEND ASCENT ASCOT ASCOTS ASHEN ASHES ASHORE ASHRAM ASHY ASKED ASKER ASKEW ASKING ASKS ASLEEP
-ASP ASPECT ASPEN ASPENS ASPIC ASPICS ASPIRE ASPS ASSAIL ASSAY ASSAYS ASSENT ASSERT ASSESS ASSETS
-ASSIGN ASSIST ASSORT ASSUME ASSURE ASTER ASTERN ASTERS ASTHMA ASTRAL ASTRAY ASTUTE ASYLUM ATILT
-ATOMIC ATOMS ATONE ATONED ATONES ATOP ATTACH ATTACK ATTAIN ATTEND ATTEST ATTICS ATTIRE ATTUNE AUBURN
-AUDIO AUDIOS AUDIT AUDITS AUGER AUGERS AUGHT AUGHTS AUGUR AUGURS AUGUST AUK AUKS AUNTIE AUNTS AUNTY
-AURAL AURAS AURORA AUTHOR AUTISM AUTOS AVAIL AVAILS AVAST AVATAR AVENGE AVENUE AVER AVERS AVERSE
-AVERTS AVIAN AVIARY AVID AVOIDS AVOW AVOWED AVOWS AWAITS AWAKEN AWAKES AWARDS AWASH AWE AWED AWES
-AWHILE AWING AWL AWLS AWN AWNED AWNING AWNS AWOKE AWOKEN AWRY AXED AXES AXIAL AXING AXIOM AXIOMS
-AXIS AXLES AXON AXONS AYE AYES AZALEA AZURE
+AMBERS AMBLE AMBLED AMBLES AMEN AMENDS AMENS AMID AMIDST AMIGO AMIGOS AMINO AMISS AMITY AMOEBA AMOK
+AMORAL AMOUNT AMP AMPERE AMPLY AMPS AMULET AMUSED AMUSES ANALOG ANCHOR ANEMIA ANEW ANGELS ANGERS
+ANGLED ANGLER ANGLES ANIL ANION ANIONS ANISE ANKLES ANNAL ANNEX ANNOYS ANNUAL ANNUL ANNULS ANODE
+ANODES ANOINT ANON ANTE ANTES ANTI ANTIC ANTICS ANTS ANTSY ANVIL ANVILS ANYHOW ANYONE ANYWAY AORTA
+AORTAS APACE APATHY APED APES APEX APHID APHIDS APIECE APING APISH APP APPEAL APPEAR APPEND APPLES
+APPS APRONS APSE APSES APT APTLY AQUA ARBOR ARBORS ARCADE ARCANE ARCED ARCHED ARCHER ARCHES ARCING
+ARCS ARCTIC ARDENT ARDOR ARDORS AREAL AREAS ARENAS ARGENT ARGON ARGONS ARGUED ARGUES ARIA ARIAS ARIL
+ARILS ARISEN ARISES ARK ARKS ARMADA ARMED ARMFUL ARMIES ARMING ARMOR ARMORS ARMOUR ARMS AROMAS
+AROUND AROUSE ARRANT ARRAYS ARREST ARRIVE ARROWS ARSON ARSONS ARTERY ARTFUL ARTS ARTSY ARTY ASCEND
+ASCENT ASCOT ASCOTS ASHEN ASHES ASHORE ASHRAM ASHY ASKED ASKER ASKEW ASKING ASKS ASLEEP ASP ASPECT
+ASPEN ASPENS ASPIC ASPICS ASPIRE ASPS ASSAIL ASSAY ASSAYS ASSENT ASSERT ASSESS ASSETS ASSIGN ASSIST
+ASSORT ASSUME ASSURE ASTER ASTERN ASTERS ASTHMA ASTRAL ASTRAY ASTUTE ASYLUM ATILT ATOMIC ATOMS ATONE
+ATONED ATONES ATOP ATTACH ATTACK ATTAIN ATTEND ATTEST ATTICS ATTIRE ATTUNE AUBURN AUDIO AUDIOS AUDIT
+AUDITS AUGER AUGERS AUGHT AUGHTS AUGUR AUGURS AUGUST AUK AUKS AUNTIE AUNTS AUNTY AURAL AURAS AURORA
+AUTHOR AUTISM AUTOS AVAIL AVAILS AVAST AVATAR AVENGE AVENUE AVER AVERS AVERSE AVERTS AVIAN AVIARY
+AVID AVOIDS AVOW AVOWED AVOWS AWAITS AWAKEN AWAKES AWARDS AWASH AWE AWED AWES AWHILE AWING AWL AWLS
+AWN AWNED AWNING AWNS AWOKE AWOKEN AWRY AXED AXES AXIAL AXING AXIOM AXIOMS AXIS AXLES AXON AXONS AYE
+AYES AZALEA AZURE
 BABBLE BABE BABES BABIES BABOON BACKED BACKS BADE BADGED BADGER BADGES BADLY BAFFLE BAGELS BAGGED
 BAGGY BAGS BAH BAILED BAILS BAIRN BAIRNS BAITED BAITS BAKED BAKERS BAKERY BAKES BAKING BALDED BALDER
 BALDS BALED BALER BALERS BALES BALING BALK BALKED BALKS BALKY BALLAD BALLED BALLET BALLOT BALLS BALM
@@ -134,37 +134,37 @@ DASHED DASHES DATA DATED DATER DATERS DATES DATING DATUM DATUMS DAUB DAUBED DAUB
 DAWDLE DAWNED DAWNS DAYS DAZE DAZED DAZES DAZING DAZZLE DEACON DEAD DEADEN DEADLY DEAFEN DEAFER
 DEALS DEANS DEARER DEARIE DEARLY DEARS DEARTH DEATH DEATHS DEBATE DEBIT DEBITS DEBRIS DEBT DEBTOR
 DEBTS DEBUNK DEBUT DEBUTS DECADE DECAL DECALS DECANT DECAYS DECEIT DECIDE DECKED DECKS DECO DECODE
-DECOR DECORS DECOS DECOY DECOYS DECREE DECRY DEDUCE DEDUCT DEEDS DEEM DEEMED DEEMS DEEPEN DEEPER
-DEEPLY DEFACE DEFAME DEFEAT DEFECT DEFEND DEFER DEFERS DEFIED DEFIES DEFILE DEFINE DEFORM DEFRAY
-DEFT DEFTER DEFTLY DEFUSE DEFY DEGREE DEICES DEIGN DEISM DEISMS DEIST DEISTS DEITY DELAYS DELETE
-DELI DELIS DELL DELLS DELTAS DELUDE DELUGE DELUXE DELVE DELVED DELVES DEMAND DEMEAN DEMISE DEMO
-DEMON DEMONS DEMOS DEMOTE DEMUR DEMURE DEMURS DENIAL DENIED DENIER DENIES DENIM DENIMS DENOTE DENS
-DENSER DENTAL DENTED DENTS DEPART DEPEND DEPICT DEPLOY DEPORT DEPOSE DEPOTS DEPTHS DEPUTY DERAIL
-DERBY DERIDE DERIVE DERMAL DERMIS DESIRE DESIST DESKS DESPOT DETACH DETAIN DETECT DETER DETERS
-DETEST DETOUR DEUCE DEUCES DEVICE DEVIL DEVILS DEVISE DEVOID DEVOTE DEVOUR DEVOUT DEWS DEWY DIALED
-DIALER DIALOG DIALS DIAPER DIATOM DICED DICER DICERS DICES DICEY DICING DIDO DIE DIED DIES DIESEL
-DIETED DIETER DIETS DIFFER DIGEST DIGGER DIGITS DIGS DILATE DILL DILLS DILUTE DIMES DIMLY DIMMER
-DIMPLE DIN DINAR DINARS DINED DINERS DINES DING DINGED DINGHY DINGO DINGOS DINGS DINGY DINING DINKY
-DINNED DINS DINT DINTS DIODE DIODES DIPPED DIPS DIRE DIRECT DIRGE DIRGES DIRT DIRTS DISARM DISC
-DISCO DISCOS DISCS DISHED DISHES DISK DISKS DISMAL DISMAY DISOWN DISPEL DISTAL DITHER DITTO DITTY
-DIVA DIVAN DIVANS DIVAS DIVED DIVERS DIVERT DIVES DIVEST DIVIDE DIVINE DIVING DIVOT DIVOTS DOC
-DOCILE DOCKED DOCKET DOCKS DOCS DODGED DODGES DODGY DODO DODOS DOER DOERS DOFF DOFFED DOFFS DOGGED
-DOGMA DOGMAS DOGS DOILY DOING DOJO DOJOS DOLE DOLED DOLES DOLING DOLLAR DOLLOP DOLLS DOLLY DOLT
-DOLTS DOMAIN DOMED DOMES DOMING DOMINO DON DONATE DONKEY DONNED DONORS DONS DONUT DONUTS DOODAD
-DOODLE DOOM DOOMED DOOMS DOORS DOPE DOPED DOPES DOPEY DOPING DORIES DORK DORKS DORM DORMS DORSAL
-DORY DOSAGE DOSED DOSES DOSING DOST DOTAGE DOTE DOTED DOTES DOTH DOTING DOTS DOTTED DOTTY DOUBLE
-DOUBLY DOUBTS DOUGH DOUGHS DOUR DOURLY DOUSE DOUSED DOUSES DOVES DOWDY DOWEL DOWELS DOWER DOWERS
-DOWNED DOWNER DOWNS DOWNY DOWRY DOWSE DOWSED DOWSES DOYEN DOYENS DOZED DOZENS DOZER DOZERS DOZES
-DOZING DOZY DRAB DRABS DRAFTS DRAGS DRAINS DRAKE DRAKES DRAM DRAMA DRAMAS DRAMS DRAPED DRAPES DRAWL
-DRAWLS DRAWS DRAY DRAYS DREADS DREAMS DREAMY DREAR DREARY DREDGE DREG DREGS DRENCH DRESSY DRIED
-DRIER DRIERS DRIES DRIEST DRIFTS DRILLS DRILY DRINKS DRIPS DRIVEL DRIVEN DRIVER DRIVES DROID DROIDS
-DROLL DRONED DRONES DROOL DROOLS DROOP DROOPS DROOPY DROPS DROSS DROVER DROWNS DROWSE DROWSY DRUB
-DRUBS DRUDGE DRUG DRUGS DRUID DRUIDS DRUMS DRUNK DRUNKS DRYAD DRYADS DRYER DRYERS DRYING DRYLY DUAL
-DUB DUBBED DUBS DUCAL DUCKED DUCKS DUCT DUCTS DUD DUDE DUDES DUDS DUELED DUELS DUES DUETS DUGOUT DUH
-DUKE DUKES DULLED DULLER DULLS DULLY DULY DUMMY DUMPED DUMPS DUMPY DUN DUNCE DUNCES DUNES DUNG DUNGS
-DUNKED DUNKS DUNS DUO DUOS DUPE DUPED DUPES DUPING DUPLEX DURESS DURING DUSK DUSKS DUSKY DUSTED
-DUSTER DUSTS DUTIES DUVET DUVETS DWARF DWARFS DWEEB DWEEBS DWELL DWELLS DWELT DYED DYEING DYER DYERS
-DYES DYING DYNAMO
+DECOR DECORS DECOY DECOYS DECREE DECRY DEDUCE DEDUCT DEEDS DEEM DEEMED DEEMS DEEPEN DEEPER DEEPLY
+DEFACE DEFAME DEFEAT DEFECT DEFEND DEFER DEFERS DEFIED DEFIES DEFILE DEFINE DEFORM DEFRAY DEFT
+DEFTER DEFTLY DEFUSE DEFY DEGREE DEICES DEIGN DEISM DEISMS DEIST DEISTS DEITY DELAYS DELETE DELI
+DELIS DELL DELLS DELTAS DELUDE DELUGE DELUXE DELVE DELVED DELVES DEMAND DEMEAN DEMISE DEMO DEMON
+DEMONS DEMOS DEMOTE DEMUR DEMURE DEMURS DENIAL DENIED DENIER DENIES DENIM DENIMS DENOTE DENS DENSER
+DENTAL DENTED DENTS DEPART DEPEND DEPICT DEPLOY DEPORT DEPOSE DEPOTS DEPTHS DEPUTY DERAIL DERBY
+DERIDE DERIVE DERMAL DERMIS DESIRE DESIST DESKS DESPOT DETACH DETAIN DETECT DETER DETERS DETEST
+DETOUR DEUCE DEUCES DEVICE DEVIL DEVILS DEVISE DEVOID DEVOTE DEVOUR DEVOUT DEWS DEWY DIALED DIALER
+DIALOG DIALS DIAPER DIATOM DICED DICER DICERS DICES DICEY DICING DIDO DIE DIED DIES DIESEL DIETED
+DIETER DIETS DIFFER DIGEST DIGGER DIGITS DIGS DILATE DILL DILLS DILUTE DIMES DIMLY DIMMER DIMPLE DIN
+DINAR DINARS DINED DINERS DINES DING DINGED DINGHY DINGO DINGOS DINGS DINGY DINING DINKY DINNED DINS
+DINT DINTS DIODE DIODES DIPPED DIPS DIRE DIRECT DIRGE DIRGES DIRT DIRTS DISARM DISC DISCO DISCOS
+DISCS DISHED DISHES DISK DISKS DISMAL DISMAY DISOWN DISPEL DISTAL DITHER DITTO DITTY DIVA DIVAN
+DIVANS DIVAS DIVED DIVERS DIVERT DIVES DIVEST DIVIDE DIVINE DIVING DIVOT DIVOTS DOC DOCILE DOCKED
+DOCKET DOCKS DOCS DODGED DODGES DODGY DODO DODOS DOER DOERS DOFF DOFFED DOFFS DOGGED DOGMA DOGMAS
+DOGS DOILY DOING DOJO DOJOS DOLE DOLED DOLES DOLING DOLLAR DOLLOP DOLLS DOLLY DOLT DOLTS DOMAIN
+DOMED DOMES DOMING DOMINO DON DONATE DONKEY DONNED DONORS DONS DONUT DONUTS DOODAD DOODLE DOOM
+DOOMED DOOMS DOORS DOPE DOPED DOPES DOPEY DOPING DORIES DORK DORKS DORM DORMS DORSAL DORY DOSAGE
+DOSED DOSES DOSING DOST DOTAGE DOTE DOTED DOTES DOTH DOTING DOTS DOTTED DOTTY DOUBLE DOUBLY DOUBTS
+DOUGH DOUGHS DOUR DOURLY DOUSE DOUSED DOUSES DOVES DOWDY DOWEL DOWELS DOWER DOWERS DOWNED DOWNER
+DOWNS DOWNY DOWRY DOWSE DOWSED DOWSES DOYEN DOYENS DOZED DOZENS DOZER DOZERS DOZES DOZING DOZY DRAB
+DRABS DRAFTS DRAGS DRAINS DRAKE DRAKES DRAM DRAMA DRAMAS DRAMS DRAPED DRAPES DRAWL DRAWLS DRAWS DRAY
+DRAYS DREADS DREAMS DREAMY DREAR DREARY DREDGE DREG DREGS DRENCH DRESSY DRIED DRIER DRIERS DRIES
+DRIEST DRIFTS DRILLS DRILY DRINKS DRIPS DRIVEL DRIVEN DRIVER DRIVES DROID DROIDS DROLL DRONED DRONES
+DROOL DROOLS DROOP DROOPS DROOPY DROPS DROSS DROVER DROWNS DROWSE DROWSY DRUB DRUBS DRUDGE DRUG
+DRUGS DRUID DRUIDS DRUMS DRUNK DRUNKS DRYAD DRYADS DRYER DRYERS DRYING DRYLY DUAL DUB DUBBED DUBS
+DUCAL DUCKED DUCKS DUCT DUCTS DUD DUDE DUDES DUDS DUELED DUELS DUES DUETS DUGOUT DUH DUKE DUKES
+DULLED DULLER DULLS DULLY DULY DUMMY DUMPED DUMPS DUMPY DUN DUNCE DUNCES DUNES DUNG DUNGS DUNKED
+DUNKS DUNS DUO DUOS DUPE DUPED DUPES DUPING DUPLEX DURESS DURING DUSK DUSKS DUSKY DUSTED DUSTER
+DUSTS DUTIES DUVET DUVETS DWARF DWARFS DWEEB DWEEBS DWELL DWELLS DWELT DYED DYEING DYER DYERS DYES
+DYING DYNAMO
 EAGLES EARED EARFUL EARING EARLS EARNED EARNER EARNS EARS EARTHS EARTHY EARWIG EASED EASELS EASES
 EASIER EASILY EASING EATER EATERS EATERY EATING EATS EAVES EBB EBBED EBBING EBBS EBONY ECHOED ECHOES
 ECLAIR EDDIED EDDIES EDDY EDEMA EDEMAS EDGED EDGES EDGING EDGY EDIBLE EDICT EDICTS EDIFY EDITED
@@ -178,14 +178,14 @@ ENDING ENDIVE ENDOW ENDOWS ENDS ENDUE ENDUES ENDURE ENEMA ENEMAS ENGAGE ENGULF E
 ENLIST ENMESH ENMITY ENNUI ENOUGH ENRAGE ENRICH ENROLL ENSIGN ENSUE ENSUED ENSUES ENSURE ENTAIL
 ENTERS ENTICE ENTIRE ENTITY ENTOMB ENTRAP ENTREE ENVIED ENVIES ENVOY ENVOYS ENZYME EON EONS EPEE
 EPEES EPIC EPICS EPOCH EPOCHS EPOXY EQUALS EQUATE EQUINE EQUIP EQUIPS EQUITY ERAS ERASED ERASER
-ERASES ERECT ERECTS ERG ERGO ERGS ERMINE ERNE ERNES ERODED ERODES ERRAND ERRANT ERRATA ERRED ERRING
-ERRORS ERRS ERSATZ ERST ERUPTS ESCORT ESCROW ESPRIT ESPY ESSAYS ESTEEM ESTER ESTERS ETA ETAS ETCH
-ETCHER ETHANE ETHER ETHERS ETHIC ETHICS ETHNIC ETHOS ETUDE ETUDES EULOGY EUREKA EURO EUROS EVADED
-EVADES EVENED EVENER EVENLY EVENS EVENTS EVES EVICT EVICTS EVILS EVINCE EVOKE EVOKED EVOKES EVOLVE
-EWER EWERS EWES EXACTS EXALT EXALTS EXAMS EXCEED EXCEL EXCELS EXCEPT EXCESS EXCISE EXCITE EXCUSE
-EXEMPT EXERT EXERTS EXHALE EXHORT EXILE EXILED EXILES EXISTS EXITED EXITS EXODUS EXOTIC EXPAND
-EXPECT EXPEL EXPELS EXPEND EXPERT EXPIRE EXPO EXPORT EXPOS EXPOSE EXTANT EXTEND EXTENT EXTOL EXTOLS
-EXTORT EXTRAS EXUDE EXUDED EXUDES EXULT EXULTS EYED EYEFUL EYEING EYELET EYELID EYES
+ERASES ERE ERECT ERECTS ERG ERGO ERGS ERMINE ERNE ERNES ERODED ERODES ERRAND ERRANT ERRATA ERRED
+ERRING ERRORS ERRS ERSATZ ERST ERUPTS ESCORT ESCROW ESPRIT ESPY ESSAYS ESTEEM ESTER ESTERS ETA ETAS
+ETCH ETCHER ETHANE ETHER ETHERS ETHIC ETHICS ETHNIC ETHOS ETUDE ETUDES EULOGY EUREKA EURO EUROS
+EVADED EVADES EVENED EVENER EVENLY EVENS EVENTS EVES EVICT EVICTS EVILS EVINCE EVOKE EVOKED EVOKES
+EVOLVE EWER EWERS EWES EXACTS EXALT EXALTS EXAMS EXCEED EXCEL EXCELS EXCEPT EXCESS EXCISE EXCITE
+EXCUSE EXEMPT EXERT EXERTS EXHALE EXHORT EXILE EXILED EXILES EXISTS EXITED EXITS EXODUS EXOTIC
+EXPAND EXPECT EXPEL EXPELS EXPEND EXPERT EXPIRE EXPO EXPORT EXPOS EXPOSE EXTANT EXTEND EXTENT EXTOL
+EXTOLS EXTORT EXTRAS EXUDE EXUDED EXUDES EXULT EXULTS EYED EYEFUL EYEING EYELET EYELID EYES
 FABLES FABRIC FACADE FACED FACES FACET FACETS FACIAL FACILE FACING FACTOR FACTS FAD FADED FADES
 FADING FADS FAERY FAILED FAILS FAINTS FAIRER FAIRLY FAIRS FAITH FAITHS FAKED FAKER FAKERS FAKES
 FAKING FAKIR FAKIRS FALLEN FALLOW FALLS FALSE FALTER FAMINE FAMISH FAMOUS FANG FANGS FANNED FANS
@@ -195,16 +195,16 @@ FAWNED FAWNS FAX FAXED FAXES FAXING FAZE FAZED FAZES FAZING FEALTY FEARED FEARS 
 FEEBLE FEEDER FEEDS FEELER FEELS FEES FEIGN FEIGNS FEINT FEINTS FEISTY FELINE FELLED FELLOW FELLS
 FELONY FEMALE FEN FENCED FENCER FENCES FEND FENDED FENDER FENDS FENNEL FENS FERAL FERNS FERRET
 FERVOR FESCUE FESTER FETA FETAL FETAS FETE FETED FETES FETID FETING FETTER FETUS FEUD FEUDAL FEUDED
-FEUDS FEVERS FEWER FEY FEZ FEZES FIANCE FIASCO FIB FIBBED FIBER FIBERS FIBRE FIBRES FIBS FICKLE
-FIDDLE FIDGET FIE FIEF FIEFS FIELDS FIEND FIENDS FIERCE FIERY FIESTA FIFE FIFES FIFTH FIFTHS FIFTY
-FIGHTS FIGS FIGURE FILCH FILED FILER FILERS FILES FILET FILETS FILIAL FILING FILLED FILLER FILLET
-FILLS FILLY FILMED FILMS FILMY FILTER FILTH FILTHS FILTHY FINALE FINALS FINCH FINDER FINDS FINED
-FINELY FINER FINERY FINES FINEST FINING FINISH FINITE FINS FIRED FIRES FIRING FIRMED FIRMER FIRMLY
-FIRMS FIRS FIRSTS FISCAL FISHED FISHER FISHES FITFUL FITS FITTED FITTER FIVER FIVERS FIVES FIXED
-FIXER FIXERS FIXES FIXING FIZZ FIZZED FIZZES FIZZLE FIZZY FJORD FJORDS FLAB FLABBY FLABS FLACK
-FLACKS FLAGON FLAGS FLAIL FLAILS FLAIR FLAIRS FLAK FLAKED FLAKES FLAKS FLAKY FLAMED FLAMES FLAN
-FLANK FLANKS FLANS FLAPS FLARED FLARES FLASHY FLASKS FLATLY FLATS FLAUNT FLAVOR FLAWED FLAWS FLAXEN
-FLAY FLAYED FLAYS FLEAS FLECK FLECKS FLEE FLEECE FLEECY FLEES FLEETS FLESHY FLEX FLEXED FLEXES FLICK
+FEUDS FEVERS FEWER FEY FEZ FIANCE FIASCO FIB FIBBED FIBER FIBERS FIBRE FIBRES FIBS FICKLE FIDDLE
+FIDGET FIE FIEF FIEFS FIELDS FIEND FIENDS FIERCE FIERY FIESTA FIFE FIFES FIFTH FIFTHS FIFTY FIGHTS
+FIGS FIGURE FILCH FILED FILER FILERS FILES FILET FILETS FILIAL FILING FILLED FILLER FILLET FILLS
+FILLY FILMED FILMS FILMY FILTER FILTH FILTHS FILTHY FINALE FINALS FINCH FINDER FINDS FINED FINELY
+FINER FINERY FINES FINEST FINING FINISH FINITE FINS FIRED FIRES FIRING FIRMED FIRMER FIRMLY FIRMS
+FIRS FIRSTS FISCAL FISHED FISHER FISHES FITFUL FITS FITTED FITTER FIVER FIVERS FIVES FIXED FIXER
+FIXERS FIXES FIXING FIZZ FIZZED FIZZES FIZZLE FIZZY FJORD FJORDS FLAB FLABBY FLABS FLACK FLACKS
+FLAGON FLAGS FLAIL FLAILS FLAIR FLAIRS FLAK FLAKED FLAKES FLAKS FLAKY FLAMED FLAMES FLAN FLANK
+FLANKS FLANS FLAPS FLARED FLARES FLASHY FLASKS FLATLY FLATS FLAUNT FLAVOR FLAWED FLAWS FLAXEN FLAY
+FLAYED FLAYS FLEAS FLECK FLECKS FLEE FLEECE FLEECY FLEES FLEETS FLESHY FLEX FLEXED FLEXES FLICK
 FLICKS FLIER FLIERS FLIES FLIGHT FLIMSY FLINCH FLINGS FLINT FLINTS FLINTY FLIPS FLIRT FLIRTS FLIT
 FLITS FLOATS FLOCKS FLOE FLOES FLOG FLOGS FLOODS FLOORS FLOP FLOPPY FLOPS FLORA FLORAL FLORAS FLORET
 FLORID FLORIN FLOSS FLOURS FLOUT FLOUTS FLOWED FLOWS FLU FLUB FLUE FLUENT FLUES FLUFF FLUFFS FLUFFY
@@ -257,42 +257,42 @@ HABITS HACK HACKED HACKER HACKS HAG HAGGLE HAGS HAH HAIKU HAIKUS HAILED HAILS HA
 HALE HALER HALES HALEST HALLS HALOS HALTED HALTER HALTS HALVE HALVES HAM HAMMY HAMPER HAMS HANDED
 HANDLE HANDS HANGAR HANGER HANGS HANK HANKER HANKS HAPPEN HARASS HARDEN HARDER HARDLY HARDY HARED
 HAREM HAREMS HARES HARING HARK HARKED HARKS HARMED HARMS HARPED HARPS HARPY HARROW HARRY HART HARTS
-HASH HASHED HASHES HASSLE HASTEN HATE HATED HATER HATERS HATES HATH HATING HATRED HATS HATTER HAULED
-HAULS HAUNCH HAUNTS HAVEN HAVENS HAVING HAVOC HAVOCS HAW HAWKED HAWKS HAWS HAZARD HAZE HAZEL HAZELS
-HAZES HAZY HEADED HEADER HEADS HEADY HEALED HEALER HEALS HEALTH HEAPED HEAPS HEARER HEARS HEARSE
-HEARTH HEARTS HEARTY HEATED HEATER HEATH HEATHS HEATS HEAVED HEAVES HECK HECKLE HECTIC HEDGED HEDGES
-HEEDED HEEDS HEEHAW HEELED HEELS HEFT HEFTS HEFTY HEIFER HEIGHT HEIRS HEIST HEISTS HELIUM HELIX HELL
-HELLOS HELLS HELMS HELPED HELPER HELPS HEMMED HEMP HEMPS HEMS HENCE HENNA HENNAS HENS HEP HERALD
-HERBAL HERBS HERDED HERDER HERDS HEREBY HEREIN HERESY HERETO HERNIA HEROES HEROIC HERONS HEW HEWED
-HEWING HEWS HEX HEXED HEXES HEXING HEY HEYDAY HIATUS HICCUP HICK HICKS HIDDEN HIDER HIDERS HIDES
-HIDING HIE HIED HIES HIGHER HIGHLY HIGHS HIJACK HIKED HIKER HIKERS HIKES HIKING HILLS HILLY HILT
-HILTS HIND HINDER HINDS HINGED HINGES HINTED HINTS HIPPIE HIPPO HIPPOS HIPS HIRED HIRER HIRERS HIRES
-HIRING HISSED HISSES HITCH HITHER HITS HITTER HIVED HIVES HIVING HMM HOARDS HOARSE HOARY HOAX HOAXED
-HOAXES HOB HOBBLE HOBO HOBOS HOBS HOCK HOCKED HOCKEY HOCKS HOD HOE HOED HOEING HOES HOGGED HOGS
-HOISTS HOKEY HOLDER HOLDS HOLED HOLES HOLIER HOLING HOLLER HOLLOW HOLLY HOMAGE HOMED HOMELY HOMER
-HOMERS HOMES HOMEY HOMILY HOMING HOMINY HONCHO HONE HONED HONES HONEYS HONING HONKED HONKS HONORS
-HONOUR HOOCH HOODED HOODIE HOODS HOOF HOOFED HOOFS HOOKED HOOKS HOOPED HOOPLA HOOPS HOORAY HOOTED
-HOOTER HOOTS HOOVES HOPED HOPES HOPING HOPPED HOPPER HOPS HORA HORAS HORDE HORDES HORNED HORNS
-HORRID HORROR HORSED HORSES HORSEY HOSED HOSES HOSING HOSTED HOSTEL HOSTS HOTBED HOTELS HOTLY HOTTER
-HOUNDS HOURLY HOURS HOUSED HOUSES HOVEL HOVELS HOVERS HOWDY HOWLED HOWLS HUBBUB HUBCAP HUBRIS HUBS
-HUDDLE HUES HUFF HUFFED HUFFS HUFFY HUGELY HUGER HUGEST HUGGED HUGS HUH HULK HULKED HULKS HULLED
-HULLS HUMANE HUMANS HUMBLE HUMBLY HUMBUG HUMID HUMMED HUMMUS HUMOR HUMORS HUMOUR HUMP HUMPED HUMPS
-HUMS HUMUS HUNCH HUNGER HUNGRY HUNK HUNKS HUNTED HUNTS HURDLE HURLED HURLS HURRAH HURRAY HURTLE
-HURTS HUSHED HUSHES HUSK HUSKED HUSKS HUSKY HUSSAR HUSTLE HUTCH HUTS HYBRID HYDRA HYDRAS HYENA
-HYENAS HYMNAL HYMNED HYMNS HYPE HYPED HYPER HYPES HYPHEN HYPING
+HASH HASHED HASHES HASSLE HAST HASTEN HATE HATED HATER HATERS HATES HATH HATING HATRED HATS HATTER
+HAULED HAULS HAUNCH HAUNTS HAVEN HAVENS HAVING HAVOC HAVOCS HAW HAWKED HAWKS HAWS HAZARD HAZE HAZEL
+HAZELS HAZES HAZY HEADED HEADER HEADS HEADY HEALED HEALER HEALS HEALTH HEAPED HEAPS HEARER HEARS
+HEARSE HEARTH HEARTS HEARTY HEATED HEATER HEATH HEATHS HEATS HEAVED HEAVES HECK HECKLE HECTIC HEDGED
+HEDGES HEEDED HEEDS HEEHAW HEELED HEELS HEFT HEFTS HEFTY HEIFER HEIGHT HEIRS HEIST HEISTS HELIUM
+HELIX HELL HELLOS HELLS HELMS HELPED HELPER HELPS HEMMED HEMP HEMPS HEMS HENCE HENNA HENNAS HENS HEP
+HERALD HERBAL HERBS HERDED HERDER HERDS HEREBY HEREIN HERESY HERETO HERNIA HEROES HEROIC HERONS HEW
+HEWED HEWING HEWS HEX HEXED HEXES HEXING HEY HEYDAY HIATUS HICCUP HICK HICKS HIDDEN HIDER HIDERS
+HIDES HIDING HIE HIED HIES HIGHER HIGHLY HIGHS HIJACK HIKED HIKER HIKERS HIKES HIKING HILLS HILLY
+HILT HILTS HIND HINDER HINDS HINGED HINGES HINTED HINTS HIPPIE HIPPO HIPPOS HIPS HIRED HIRER HIRERS
+HIRES HIRING HISSED HISSES HITCH HITHER HITS HITTER HIVED HIVES HIVING HMM HOARDS HOARSE HOARY HOAX
+HOAXED HOAXES HOB HOBBLE HOBO HOBOS HOBS HOCK HOCKED HOCKEY HOCKS HOD HOE HOED HOEING HOES HOGGED
+HOGS HOISTS HOKEY HOLDER HOLDS HOLED HOLES HOLIER HOLING HOLLER HOLLOW HOLLY HOMAGE HOMED HOMELY
+HOMER HOMERS HOMES HOMEY HOMILY HOMING HOMINY HONCHO HONE HONED HONES HONEYS HONING HONKED HONKS
+HONORS HONOUR HOOCH HOODED HOODIE HOODS HOOF HOOFED HOOFS HOOKED HOOKS HOOPED HOOPLA HOOPS HOORAY
+HOOTED HOOTER HOOTS HOOVES HOPED HOPES HOPING HOPPED HOPPER HOPS HORA HORAS HORDE HORDES HORNED
+HORNS HORRID HORROR HORSED HORSES HORSEY HOSED HOSES HOSING HOSTED HOSTEL HOSTS HOTBED HOTELS HOTLY
+HOTTER HOUNDS HOURLY HOURS HOUSED HOUSES HOVEL HOVELS HOVERS HOWDY HOWLED HOWLS HUBBUB HUBCAP HUBRIS
+HUBS HUDDLE HUES HUFF HUFFED HUFFS HUFFY HUGELY HUGER HUGEST HUGGED HUGS HUH HULK HULKED HULKS
+HULLED HULLS HUMANE HUMANS HUMBLE HUMBLY HUMBUG HUMID HUMMED HUMMUS HUMOR HUMORS HUMOUR HUMP HUMPED
+HUMPS HUMS HUMUS HUNCH HUNGER HUNGRY HUNK HUNKS HUNTED HUNTS HURDLE HURLED HURLS HURRAH HURRAY
+HURTLE HURTS HUSHED HUSHES HUSK HUSKED HUSKS HUSKY HUSSAR HUSTLE HUTCH HUTS HYBRID HYDRA HYDRAS
+HYENA HYENAS HYMNAL HYMNED HYMNS HYPE HYPED HYPER HYPES HYPHEN HYPING
 IAMBIC IBEX IBEXES IBIS ICEBOX ICECAP ICED ICES ICICLE ICIER ICIEST ICILY ICKY ICONIC ICONS ICY
 IDEALS IDEAS IDEATE IDES IDIOCY IDIOM IDIOMS IDIOT IDIOTS IDLED IDLER IDLERS IDLES IDLEST IDLING
 IDLY IDOLS IDYLL IDYLLS IFFY IFS IGLOOS IGNITE IGNORE IGUANA ILK ILKS ILLS IMAGED IMAGES IMBIBE
 IMBUE IMBUED IMBUES IMMUNE IMPACT IMPAIR IMPALA IMPALE IMPART IMPEDE IMPEL IMPELS IMPEND IMPISH
 IMPLY IMPORT IMPOSE IMPS IMPURE IMPUTE INANE INAPT INBORN INBRED INCHED INCHES INCISE INCITE INCOME
 INCUR INCURS INDEED INDENT INDICT INDIGO INDOOR INDUCE INDUCT INEPT INFAMY INFANT INFECT INFER
-INFERS INFEST INFIRM INFLOW INFLUX INFO INFORM INFOS INFRA INFUSE INGEST INGOT INHALE INHERE INJECT
-INJURE INJURY INKED INKING INKPOT INKS INKY INLAID INLAND INLAY INLAYS INLETS INMATE INMOST INNATE
-INNING INNS INPUT INPUTS INROAD INS INSANE INSEAM INSERT INSET INSETS INSIST INSOLE INSTEP INSTIL
-INSULT INSURE INTACT INTAKE INTEND INTENT INTER INTERN INTERS INTONE INTRO INTROS INTUIT INURE
-INURED INURES INVADE INVENT INVERT INVEST INVITE INVOKE INWARD IODINE IONIC IONIZE IONS IOTA IOTAS
-IRE IRES IRIS IRISES IRK IRKED IRKING IRKS IRONED IRONER IRONIC IRONS ISLES ISLET ISLETS ISLING
-ISOBAR ISOMER ISOPOD ISSUED ISSUER ISSUES ITALIC ITCHED ITCHES ITCHY ITEMS ITSELF IVIES
+INFERS INFEST INFIRM INFLOW INFLUX INFO INFORM INFRA INFUSE INGEST INGOT INHALE INHERE INJECT INJURE
+INJURY INKED INKING INKPOT INKS INKY INLAID INLAND INLAY INLAYS INLETS INMATE INMOST INNATE INNING
+INNS INPUT INPUTS INROAD INS INSANE INSEAM INSERT INSET INSETS INSIST INSOLE INSTEP INSTIL INSULT
+INSURE INTACT INTAKE INTEND INTENT INTER INTERN INTERS INTONE INTRO INTROS INTUIT INURE INURED
+INURES INVADE INVENT INVERT INVEST INVITE INVOKE INWARD IODINE IONIC IONIZE IONS IOTA IOTAS IRE IRES
+IRIS IRISES IRK IRKED IRKING IRKS IRONED IRONER IRONIC IRONS ISLES ISLET ISLETS ISLING ISOBAR ISOMER
+ISOPOD ISSUED ISSUER ISSUES ITALIC ITCHED ITCHES ITCHY ITEMS ITSELF IVIES
 JABBED JABBER JABS JACKAL JADES JAGGED JAGUAR JAIL JAILED JAILER JAILS JALOPY JAMB JAMBS JAMMED JAMS
 JANGLE JARGON JARRED JARS JASPER JAUNT JAUNTS JAUNTY JAVA JAVAS JAWS JAYS JAZZ JAZZES JAZZY JEANS
 JEEPS JEER JEERED JEERS JELL JELLED JELLS JERK JERKED JERKS JERKY JERSEY JEST JESTED JESTER JESTS
@@ -300,8 +300,8 @@ JETS JETTED JETTY JEWELS JIB JIBE JIBED JIBES JIBING JIBS JIFFY JIG JIGGED JIGGL
 JILTED JILTS JINGLE JINN JINNS JINX JINXED JINXES JITTER JIVE JIVED JIVES JIVING JOBS JOCK JOCKEY
 JOCKS JOGGED JOGGER JOGS JOINED JOINER JOINS JOINTS JOIST JOISTS JOKED JOKER JOKERS JOKES JOKING
 JOLTED JOLTS JOSTLE JOTS JOTTED JOTTER JOULE JOULES JOUST JOUSTS JOVIAL JOWL JOWLS JOYFUL JOYOUS
-JOYS JUDGED JUDGES JUDO JUDOS JUGGLE JUGS JUICED JUICER JUICES JUMBLE JUMBO JUMPED JUMPER JUMPS
-JUMPY JUNIOR JUNK JUNKS JURIES JURIST JUROR JURORS JUSTLY JUT JUTE JUTES JUTS JUTTED
+JOYS JUDGED JUDGES JUDO JUGGLE JUGS JUICED JUICER JUICES JUMBLE JUMBO JUMPED JUMPER JUMPS JUMPY
+JUNIOR JUNK JUNKS JURIES JURIST JUROR JURORS JUSTLY JUT JUTE JUTES JUTS JUTTED
 KALE KALES KAOLIN KAPOK KAPOKS KARAT KARATE KARATS KARMA KARMAS KART KARTS KAYAKS KAZOO KAZOOS KEBAB
 KEBABS KEELED KEELS KEENED KEENER KEENLY KEENS KEEPER KEEPS KEGS KELPS KELVIN KEMPT KEN KENNEL KENS
 KERNEL KETCH KEYED KEYING KEYPAD KEYS KHAKI KHAKIS KICKED KICKER KICKS KIDDED KIDNAP KIDNEY KIDS
@@ -309,7 +309,7 @@ KILL KILLED KILLER KILLS KILNS KILO KILOS KILTS KIMONO KIN KINDER KINDLE KINDLY 
 KINK KINKED KINKS KINS KIOSK KIOSKS KIPPER KISSED KISSES KITED KITES KITH KITHS KITING KITS KITTY
 KIWI KIWIS KNACK KNACKS KNAVE KNAVES KNEADS KNEED KNEELS KNEES KNELL KNELLS KNELT KNIFE KNIFED
 KNIFES KNIGHT KNITS KNIVES KNOBBY KNOBS KNOCKS KNOLL KNOLLS KNOTS KNOTTY KNOWS KOALAS KOHL KOHLS KOI
-KOIS KOOKY KOSHER KRILL KRILLS KUDOS
+KOOKY KOSHER KRILL KRILLS KUDOS
 LABELS LABOR LABORS LABOUR LABS LACED LACES LACING LACKED LACKEY LACKS LACUNA LACY LADDIE LADE LADED
 LADEN LADES LADIES LADING LADLED LADLES LADS LAG LAGER LAGERS LAGGED LAGOON LAGS LAIRD LAIRDS LAIRS
 LAITY LAKES LAM LAMA LAMAS LAMBDA LAMBED LAMBS LAMELY LAMENT LAMER LAMEST LAMINA LAMMED LAMPS LAMS
@@ -325,61 +325,59 @@ LEES LEEWAY LEFTS LEFTY LEGACY LEGATE LEGATO LEGEND LEGGY LEGION LEGIT LEGS LEGU
 LEMMAS LEMURS LENDER LENDS LENGTH LENSES LENTIL LENTO LEPER LEPERS LESION LESSEE LESSEN LESSER
 LESSOR LEST LETHAL LETS LEVEE LEVEES LEVELS LEVERS LEVIES LEVITY LEVY LEWD LIABLE LIAISE LIAR LIARS
 LIB LIBEL LIBELS LIBIDO LICE LICHEN LICIT LICKED LICKS LIDO LIDOS LIDS LIED LIEF LIEGE LIEGES LIEN
-LIENS LIES LIEU LIEUS LIFER LIFERS LIFTED LIFTER LIFTS LIGHTS LIKED LIKELY LIKEN LIKENS LIKES LIKING
-LILACS LILIES LILT LILTED LILTS LIMBED LIMBER LIMBO LIMBOS LIMBS LIMED LIMES LIMING LIMITS LIMO
-LIMOS LIMPED LIMPER LIMPET LIMPID LIMPS LIMY LINDEN LINEAL LINEAR LINED LINENS LINERS LINES LINEUP
-LINGER LINGO LINGOS LINING LINKED LINKS LINNET LINO LINOS LINT LINTEL LINTS LINTY LIONET LIONS LIPID
-LIPIDS LIPS LIQUID LIQUOR LIRA LIRAS LISLE LISLES LISP LISPED LISPER LISPS LISTED LISTS LITANY LITER
-LITERS LITHE LITMUS LITRE LITRES LITTER LIVED LIVELY LIVERS LIVERY LIVES LIVID LIVING LLAMAS LLANO
-LLANOS LOADED LOADER LOADS LOAFED LOAFER LOAFS LOAM LOAMS LOAMY LOANED LOANER LOANS LOATH LOATHE
-LOAVES LOB LOBAR LOBBED LOBBY LOBE LOBED LOBES LOBING LOBS LOCALE LOCALS LOCATE LOCH LOCHS LOCI
-LOCKED LOCKER LOCKS LOCO LOCOS LOCUS LOCUST LODE LODES LODGED LODGER LODGES LOFTED LOFTS LOFTY
-LOGGED LOGGER LOGO LOGOS LOGS LOIN LOINS LOITER LOLL LOLLED LOLLS LONELY LONER LONERS LONGED LONGER
-LONGS LOOFAH LOOKED LOOKS LOOKUP LOOMED LOOMS LOON LOONS LOONY LOOPED LOOPS LOOPY LOOSED LOOSEN
-LOOSER LOOSES LOOTED LOOTER LOOTS LOP LOPE LOPED LOPES LOPING LOPPED LOPS LORDED LORDLY LORDS LORE
-LORES LORIES LORRY LORY LOSER LOSERS LOSES LOSING LOSSES LOTION LOTS LOTTO LOTTOS LOTUS LOUDER
-LOUDLY LOUNGE LOUSE LOUSES LOUSY LOUT LOUTS LOUVER LOVED LOVELY LOVERS LOVES LOVING LOWERS LOWEST
-LOWLY LOWS LOX LOXES LUAU LUCID LUCRE LUG LUGE LUGES LUGGED LUGGER LUGS LULL LULLED LULLS LUMBER
-LUMEN LUMENS LUMMOX LUMPED LUMPS LUMPY LUNGE LUNGED LUNGES LUNGS LUPIN LUPINE LUPINS LURCH LURED
-LURES LURID LURING LURKED LURKS LUSHER LUST LUSTED LUSTER LUSTRE LUSTS LUSTY LUTES LUXURY LYING LYNX
-LYNXES LYRE LYRES LYRICS
+LIENS LIES LIEU LIFER LIFERS LIFTED LIFTER LIFTS LIGHTS LIKED LIKELY LIKEN LIKENS LIKES LIKING
+LILACS LILIES LILT LILTED LILTS LIMBED LIMBER LIMBO LIMBS LIMED LIMES LIMING LIMITS LIMO LIMOS
+LIMPED LIMPER LIMPET LIMPID LIMPS LIMY LINDEN LINEAL LINEAR LINED LINENS LINERS LINES LINEUP LINGER
+LINGO LINING LINKED LINKS LINNET LINO LINOS LINT LINTEL LINTS LINTY LIONET LIONS LIPID LIPIDS LIPS
+LIQUID LIQUOR LIRA LIRAS LISLE LISLES LISP LISPED LISPER LISPS LISTED LISTS LITANY LITER LITERS
+LITHE LITMUS LITRE LITRES LITTER LIVED LIVELY LIVERS LIVERY LIVES LIVID LIVING LLAMAS LLANO LLANOS
+LOADED LOADER LOADS LOAFED LOAFER LOAFS LOAM LOAMS LOAMY LOANED LOANER LOANS LOATH LOATHE LOAVES LOB
+LOBAR LOBBED LOBBY LOBE LOBED LOBES LOBING LOBS LOCALE LOCALS LOCATE LOCH LOCHS LOCI LOCKED LOCKER
+LOCKS LOCO LOCOS LOCUS LOCUST LODE LODES LODGED LODGER LODGES LOFTED LOFTS LOFTY LOGGED LOGGER LOGO
+LOGOS LOGS LOIN LOINS LOITER LOLL LOLLED LOLLS LONELY LONER LONERS LONGED LONGER LONGS LOOFAH LOOKED
+LOOKS LOOKUP LOOMED LOOMS LOON LOONS LOONY LOOPED LOOPS LOOPY LOOSED LOOSEN LOOSER LOOSES LOOTED
+LOOTER LOOTS LOP LOPE LOPED LOPES LOPING LOPPED LOPS LORDED LORDLY LORDS LORE LORES LORIES LORRY
+LORY LOSER LOSERS LOSES LOSING LOSSES LOTION LOTS LOTTO LOTTOS LOTUS LOUDER LOUDLY LOUNGE LOUSE
+LOUSES LOUSY LOUT LOUTS LOUVER LOVED LOVELY LOVERS LOVES LOVING LOWERS LOWEST LOWLY LOWS LOX LUAU
+LUCID LUCRE LUG LUGE LUGES LUGGED LUGGER LUGS LULL LULLED LULLS LUMBER LUMEN LUMENS LUMMOX LUMPED
+LUMPS LUMPY LUNGE LUNGED LUNGES LUNGS LUPIN LUPINE LUPINS LURCH LURED LURES LURID LURING LURKED
+LURKS LUSHER LUST LUSTED LUSTER LUSTRE LUSTS LUSTY LUTES LUXURY LYING LYNX LYNXES LYRE LYRES LYRICS
 MAC MACAW MACAWS MACE MACES MACHO MACRO MACROS MACS MADAM MADAME MADAMS MADCAP MADDEN MADDER MADLY
 MADMAN MAFIA MAFIAS MAGE MAGES MAGGOT MAGMA MAGPIE MAIDEN MAIDS MAILED MAILER MAILS MAIM MAIMED
-MAIMS MAINLY MAIZE MAIZES MAJORS MAKER MAKERS MAKES MAKING MALADY MALES MALICE MALIGN MALL MALLET
-MALLOW MALLS MALTED MALTS MALTY MAMA MAMAS MAMBA MAMBAS MAMBO MAMBOS MAMMAL MANAGE MANES MANGE
-MANGER MANGES MANGLE MANGOS MANGY MANIA MANIAC MANIAS MANIC MANLY MANNA MANNAS MANNED MANNER MANORS
-MANS MANSE MANSES MANTA MANTAS MANTEL MANTIS MANTLE MANTRA MANUAL MANURE MAPLES MAPPED MAPS MAR
-MARACA MARAUD MARES MARGIN MARINA MARKED MARKER MARKS MARLIN MARMOT MAROON MARRED MARROW MARS MARSHY
-MART MARTEN MARTIN MARTS MARTYR MARVEL MASCOT MASHED MASHER MASHES MASKED MASKS MASONS MASQUE MASS
-MASSED MASSES MASSIF MASTIC MASTS MATED MATER MATERS MATES MATEY MATH MATHS MATING MATRIX MATRON
-MATS MATTE MATTED MATTER MATTES MATURE MAUL MAULED MAULS MAUVE MAVEN MAVENS MAW MAWS MAXIM MAXIMS
-MAYDAY MAYFLY MAYHEM MAYORS MAZES MEAD MEADS MEAGER MEAGRE MEALS MEALY MEANER MEANIE MEANLY MEANS
-MEANY MEASLY MEATS MEATY MECCA MECCAS MEDALS MEDDLE MEDIA MEDIAL MEDIAN MEDIC MEDICS MEDIUM MEDLEY
-MEEKER MEEKLY MEETS MEGA MELD MELDED MELDS MELEE MELEES MELLOW MELONS MELTED MELTS MEMBER MEMOIR
-MEMORY MEMOS MENACE MENDED MENDER MENDS MENIAL MENUS MEOWED MEOWS MERELY MERGED MERGER MERGES MERINO
-MERITS MERLIN MERLOT MERMAN MESA MESAS MESCAL MESH MESHED MESHES MESS MESSED MESSES MESSY META
-METALS METE METED METERS METES METHOD METIER METING METRE METRES METRIC METRO METROS METTLE MEW
-MEWED MEWING MEWS MIC MICA MICAS MICRO MICS MID MIDAIR MIDDAY MIDDLE MIDGE MIDGES MIDRIB MIDST
-MIDWAY MIEN MIENS MIGHT MIGHTS MIGHTY MIKADO MIKE MIKES MILDER MILDEW MILDLY MILES MILIEU MILKED
-MILKS MILKY MILLED MILLER MILLET MILLS MIMED MIMES MIMIC MIMICS MIMING MIMOSA MINCE MINCED MINCER
-MINCES MINDED MINDER MINDS MINED MINERS MINES MINGLE MINI MINIM MINIMS MINING MINION MINIS MINK
-MINKS MINNOW MINORS MINTED MINTER MINTS MINTY MINUET MINUS MIRAGE MIRE MIRED MIRES MIRING MIRTH
-MIRTHS MIRY MISCUE MISER MISERS MISERY MISFIT MISHAP MISLAY MISLED MISSAL MISSED MISSES MISTED
-MISTER MISTS MISUSE MITER MITERS MITES MITRE MITRES MITT MITTEN MITTS MIXED MIXER MIXERS MIXES
-MIXING MOANED MOANS MOATS MOB MOBBED MOBILE MOBS MOCHA MOCHAS MOCKED MOCKS MOD MODAL MODELS MODEM
-MODEMS MODES MODEST MODIFY MODISH MODS MODULE MOGUL MOGULS MOHAIR MOLAR MOLARS MOLD MOLDED MOLDS
-MOLDY MOLES MOLL MOLLS MOLT MOLTED MOLTEN MOLTS MOM MOMS MONEYS MONGER MONIES MONKS MONO MONOS
-MONTHS MOO MOOCH MOODS MOODY MOOED MOOING MOONED MOONS MOONY MOORED MOORS MOOS MOOT MOPE MOPED MOPES
-MOPEY MOPING MOPPED MOPS MORALE MORALS MORASS MORBID MOREL MORELS MORES MORGUE MORN MORNS MORON
-MORONS MOROSE MORPH MORPHS MORROW MORSEL MORTAL MORTAR MOSAIC MOSQUE MOSSY MOSTLY MOTE MOTELS MOTES
-MOTET MOTETS MOTHS MOTIF MOTIFS MOTILE MOTION MOTIVE MOTLEY MOTORS MOTTLE MOTTOS MOULD MOULDS MOUNDS
-MOUNTS MOURN MOURNS MOUSED MOUSER MOUSES MOUSSE MOUSY MOUTHS MOVED MOVER MOVERS MOVES MOVIES MOVING
-MOW MOWED MOWER MOWERS MOWING MOWN MOWS MUCK MUCKS MUCKY MUCOUS MUCUS MUDDLE MUDS MUFF MUFFIN MUFFLE
-MUFFS MUGGED MUGGER MUGGY MUGS MUKLUK MULCH MULES MULL MULLED MULLET MULLS MUM MUMBLE MUMMY MUMS
-MUNCH MURALS MURDER MURK MURKS MURKY MURMUR MUSCLE MUSED MUSES MUSH MUSHED MUSHES MUSHY MUSING MUSK
-MUSKEG MUSKET MUSKS MUSKY MUSLIN MUSS MUSSED MUSSEL MUSSES MUSTER MUSTY MUTANT MUTATE MUTE MUTED
-MUTELY MUTES MUTING MUTINY MUTT MUTTER MUTTON MUTTS MUTUAL MUZZLE MYOPIA MYRIAD MYRRH MYRTLE MYSELF
-MYSTIC MYTHIC MYTHS
+MAIMS MAINLY MAIZE MAJORS MAKER MAKERS MAKES MAKING MALADY MALES MALICE MALIGN MALL MALLET MALLOW
+MALLS MALTED MALTS MALTY MAMA MAMAS MAMBA MAMBAS MAMBO MAMBOS MAMMAL MANAGE MANES MANGE MANGER
+MANGES MANGLE MANGOS MANGY MANIA MANIAC MANIAS MANIC MANLY MANNA MANNAS MANNED MANNER MANORS MANS
+MANSE MANSES MANTA MANTAS MANTEL MANTIS MANTLE MANTRA MANUAL MANURE MAPLES MAPPED MAPS MAR MARACA
+MARAUD MARES MARGIN MARINA MARKED MARKER MARKS MARLIN MARMOT MAROON MARRED MARROW MARS MARSHY MART
+MARTEN MARTIN MARTS MARTYR MARVEL MASCOT MASHED MASHER MASHES MASKED MASKS MASONS MASQUE MASS MASSED
+MASSES MASSIF MASTIC MASTS MATED MATER MATERS MATES MATEY MATH MATHS MATING MATRIX MATRON MATS MATTE
+MATTED MATTER MATTES MATURE MAUL MAULED MAULS MAUVE MAVEN MAVENS MAW MAWS MAXIM MAXIMS MAYDAY MAYFLY
+MAYHEM MAYORS MAZES MEAD MEADS MEAGER MEAGRE MEALS MEALY MEANER MEANIE MEANLY MEANS MEANY MEASLY
+MEATS MEATY MECCA MECCAS MEDALS MEDDLE MEDIA MEDIAL MEDIAN MEDIC MEDICS MEDIUM MEDLEY MEEKER MEEKLY
+MEETS MEGA MELD MELDED MELDS MELEE MELEES MELLOW MELONS MELTED MELTS MEMBER MEMOIR MEMORY MEMOS
+MENACE MENDED MENDER MENDS MENIAL MENUS MEOWED MEOWS MERELY MERGED MERGER MERGES MERINO MERITS
+MERLIN MERLOT MERMAN MESA MESAS MESCAL MESH MESHED MESHES MESS MESSED MESSES MESSY META METALS METE
+METED METERS METES METHOD METIER METING METRE METRES METRIC METRO METROS METTLE MEW MEWED MEWING
+MEWS MIC MICA MICAS MICRO MICS MID MIDAIR MIDDAY MIDDLE MIDGE MIDGES MIDRIB MIDST MIDWAY MIEN MIENS
+MIGHT MIGHTS MIGHTY MIKADO MIKE MIKES MILDER MILDEW MILDLY MILES MILIEU MILKED MILKS MILKY MILLED
+MILLER MILLET MILLS MIMED MIMES MIMIC MIMICS MIMING MIMOSA MINCE MINCED MINCER MINCES MINDED MINDER
+MINDS MINED MINERS MINES MINGLE MINI MINIM MINIMS MINING MINION MINIS MINK MINKS MINNOW MINORS
+MINTED MINTER MINTS MINTY MINUET MINUS MIRAGE MIRE MIRED MIRES MIRING MIRTH MIRTHS MIRY MISCUE MISER
+MISERS MISERY MISFIT MISHAP MISLAY MISLED MISSAL MISSED MISSES MISTED MISTER MISTS MISUSE MITER
+MITERS MITES MITRE MITRES MITT MITTEN MITTS MIXED MIXER MIXERS MIXES MIXING MOANED MOANS MOATS MOB
+MOBBED MOBILE MOBS MOCHA MOCHAS MOCKED MOCKS MOD MODAL MODELS MODEM MODEMS MODES MODEST MODIFY
+MODISH MODS MODULE MOGUL MOGULS MOHAIR MOLAR MOLARS MOLD MOLDED MOLDS MOLDY MOLES MOLL MOLLS MOLT
+MOLTED MOLTEN MOLTS MOM MOMS MONEYS MONGER MONIES MONKS MONO MONTHS MOO MOOCH MOODS MOODY MOOED
+MOOING MOONED MOONS MOONY MOORED MOORS MOOS MOOT MOPE MOPED MOPES MOPEY MOPING MOPPED MOPS MORALE
+MORALS MORASS MORBID MOREL MORELS MORES MORGUE MORN MORNS MORON MORONS MOROSE MORPH MORPHS MORROW
+MORSEL MORTAL MORTAR MOSAIC MOSQUE MOSSY MOSTLY MOTE MOTELS MOTES MOTET MOTETS MOTHS MOTIF MOTIFS
+MOTILE MOTION MOTIVE MOTLEY MOTORS MOTTLE MOTTOS MOULD MOULDS MOUNDS MOUNTS MOURN MOURNS MOUSED
+MOUSER MOUSES MOUSSE MOUSY MOUTHS MOVED MOVER MOVERS MOVES MOVIES MOVING MOW MOWED MOWER MOWERS
+MOWING MOWN MOWS MUCK MUCKS MUCKY MUCOUS MUCUS MUDDLE MUDS MUFF MUFFIN MUFFLE MUFFS MUGGED MUGGER
+MUGGY MUGS MUKLUK MULCH MULES MULL MULLED MULLET MULLS MUM MUMBLE MUMMY MUMS MUNCH MURALS MURDER
+MURK MURKS MURKY MURMUR MUSCLE MUSED MUSES MUSH MUSHED MUSHES MUSHY MUSING MUSK MUSKEG MUSKET MUSKS
+MUSKY MUSLIN MUSS MUSSED MUSSEL MUSSES MUSTER MUSTY MUTANT MUTATE MUTE MUTED MUTELY MUTES MUTING
+MUTINY MUTT MUTTER MUTTON MUTTS MUTUAL MUZZLE MYOPIA MYRIAD MYRRH MYRTLE MYSELF MYSTIC MYTHIC MYTHS
 NAB NABBED NABS NACHO NACHOS NADIR NADIRS NAGGED NAGS NAH NAIAD NAIADS NAILED NAILS NAIVE NAKED
 NAMED NAMELY NAMES NAMING NANA NANAS NANNY NAPE NAPES NAPKIN NAPPED NAPS NARD NARDS NARROW NARY
 NASAL NASTY NATAL NATTER NATTY NAUGHT NAUSEA NAVE NAVEL NAVELS NAVES NAVIES NAVY NAW NAY NEAP NEAPS
@@ -438,9 +436,9 @@ PLANAR PLANED PLANER PLANES PLANKS PLANS PLANTS PLAQUE PLASMA PLAT PLATED PLATEN
 PLAYER PLAYS PLAZAS PLEA PLEADS PLEAS PLEAT PLEATS PLEB PLEBE PLEBES PLEBS PLEDGE PLENTY PLENUM
 PLIANT PLIED PLIER PLIERS PLIES PLIGHT PLINTH PLODS PLOP PLOPS PLOTS PLOUGH PLOVER PLOW PLOWED PLOWS
 PLOY PLOYS PLUCKS PLUCKY PLUGS PLUMB PLUMBS PLUMED PLUMES PLUMPS PLUMS PLUNGE PLUNK PLUNKS PLURAL
-PLUSH PLY PLYING POACH PODDED PODIUM PODS POEMS POESY POETIC POETS POI POINTS POIS POISE POISED
-POISES POISON POKED POKER POKERS POKES POKEY POKING POKY POLED POLES POLICE POLICY POLING POLISH
-POLKA POLKAS POLL POLLED POLLEN POLLS POLO POLOS POLYP POLYPS POMADE POMMEL POMP POMPOM POMPS PONCHO
+PLUSH PLY PLYING POACH PODDED PODIUM PODS POEMS POESY POETIC POETS POI POINTS POISE POISED POISES
+POISON POKED POKER POKERS POKES POKEY POKING POKY POLED POLES POLICE POLICY POLING POLISH POLKA
+POLKAS POLL POLLED POLLEN POLLS POLO POLOS POLYP POLYPS POMADE POMMEL POMP POMPOM POMPS PONCHO
 PONDER PONDS PONIES POODLE POOLED POOLS POOP POOPS POORER POORLY POPE POPES POPLAR POPLIN POPPED
 POPPER POPS PORED PORES PORING PORKER POROUS PORTAL PORTED PORTER PORTLY PORTS POSED POSER POSERS
 POSES POSEUR POSHER POSIES POSING POSIT POSITS POSSE POSSES POSSUM POSTAL POSTED POSTS POSY POTASH
@@ -462,7 +460,7 @@ PYRES PYRITE PYTHON
 QUACK QUACKS QUAD QUADS QUAFF QUAFFS QUAHOG QUAILS QUAINT QUAKE QUAKED QUAKES QUARK QUARKS QUARRY
 QUART QUARTS QUARTZ QUASAR QUASH QUASI QUAVER QUAY QUAYS QUEASY QUEENS QUELL QUELLS QUENCH QUERY
 QUESTS QUEUED QUEUES QUICHE QUID QUIDS QUIETS QUILLS QUILTS QUINCE QUINOA QUIP QUIPS QUIRK QUIRKS
-QUIRKY QUIT QUITE QUITS QUIVER QUIZES QUORUM QUOTA QUOTAS QUOTED QUOTES QUOTH
+QUIRKY QUIT QUITE QUITS QUIVER QUORUM QUOTA QUOTAS QUOTED QUOTES QUOTH
 RABBI RABBIS RABBLE RABID RABIES RACED RACER RACERS RACES RACIAL RACILY RACING RACISM RACIST RACKED
 RACKET RACKS RACY RAD RADARS RADIAL RADIAN RADII RADIOS RADISH RADIUM RADIUS RADON RADONS RAFFIA
 RAFFLE RAFTED RAFTER RAFTS RAGED RAGES RAGGED RAGING RAGLAN RAGOUT RAGS RAGTAG RAH RAIDED RAIDER
@@ -593,14 +591,14 @@ STUDS STUFF STUFFS STUFFY STUMPS STUMPY STUNG STUNK STUNS STUNT STUNTS STUPID ST
 STYES STYLED STYLES STYLUS STYMIE SUAVE SUB SUBBED SUBDUE SUBLET SUBMIT SUBS SUBSET SUBTLE SUBTLY
 SUBURB SUBWAY SUCK SUCKED SUCKER SUCKLE SUCKS SUDDEN SUDS SUDSY SUE SUED SUEDE SUEDES SUES SUET
 SUETS SUFFER SUFFIX SUGARS SUGARY SUING SUITED SUITES SUITOR SUITS SULFUR SULK SULKED SULKS SULKY
-SULLEN SULLY SULTAN SULTRY SUMMED SUMMIT SUMMON SUMO SUMOS SUMP SUMPS SUMS SUNDAE SUNDER SUNDRY
-SUNKEN SUNLIT SUNNED SUNS SUNTAN SUP SUPERB SUPINE SUPPED SUPPLE SUPPLY SUPS SURELY SURER SUREST
-SURETY SURFED SURFER SURFS SURGE SURGED SURGES SURLY SURREY SURTAX SURVEY SUSHI SUSHIS SUTLER SUTURE
-SVELTE SWAB SWABS SWAG SWAGS SWAIN SWAINS SWALE SWALES SWAM SWAMI SWAMIS SWAMPS SWAMPY SWANK SWANKY
-SWANS SWAPS SWARD SWARDS SWARMS SWAT SWATCH SWATH SWATHE SWATHS SWATS SWAYED SWAYS SWEARS SWEATS
-SWEATY SWEEPS SWEETS SWELLS SWERVE SWIFTS SWIG SWIGS SWILL SWILLS SWIMS SWINE SWINES SWINGS SWIPE
-SWIPED SWIPES SWIRLS SWISH SWITCH SWIVEL SWOON SWOONS SWOOPS SWORDS SWORN SWUM SWUNG SYLPH SYLPHS
-SYLVAN SYMBOL SYNOD SYNODS SYNTAX SYRUPS SYRUPY SYSTEM
+SULLEN SULLY SULTAN SULTRY SUMMED SUMMIT SUMMON SUMO SUMP SUMPS SUMS SUNDAE SUNDER SUNDRY SUNKEN
+SUNLIT SUNNED SUNS SUNTAN SUP SUPERB SUPINE SUPPED SUPPLE SUPPLY SUPS SURELY SURER SUREST SURETY
+SURFED SURFER SURFS SURGE SURGED SURGES SURLY SURREY SURTAX SURVEY SUSHI SUTLER SUTURE SVELTE SWAB
+SWABS SWAG SWAGS SWAIN SWAINS SWALE SWALES SWAM SWAMI SWAMIS SWAMPS SWAMPY SWANK SWANKY SWANS SWAPS
+SWARD SWARDS SWARMS SWAT SWATCH SWATH SWATHE SWATHS SWATS SWAYED SWAYS SWEARS SWEATS SWEATY SWEEPS
+SWEETS SWELLS SWERVE SWIFTS SWIG SWIGS SWILL SWILLS SWIMS SWINE SWINES SWINGS SWIPE SWIPED SWIPES
+SWIRLS SWISH SWITCH SWIVEL SWOON SWOONS SWOOPS SWORDS SWORN SWUM SWUNG SYLPH SYLPHS SYLVAN SYMBOL
+SYNOD SYNODS SYNTAX SYRUPS SYRUPY SYSTEM
 TABBED TABBY TABLED TABLES TABLET TABOO TABOOS TABOR TABS TACIT TACK TACKED TACKLE TACKS TACKY TACO
 TACOS TACT TACTIC TAD TADS TAFFY TAGGED TAGS TAIGA TAIGAS TAILED TAILS TAINT TAINTS TAKER TAKERS
 TAKES TAKING TALC TALCS TALCUM TALES TALKED TALKER TALKS TALLER TALLOW TALLY TALONS TAM TAMALE TAMED
@@ -626,28 +624,28 @@ TILLER TILTED TILTS TIMBRE TIMED TIMELY TIMERS TIMES TIMING TINDER TINE TINEA TI
 TINGE TINGED TINGES TINGLE TINGS TINIER TINKER TINKLE TINNED TINNY TINS TINTED TINTS TIPPED TIPPER
 TIPPLE TIPS TIPSY TIPTOE TIPTOP TIRADE TIRES TIRING TIS TISANE TISSUE TITAN TITANS TITER TITERS
 TITHE TITHED TITHES TITIAN TITLED TITLES TITTER TITTLE TOADS TOADY TOASTS TOASTY TOCSIN TODDLE TODDY
-TOECAP TOED TOEING TOES TOFF TOFFEE TOFFS TOFU TOFUS TOG TOGAS TOGGLE TOGS TOILED TOILER TOILS TOKE
-TOKED TOKENS TOKES TOKING TOLLED TOLLS TOM TOMBOY TOMBS TOMCAT TOME TOMES TOMS TOMTIT TONAL TONED
-TONER TONERS TONES TONG TONGS TONGUE TONICS TONING TONNE TONNES TONS TONSIL TONY TOOLED TOOLS TOOT
-TOOTED TOOTHS TOOTHY TOOTLE TOOTS TOPAZ TOPE TOPER TOPERS TOPES TOPICS TOPPED TOPPER TOPPLE TOPS
-TOQUE TOQUES TOR TORERO TORPID TORPOR TORQUE TORRID TORS TORSO TORSOS TORT TORTE TORTES TORTS TORUS
-TOSSED TOSSER TOSSES TOSSUP TOTALS TOTE TOTED TOTEMS TOTES TOTING TOTS TOTTED TOTTER TOUCAN TOUCHE
-TOUCHY TOUPEE TOURED TOURS TOUSLE TOUT TOUTED TOUTS TOWARD TOWED TOWELS TOWERS TOWING TOWNS TOWS
-TOXIC TOXIN TOXINS TOYED TOYING TOYS TRACED TRACER TRACES TRACKS TRACT TRACTS TRADED TRADER TRADES
-TRAGIC TRAILS TRAINS TRAITS TRAM TRAMP TRAMPS TRAMS TRANCE TRAPS TRASH TRASHY TRAUMA TRAWL TRAWLS
-TRAYS TREADS TREATS TREATY TREBLE TREED TREES TREK TREKS TREMOR TRENCH TRENDS TRENDY TREPAN TRESS
-TREY TREYS TRIAD TRIADS TRIAGE TRIALS TRIBAL TRIBES TRICE TRICES TRICKS TRICKY TRICOT TRIED TRIER
-TRIERS TRIES TRIFLE TRIG TRIGS TRIKE TRIKES TRILBY TRILL TRILLS TRIMLY TRIMS TRINE TRINES TRIOS
-TRIPE TRIPES TRIPLE TRIPOD TRIPS TRITE TRITON TRIVET TRIVIA TROD TROIKA TROLLS TROOPS TROPE TROPES
-TROPHY TROPIC TROTH TROTHS TROTS TROUGH TROUPE TROUTS TROVE TROVES TROWEL TRUANT TRUCES TRUCKS
-TRUDGE TRUER TRUEST TRUISM TRULY TRUMP TRUMPS TRUNKS TRUSS TRUSTS TRUSTY TRUTHS TRYING TRYST TRYSTS
-TSAR TSARS TSETSE TUBAL TUBAS TUBBY TUBED TUBER TUBERS TUBES TUBING TUBS TUCKED TUCKS TUFT TUFTED
-TUFTS TUFTY TUGGED TUGS TULIPS TUMBLE TUMMY TUMOUR TUMULT TUN TUNAS TUNDRA TUNED TUNERS TUNES TUNEUP
-TUNIC TUNICS TUNING TUNS TURBAN TURBID TURBO TURBOS TURBOT TUREEN TURF TURFS TURGID TURKEY TURNED
-TURNER TURNS TURRET TUSKER TUSKS TUSSLE TUT TUTORS TUTS TUTTED TUTU TUTUS TUX TUXEDO TUXES TWANG
-TWANGS TWANGY TWEAK TWEAKS TWEE TWEED TWEEDS TWEET TWEETS TWELVE TWENTY TWERP TWERPS TWICE TWIGGY
-TWIGS TWILL TWILLS TWINED TWINES TWINGE TWINS TWIRLS TWISTS TWISTY TWIT TWITCH TWITS TWOS TYCOON
-TYING TYKE TYKES TYPED TYPES TYPHUS TYPIFY TYPING TYPIST TYRANT TYRE TYRES TYRO TYROS
+TOECAP TOED TOEING TOES TOFF TOFFEE TOFFS TOFU TOG TOGAS TOGGLE TOGS TOILED TOILER TOILS TOKE TOKED
+TOKENS TOKES TOKING TOLLED TOLLS TOM TOMBOY TOMBS TOMCAT TOME TOMES TOMS TOMTIT TONAL TONED TONER
+TONERS TONES TONG TONGS TONGUE TONICS TONING TONNE TONNES TONS TONSIL TONY TOOLED TOOLS TOOT TOOTED
+TOOTHS TOOTHY TOOTLE TOOTS TOPAZ TOPE TOPER TOPERS TOPES TOPICS TOPPED TOPPER TOPPLE TOPS TOQUE
+TOQUES TOR TORERO TORPID TORPOR TORQUE TORRID TORS TORSO TORSOS TORT TORTE TORTES TORTS TORUS TOSSED
+TOSSER TOSSES TOSSUP TOTALS TOTE TOTED TOTEMS TOTES TOTING TOTS TOTTED TOTTER TOUCAN TOUCHE TOUCHY
+TOUPEE TOURED TOURS TOUSLE TOUT TOUTED TOUTS TOWARD TOWED TOWELS TOWERS TOWING TOWNS TOWS TOXIC
+TOXIN TOXINS TOYED TOYING TOYS TRACED TRACER TRACES TRACKS TRACT TRACTS TRADED TRADER TRADES TRAGIC
+TRAILS TRAINS TRAITS TRAM TRAMP TRAMPS TRAMS TRANCE TRAPS TRASH TRASHY TRAUMA TRAWL TRAWLS TRAYS
+TREADS TREATS TREATY TREBLE TREED TREES TREK TREKS TREMOR TRENCH TRENDS TRENDY TREPAN TRESS TREY
+TREYS TRIAD TRIADS TRIAGE TRIALS TRIBAL TRIBES TRICE TRICES TRICKS TRICKY TRICOT TRIED TRIER TRIERS
+TRIES TRIFLE TRIG TRIGS TRIKE TRIKES TRILBY TRILL TRILLS TRIMLY TRIMS TRINE TRINES TRIOS TRIPE
+TRIPES TRIPLE TRIPOD TRIPS TRITE TRITON TRIVET TRIVIA TROD TROIKA TROLLS TROOPS TROPE TROPES TROPHY
+TROPIC TROTH TROTHS TROTS TROUGH TROUPE TROUTS TROVE TROVES TROWEL TRUANT TRUCES TRUCKS TRUDGE TRUER
+TRUEST TRUISM TRULY TRUMP TRUMPS TRUNKS TRUSS TRUSTS TRUSTY TRUTHS TRYING TRYST TRYSTS TSAR TSARS
+TSETSE TUBAL TUBAS TUBBY TUBED TUBER TUBERS TUBES TUBING TUBS TUCKED TUCKS TUFT TUFTED TUFTS TUFTY
+TUGGED TUGS TULIPS TUMBLE TUMMY TUMOUR TUMULT TUN TUNAS TUNDRA TUNED TUNERS TUNES TUNEUP TUNIC
+TUNICS TUNING TUNS TURBAN TURBID TURBO TURBOS TURBOT TUREEN TURF TURFS TURGID TURKEY TURNED TURNER
+TURNS TURRET TUSKER TUSKS TUSSLE TUT TUTORS TUTS TUTTED TUTU TUTUS TUX TUXEDO TUXES TWANG TWANGS
+TWANGY TWEAK TWEAKS TWEE TWEED TWEEDS TWEET TWEETS TWELVE TWENTY TWERP TWERPS TWICE TWIGGY TWIGS
+TWILL TWILLS TWINED TWINES TWINGE TWINS TWIRLS TWISTS TWISTY TWIT TWITCH TWITS TWOS TYCOON TYING
+TYKE TYKES TYPED TYPES TYPHUS TYPIFY TYPING TYPIST TYRANT TYRE TYRES TYRO TYROS
 UDDER UDDERS UGH UGLIER ULCER ULCERS ULSTER ULTRA ULTRAS UMBER UMBERS UMBRA UMBRAS UMLAUT UMP UMPIRE
 UMPS UMS UNABLE UNBEND UNBENT UNBIND UNBOLT UNBORN UNCLES UNCOIL UNCORK UNCURL UNDEAD UNDID UNDIES
 UNDOES UNDONE UNDUE UNDULY UNEASE UNEASY UNEVEN UNFAIR UNFED UNFIT UNFOLD UNFURL UNHAND UNHOLY
@@ -687,18 +685,17 @@ WEIR WEIRDO WEIRS WELD WELDED WELDER WELDS WELLED WELLS WELT WELTED WELTER WELTS
 WENDED WENDS WENS WETS WETTED WETTER WHACK WHACKS WHALER WHALES WHARF WHARFS WHEATS WHEELS WHEEZE
 WHEEZY WHELK WHELKS WHELP WHELPS WHENCE WHET WHETS WHEY WHEYS WHIFF WHIFFS WHILED WHILES WHILST WHIM
 WHIMS WHIMSY WHINE WHINED WHINER WHINES WHINNY WHINY WHIPS WHIR WHIRLS WHIRS WHISKS WHIST WHISTS
-WHIT WHITEN WHITER WHITES WHITS WHIZ WHIZES WHOA WHOLLY WHOOP WHOOPS WHOOSH WHORL WHORLS WHYS WICKED
-WICKER WICKET WICKS WIDELY WIDEN WIDENS WIDER WIDEST WIDGET WIDOW WIDOWS WIDTHS WIELD WIELDS WIENER
-WIGGED WIGGLE WIGHT WIGHTS WIGS WIGWAM WILDER WILDLY WILE WILED WILES WILIER WILING WILL WILLED
-WILLOW WILLS WILTED WILTS WIMP WIMPS WIMPY WINCE WINCED WINCES WINCH WINDED WINDER WINDS WINED
-WINERY WINES WINGED WINGER WINGS WINING WINKED WINKER WINKS WINNER WINNOW WINS WINTRY WIPED WIPER
-WIPERS WIPES WIPING WIRED WIRES WIRING WIRY WISELY WISER WISEST WISHED WISHES WISP WISPS WISPY
-WITHER WITHIN WITS WITTY WIVES WOBBLE WOBBLY WOE WOEFUL WOES WOK WOKEN WOKS WOLVES WOMBAT WONT WONTS
-WOO WOODEN WOODS WOODY WOOED WOOER WOOERS WOOF WOOFED WOOFER WOOFS WOOING WOOLEN WOOLLY WOOLS WOOLY
-WOOS WOOZY WORDED WORDS WORDY WORKED WORKER WORKS WORLDS WORMED WORMS WORMY WORSEN WORTHS WORTHY
-WOUNDS WOVE WOW WOWED WOWING WOWS WRACK WRACKS WRAITH WRAPS WRATH WRATHS WREATH WRECKS WRENCH WRENS
-WREST WRESTS WRETCH WRIGHT WRING WRINGS WRISTS WRIT WRITER WRITES WRITHE WRITS WRONGS WRUNG WRY
-WRYLY
+WHIT WHITEN WHITER WHITES WHITS WHIZ WHOA WHOLLY WHOOP WHOOPS WHOOSH WHORL WHORLS WHYS WICKED WICKER
+WICKET WICKS WIDELY WIDEN WIDENS WIDER WIDEST WIDGET WIDOW WIDOWS WIDTHS WIELD WIELDS WIENER WIGGED
+WIGGLE WIGHT WIGHTS WIGS WIGWAM WILDER WILDLY WILE WILED WILES WILIER WILING WILL WILLED WILLOW
+WILLS WILTED WILTS WIMP WIMPS WIMPY WINCE WINCED WINCES WINCH WINDED WINDER WINDS WINED WINERY WINES
+WINGED WINGER WINGS WINING WINKED WINKER WINKS WINNER WINNOW WINS WINTRY WIPED WIPER WIPERS WIPES
+WIPING WIRED WIRES WIRING WIRY WISELY WISER WISEST WISHED WISHES WISP WISPS WISPY WITHER WITHIN WITS
+WITTY WIVES WOBBLE WOBBLY WOE WOEFUL WOES WOK WOKEN WOKS WOLVES WOMBAT WONT WONTS WOO WOODEN WOODS
+WOODY WOOED WOOER WOOERS WOOF WOOFED WOOFER WOOFS WOOING WOOLEN WOOLLY WOOLS WOOLY WOOS WOOZY WORDED
+WORDS WORDY WORKED WORKER WORKS WORLDS WORMED WORMS WORMY WORSEN WORTHS WORTHY WOUNDS WOVE WOW WOWED
+WOWING WOWS WRACK WRACKS WRAITH WRAPS WRATH WRATHS WREATH WRECKS WRENCH WRENS WREST WRESTS WRETCH
+WRIGHT WRING WRINGS WRISTS WRIT WRITER WRITES WRITHE WRITS WRONGS WRUNG WRY WRYLY
 YACHTS YAHOO YAHOOS YAKKED YAKS YAMMER YAMS YANKED YANKS YAP YAPPED YAPS YARDS YARNS YARROW YAWL
 YAWLS YAWNED YAWNS YEA YEAH YEARLY YEARNS YEARS YEASTS YEASTY YELLED YELLS YELP YELPED YELPS YEN
 YENS YEOMAN YEOMEN YEP YETI YETIS YEW YEWS YIELDS YIN YINS YIP YIPPED YIPPEE YIPS YODEL YODELS YOGA
