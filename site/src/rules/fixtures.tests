@@ -31,3 +31,31 @@ pub fn moves(letters: Str) -> List<Direction> {
     else => panic("that isn't a compass letter")
   })
 }
+
+// A board as text, in the style of the yard above. % spins the die counterclockwise.
+pub fn drawing(board: Board) -> Text {
+  maze = board.maze
+  var text = "+" + "---+".repeat(maze.columns)
+  for row in 0..maze.rows {
+    var middle = "|", below = "+"
+    for column in 0..maze.columns {
+      square = at(column, row)
+      middle.add(" {mark_on(board, square)} {if maze.is_open(square, :east) { " " } else { "|" }}")
+      below.add(if maze.is_open(square, :south) { "   +" } else { "---+" })
+    }
+
+    text.add("\n{middle}\n{below}")
+  }
+
+  text
+}
+
+fn mark_on(board: Board, square: Square) -> Char {
+  match board.spinners.get(square) {
+    some(:clockwise) => '@'
+    some(:counterclockwise) => '%'
+    none if square == board.start => 'S'
+    none if square == board.exit => 'X'
+    none => ' '
+  }
+}
