@@ -112,6 +112,12 @@ test "a screen reader is told where the die is" {
   expect tab.texts(css("#surroundings")) == [
     "The die is at column 1, row 4, on a clockwise spinner. Open ways: right, down. The exit is at column 1, row 5.",
   ]
+
+  tab.click("Wednesday, Feb 24, 2027")
+  steer(tab, "UULDL")
+  expect tab.texts(css("#surroundings")) == [
+    "The die is at column 2, row 3, on a counterclockwise spinner. Open ways: right, down. The exit is at column 1, row 5.",
+  ]
 }
 
 test "clicking and typing at random breaks nothing" {

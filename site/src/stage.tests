@@ -1,22 +1,28 @@
 import test_tabs { BrowserTab, css, open_tab, wait }
+import time { Date }
 import ./picture/camera { Vector, center_of }
 import ./picture/cube { face_color }
 import ./picture/solid { die_size }
 import ./player { open_with_die, par_die, record_of, steer }
+import ./rules/board { Board }
+import ./rules/compass { Spin }
+import ./rules/daily { puzzle_for }
 import ./rules/fixtures { at }
 import ./rules/maze { Maze }
 
 with test_tabs
 
-// Where a point of Monday's board is in the canvas's element.
-fn on_screen(tab: BrowserTab, point: Vector) -> (F64, F64) {
-  monday = Camera.framing(Maze { columns: 5, rows: 5 })
-  scale = tab.bounding_box(css("#board")).width / monday.size.x
-  (monday.pixel(point).x * scale, monday.pixel(point).y * scale)
+const monday = Maze { columns: 5, rows: 5 }
+
+// Where a point of a board is in the canvas's element.
+fn on_screen(tab: BrowserTab, point: Vector, maze: Maze = monday) -> (F64, F64) {
+  framing = Camera.framing(maze)
+  scale = tab.bounding_box(css("#board")).width / framing.size.x
+  (framing.pixel(point).x * scale, framing.pixel(point).y * scale)
 }
 
-fn color_of(tab: BrowserTab, point: Vector) -> Text {
-  (x, y) = on_screen(tab, point)
+fn color_of(tab: BrowserTab, point: Vector, maze: Maze = monday) -> Text {
+  (x, y) = on_screen(tab, point, maze: maze)
   color = tab.color_at(css("#board"), x, y)
   "#{color.r.hex(2)}{color.g.hex(2)}{color.b.hex(2)}"
 }
@@ -131,6 +137,44 @@ test "a clockwise spinner's arrows point clockwise" {
   center = center_of(at(0, 1))
   expect color_of(tab, center.plus(Vector { x: 0.25, y: 0.01 })) == "#6f4bc4"
   expect color_of(tab, center.plus(Vector { x: -0.25, y: 0.01 })) == "#e3d7fa"
+}
+
+fn board_of_february(day: Int) -> Board {
+  puzzle_for(:daily(Date.of(2027, 2, day) else panic("that isn't a date"))).board()
+}
+
+// Reads a spinner's way from its arrowheads, as the test above does.
+fn drawn_spin(tab: BrowserTab, center: Vector, maze: Maze) -> Spin? {
+  at_three = color_of(tab, center.plus(Vector { x: 0.25, y: 0.01 }), maze: maze)
+  at_nine = color_of(tab, center.plus(Vector { x: -0.25, y: 0.01 }), maze: maze)
+  match (at_three[..], at_nine[..]) {
+    ("#6f4bc4", "#e3d7fa") => :clockwise
+    ("#e3d7fa", "#6f4bc4") => :counterclockwise
+    else => none
+  }
+}
+
+// The page sets its own puzzle, so this also shows that a browser gets the board that's pinned.
+test "every wall, spinner and exit is drawn as the rules have it, and nothing else looks like one" {
+  set_time_limit(120s)
+  (label, day) = each(("Wednesday, Feb 24, 2027", 24), ("Sunday, Feb 28, 2027", 28))
+  board = board_of_february(day)
+  expect board.spinners.values().has(:clockwise) and board.spinners.values().has(:counterclockwise)
+  tab = open_tab("/")
+  tab.click(label)
+  wait(1s)
+  for square in board.maze.squares() {
+    center = center_of(square)
+
+    // The south wall is read near its end, where the die can't hide it.
+    east = color_of(tab, center.plus(Vector { x: 0.5, z: 0.13 }), maze: board.maze)
+    south = color_of(tab, center.plus(Vector { x: 0.38, y: -0.5, z: 0.13 }), maze: board.maze)
+    floor = color_of(tab, center.plus(Vector { y: 0.25 }), maze: board.maze)
+    expect (square, east == "#b9783f") == (square, not board.maze.is_open(square, :east))
+    expect (square, south == "#b9783f") == (square, not board.maze.is_open(square, :south))
+    expect (square, floor == "#1f9d6b") == (square, square == board.exit)
+    expect (square, drawn_spin(tab, center, board.maze)) == (square, board.spinners.get(square))
+  }
 }
 
 // Whether there's ink to the left of a point, and to its right, within `reach` squares.

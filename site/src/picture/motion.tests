@@ -1,5 +1,6 @@
-import ../rules/compass { Direction }
-import ../rules/fixtures { moves, yard }
+import ../rules/compass { Direction, Spin }
+import ../rules/die { Face }
+import ../rules/fixtures { at, moves, yard }
 
 test "however it's interrupted, the drawn die ends up where the game's is" (
   first: List<Direction>,
@@ -20,4 +21,12 @@ test "an undone roll is rolled back before the next one is shown" {
   center = motion.solid().center
   expect 0.5 < center.x < 1.5 and center.y == -0.5
   expect motion.landed(target) == 0 and not motion.is_resting(target)
+}
+
+test "the drawn die turns the way that its spinner does, and doesn't jump as it comes to rest" {
+  var board = yard()
+  board.add_spinner(at(0, 2), each(Spin.clockwise, Spin.counterclockwise))
+  route = Route.along(board, moves("SS"))
+  (nearly, rested) = (Motion { route, position: 1.99 }.solid(), Solid.resting(route.end()))
+  expect Face.all.all(face => nearly.normal(face).dot(rested.normal(face)) > 0.99)
 }

@@ -1,4 +1,4 @@
-import ../rules/fixtures { yard }
+import ../rules/fixtures { at, yard }
 import ../rules/route { Route }
 
 fn is_near(a: Vector, b: Vector) -> Bool {
@@ -7,7 +7,11 @@ fn is_near(a: Vector, b: Vector) -> Bool {
 }
 
 test "the drawn die lands just as the rules say that it does" (directions: List<Direction>) {
-  var route = Route(yard())
+  // These are the corners nearest to the start, so that short routes meet both kinds of spinner.
+  var board = yard()
+  board.add_spinner(at(0, 0), :counterclockwise)
+  board.add_spinner(at(1, 1), :clockwise)
+  var route = Route(board)
   var solid = Solid.resting(route.end())
   for direction in directions {
     if not route.extend(direction) { continue }

@@ -19,6 +19,11 @@ test "a clockwise spin carries the north face round to the east" {
   expect (pose.top, pose.north, pose.east) == (Face.one, Face.four, Face.five)
 }
 
+test "a counterclockwise spin carries it round to the west" {
+  pose = Pose.start().spun(:counterclockwise)
+  expect (pose.top, pose.north, pose.east) == (Face.one, Face.three, Face.two)
+}
+
 test "rolling back undoes a roll" (directions: List<Direction>, last: Direction) {
   var pose = Pose.start()
   for direction in directions { pose = pose.rolled(direction) }
