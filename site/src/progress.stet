@@ -5,7 +5,7 @@ import time { Date }
 import ./rules/daily { PuzzleId }
 import ./rules/journal { Draft, Entry, Journal }
 
-live saved = storage.slot("spelling-die", Journal {})
+live saved = storage.slot("spelling-die", Journal())
 
 pub var today = local_today()
 

@@ -53,3 +53,14 @@ test "a longer way out earns fewer stars" {
   tab.click("Share")
   expect tab.copied() == "The Spelling Die 🎲 Monday, Mar 1, 2027\n★★☆ 11 rolls, par 7, no hints"
 }
+
+test "a par with no hints is still shared as one, after the hints are read and it's played again" {
+  tab = open_with_die(par_die)
+  steer(tab, par_route)
+  tab.click("Try another way")
+  for offer in ["Show a route", "Show initials", "Show the words"] { tab.click(offer) }
+  tab.click("Roll the sketch")
+  wait(3s)
+  tab.click("Share")
+  expect tab.copied() == "The Spelling Die 🎲 Monday, Mar 1, 2027\n★★★ 7 rolls, par 7, no hints"
+}

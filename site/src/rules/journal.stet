@@ -12,8 +12,24 @@ pub data Score { rolls: Int, hints: Size }
 
 pub data Entry { draft: Draft = Draft {}, hints: Size = 0, best: Score? = none }
 
-pub data Journal { entries: Map<Text, Entry> = Map() }
+// The entries are private, so only the methods here can change them.
+pub type Journal { entries: Map<Text, Entry> = Map() }
+  claim every method {
+    every id: PuzzleId { is_no_setback((old self).entry(id), @entry(id)) }
+  }
+
 pub Journal is Json
+
+// A best score gives way only to a shorter one, and a hint that has been taken stays taken.
+spec fn is_no_setback(before: Entry, after: Entry) -> Bool {
+  after.hints >= before.hints and match (before.best, after.best) {
+    (none, _) => true
+    (some(_), none) => false
+    (some(was), some(now)) => now == was or now.rolls < was.rolls
+  }
+}
+
+pub fn Journal.new() -> Journal { Journal {} }
 
 fn key_of(id: PuzzleId) -> Text {
   match id {
@@ -22,17 +38,36 @@ fn key_of(id: PuzzleId) -> Text {
   }
 }
 
+pub proof fn puzzles_never_share_a_key(a: PuzzleId, b: PuzzleId) {
+  claim (key_of(a) == key_of(b)) == (a == b)
+}
+
 pub fn Journal.entry(self, id: PuzzleId) -> Entry { @entries.get(key_of(id)) else Entry {} }
 
+// `winning_rolls` is the length of the draft's route, if that gets out.
 pub fn Journal.keep(edit self, id: PuzzleId, draft: Draft, winning_rolls: Int?) {
+  spec before = (old self).entry(id)
+  claim @entry(id).draft == draft and @entry(id).hints == before.hints
+  claim @entry(id).best == match (winning_rolls, before.best) {
+    (some(rolls), none) => some(Score { rolls, hints: before.hints })
+    (some(rolls), some(best)) if rolls < best.rolls => some(Score { rolls, hints: before.hints })
+    else => before.best
+  }
+
+  claim every other: PuzzleId { other == id or @entry(other) == (old self).entry(other) }
+
   @entries.get_or_insert(key_of(id), Entry {}).keep(draft, winning_rolls)
 }
 
 pub fn Journal.count_hint(edit self, id: PuzzleId) {
+  spec before = (old self).entry(id)
+  claim @entry(id).hints == before.hints + 1
+  claim @entry(id).draft == before.draft and @entry(id).best == before.best
+  claim every other: PuzzleId { other == id or @entry(other) == (old self).entry(other) }
+
   @entries.get_or_insert(key_of(id), Entry {}).hints += 1
 }
 
-// `winning_rolls` is the length of the draft's route, if that gets out.
 fn Entry.keep(edit self, draft: Draft, winning_rolls: Int?) {
   // A best score is never lost or made worse, and is always at least as good as this game.
   claim if old @best is some(before) { @best is some(best) and best.rolls <= before.rolls }
@@ -49,5 +84,8 @@ fn Entry.keep(edit self, draft: Draft, winning_rolls: Int?) {
 pub const near_par = 4
 
 pub fn Score.stars(self, par: Int) -> Int {
+  claim 1 <= result <= 3
+  claim (result == 3) == (@rolls <= par) and (result >= 2) == (@rolls <= par + 4)
+
   if @rolls <= par { 3 } else if @rolls <= par + near_par { 2 } else { 1 }
 }

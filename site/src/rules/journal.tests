@@ -1,3 +1,5 @@
+import time { Date }
+
 test "only a shorter way out replaces the best score" {
   var journal = Journal {}
   for rolls in [some(11), none, some(13), some(9), some(11)] {
@@ -7,4 +9,28 @@ test "only a shorter way out replaces the best score" {
   expect journal.entry(:warm_up).best == Score { rolls: 9, hints: 0 }
 }
 
-expect [7, 9, 11, 13].map(rolls => Score { rolls, hints: 0 }.stars(7)) == [3, 2, 2, 1]
+test "an equal score, made after some hints, doesn't replace the best one" {
+  var journal = Journal {}
+  journal.keep(:warm_up, Draft {}, 9)
+  for _ in 0..3 { journal.count_hint(:warm_up) }
+  journal.keep(:warm_up, Draft {}, 9)
+  expect journal.entry(:warm_up).best == Score { rolls: 9, hints: 0 }
+  journal.keep(:warm_up, Draft {}, 7)
+  expect journal.entry(:warm_up).best == Score { rolls: 7, hints: 3 }
+}
+
+// A change of key or of format would lose everyone's work, though every claim still held.
+test "a journal that an earlier release saved is read back" {
+  warm_up = `"warm-up":{"draft":{"labels":"NL.ITS","route":[],"sketch":["north","east"]},"hints":1}`
+  daily = `"2027-01-05":{"draft":{"route":["south","west"]},"hints":3,"best":{"rolls":9,"hints":2}}`
+  journal = json.decode<Journal>("\{\"entries\":\{{warm_up},{daily}}}")
+  expect journal.entry(:warm_up)
+    == Entry { draft: Draft { labels: "NL.ITS", sketch: [:north, :east] }, hints: 1 }
+  expect journal.entry(:daily(Date { year: 2027, month: 1, day: 5 })) == Entry {
+    draft: Draft { route: [:south, :west] },
+    hints: 3,
+    best: Score { rolls: 9, hints: 2 },
+  }
+}
+
+expect [7, 8, 9, 11, 12, 13].map(rolls => Score { rolls, hints: 0 }.stars(7)) == [3, 2, 2, 2, 1, 1]
