@@ -33,6 +33,15 @@ test "the exit doesn't count partway through a word" {
   expect commentary_of(tab) == "This is the exit, but DED isn’t a whole word yet."
 }
 
+test "a die that's out rolls no further, until a roll is undone" {
+  tab = open_with_die(par_die)
+  steer(tab, "DDLLDLDU")
+  expect record_of(tab) == ["UGLY", "POP"]
+  expect commentary_of(tab) == "You’re already out. Undo or restart to try another way."
+  tab.click("Undo")
+  expect record_of(tab) == ["UGLY", "PO"] and die_of(tab) == par_die
+}
+
 test "a die that can't go on says so" {
   expect commentary_of(open_with_die("XXXXXX"))
     == "No roll from here spells anything. Undo, or change a letter."

@@ -19,12 +19,28 @@ pub type Game {
   claim every i, step in @route.steps { @labels.on(step.place.pose.top) == some(@record[i]) }
   // It could be read after every roll.
   claim every rolls in 0..=@record.size { can_be_read(@lexicon, @record[..rolls]) }
+  // No roll was made with a blank face, or after the die was out.
+  claim @record.is_empty() or @labels.is_complete()
+  claim every rolls in 0..@record.size {
+    @route.place_after(rolls).square != @route.board.exit or not divides(@lexicon, @record[..rolls])
+  }
+  // Nothing that a player does changes the board or the list of words.
+  claim every method {
+    identical(@route.board, (old self).route.board) and identical(@lexicon, (old self).lexicon)
+  }
 
 pub fn Game.new(lexicon: Frozen<Lexicon>, take board: Board, labels: Labels) -> Game {
+  claim identical(result.lexicon, lexicon) and identical(result.route.board, board)
+  claim result.labels == labels and result.route.steps.is_empty()
+
   Game { lexicon, labels, route: Route(board) }
 }
 
-pub fn Game.rolls(self) -> Size { @record.size }
+pub fn Game.rolls(self) -> Size {
+  claim result == @route.steps.size
+
+  @record.size
+}
 
 pub fn Game.is_won(self) -> Bool {
   claim result == (@route.end().square == @route.board.exit and divides(@lexicon, @record))
@@ -34,6 +50,11 @@ pub fn Game.is_won(self) -> Bool {
 
 // The letter that a roll would bring up, or why that roll isn't allowed.
 pub fn Game.try_roll(self, direction: Direction) -> Letter fails Refusal {
+  claim succeeds == @allows(direction)
+  claim if succeeds {
+    @route.peek(direction) is some(to) and @labels.on(to.pose.top) == result
+  }
+
   if not @labels.is_complete() { fail Refusal.blank_face }
   if @is_won() { fail Refusal.finished }
   place = @route.peek(direction) else fail Refusal.wall
@@ -47,16 +68,26 @@ spec fn Game.keeps_record_readable(self, direction: Direction) -> Bool {
   can_be_read(@lexicon, @record + [letter])
 }
 
+// Rule 3 of the README.
+pub spec fn Game.allows(self, direction: Direction) -> Bool {
+  @labels.is_complete()
+    and not @is_won()
+    and @route.board.maze.is_open(@route.end().square, direction)
+    and @keeps_record_readable(direction)
+}
+
 pub fn Game.roll(edit self, direction: Direction) fails Refusal {
   spec before = old self
-  claim succeeds
-    == (before.labels.is_complete()
-      and not before.is_won()
-      and before.route.board.maze.is_open(before.route.end().square, direction)
-      and before.keeps_record_readable(direction))
+  claim succeeds == before.allows(direction)
   claim if fails { identical(self, before) }
   claim if succeeds {
     @route.directions() == before.route.directions() + [direction]
+  }
+
+  // The disc beside the die shows the face that `peek` finds, so that has to be where a roll lands.
+  claim if succeeds {
+    before.route.peek(direction) == some(@route.end())
+      and @record[..before.record.size] == before.record
   }
 
   claim identical(@labels, before.labels) and identical(@route.board, before.route.board)
@@ -68,8 +99,22 @@ pub fn Game.roll(edit self, direction: Direction) fails Refusal {
 
 // Takes back every roll after the first `rolls`.
 pub fn Game.rewind(edit self, rolls: Size) {
+  spec kept = min(rolls, old @record.size)
+  claim @route.steps == (old @route.steps)[..kept] and @record == (old @record)[..kept]
+  claim @labels == old @labels
+
   @route.rewind(rolls)
   @record.truncate(rolls)
+}
+
+// Undoing a roll leaves no trace of it, or of its spin.
+pub fn undo_takes_back_a_roll(game: Game, direction: Direction) -> ProofOnly<Bool> {
+  claim result
+
+  var undone = copy game
+  undone.roll(direction) catch _ { return proof_only(true) }
+  undone.rewind(undone.rolls() - 1)
+  proof_only(identical(undone, game))
 }
 
 pub fn Game.relabel(edit self, labels: Labels) {
@@ -89,8 +134,14 @@ pub fn Game.roll_along(edit self, directions: [Direction]) {
 }
 
 pub fn Game.can_roll(self, direction: Direction) -> Bool {
+  claim result == @allows(direction)
+
   _ = @try_roll(direction) catch _ { return false }
   true
 }
 
-pub fn Game.is_stuck(self) -> Bool { not Direction.all.any(direction => @can_roll(direction)) }
+pub fn Game.is_stuck(self) -> Bool {
+  claim result == every direction: Direction { not @can_roll(direction) }
+
+  not Direction.all.any(direction => @can_roll(direction))
+}
