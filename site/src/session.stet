@@ -4,10 +4,10 @@ import ./rules/compass { Direction }
 import ./rules/daily { PuzzleId, puzzle_for }
 import ./rules/forecast { forecast_of }
 import ./rules/game { Game, Refusal }
-import ./rules/journal { Draft }
 import ./rules/labels { Labels }
 import ./rules/lexicon { built_in }
 import ./rules/maze { Square }
+import ./rules/replay { draft_of, game_from, sketch_from }
 import ./rules/route { Route }
 import ./rules/setter { Puzzle }
 import ./sound
@@ -33,14 +33,11 @@ pub live is_out = not @is_sketching and @game.is_won()
 pub live forecast = forecast_of(built_in, @game.labels, @sketch)
 
 fn saved_game(id: PuzzleId, puzzle: Puzzle) -> Game {
-  draft = progress.entry(id).draft
-  var replay = Game(built_in, puzzle.board(), Labels.from_spelled(draft.labels))
-  replay.roll_along(draft.route)
-  replay
+  game_from(progress.entry(id).draft, built_in, puzzle.board())
 }
 
 fn saved_sketch(id: PuzzleId, puzzle: Puzzle) -> Route {
-  Route.along(puzzle.board(), progress.entry(id).draft.sketch)
+  sketch_from(progress.entry(id).draft, puzzle.board())
 }
 
 fn was_sketching(game: Game, sketch: Route) -> Bool {
@@ -48,12 +45,7 @@ fn was_sketching(game: Game, sketch: Route) -> Bool {
 }
 
 fn save() {
-  draft = Draft {
-    labels: @game.labels.spelled(),
-    route: @game.route.directions(),
-    sketch: @sketch.directions(),
-  }
-
+  draft = draft_of(@game, @sketch)
   progress.keep(@puzzle_id, draft, if @game.is_won() { @game.rolls() } else { none })
 }
 

@@ -128,6 +128,13 @@ pub fn Game.relabel(edit self, labels: Labels) {
 
 // Rolls along `directions` as far as the rules allow.
 pub fn Game.roll_along(edit self, directions: [Direction]) {
+  spec start = old @route.steps.size
+  claim start <= @route.steps.size <= start + directions.size
+  claim @route.steps[..start] == old @route.steps
+  claim every i in start..@route.steps.size { @route.steps[i].direction == directions[i - start] }
+  claim if directions.get(@route.steps.size - start) is some(next) { not @allows(next) }
+  claim @labels == old @labels
+
   for direction in directions {
     @roll(direction) catch _ { break }
   }

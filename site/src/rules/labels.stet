@@ -39,16 +39,28 @@ pub fn Labels.blank_faces(self) -> List<Face> { Face.all.filter(face => @on(face
 
 // The letters on faces 1 to 6, with a dot for a blank, as in "ST.RAE".
 pub fn Labels.spelled(self) -> Text {
-  @letters.map(it => Char(it else '.')).map(it => "{it}").join("")
+  claim result.size == 6 and every face: Face { result[Int(face)] == (@on(face) else '.') }
+
+  var text = ""
+  for letter in @letters { text.push(letter else '.') }
+  text
 }
 
 pub fn Labels.from_spelled(text: Str) -> Labels {
+  claim every face: Face {
+    result.on(face) == if Int(face) < text.size { letter_from(text[Int(face)]) } else { none }
+  }
+
   var labels = Labels.blank()
   for face in Face.all {
     if text.bytes.get(Int(face)) is some(byte) { labels.letters[Int(face)] = letter_from(byte) }
   }
 
   labels
+}
+
+pub proof fn spelling_reads_back(labels: Labels) {
+  claim Labels.from_spelled(labels.spelled()) == labels
 }
 
 // Whether the die could spell this word if no wall were in its way.

@@ -80,6 +80,11 @@ pub fn Route.rewind(edit self, rolls: Size) { @steps.truncate(rolls) }
 
 // The route that follows `directions` as far as the first wall.
 pub fn Route.along(take board: Board, directions: [Direction]) -> Route {
+  claim identical(result.board, old board)
+  claim result.steps.size <= directions.size
+  claim every i, step in result.steps { step.direction == directions[i] }
+  claim if directions.get(result.steps.size) is some(next) { result.peek(next) is none }
+
   var route = Route(board)
   for direction in directions {
     if not route.extend(direction) { break }
@@ -91,4 +96,13 @@ pub fn Route.along(take board: Board, directions: [Direction]) -> Route {
 pub proof fn opposite_faces_never_follow(route: Route, roll: Int) {
   require 0 <= roll < route.steps.size
   claim route.place_after(roll).pose.top.number + route.place_after(roll + 1).pose.top.number != 7
+}
+
+// The directions alone decide where a route goes, which is why nothing else has to be saved.
+pub proof fn same_directions_same_steps(a: Route, b: Route, rolls: Int) {
+  require identical(a.board, b.board) and 0 <= rolls <= min(a.steps.size, b.steps.size)
+  require every i in 0..rolls { a.steps[i].direction == b.steps[i].direction }
+  claim every i in 0..rolls { a.steps[i] == b.steps[i] }
+
+  if rolls > 0 { same_directions_same_steps(a, b, rolls - 1) }
 }
