@@ -5,6 +5,7 @@ import ./controls { Controls, press_key }
 import ./help { Help, Primer }
 import ./hints { Hints }
 import ./net { Net }
+import ./progress
 import ./rack { Record, SketchTiles }
 import ./result { Result }
 import ./rules/labels { Labels }
@@ -14,6 +15,9 @@ import ./sound { SoundSwitch }
 import ./stage { Stage }
 import ./week { Week }
 import ./word_list { WordList }
+
+// No handler can go around the journal's claims, by writing to the browser's storage itself.
+claim never uses Storage.set except [progress.keep, progress.count_hint, SoundSwitch]
 
 live commentary = match session.refused {
   some(refused) => explain_refusal(session.game, refused.reason)
