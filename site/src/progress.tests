@@ -123,3 +123,20 @@ test "a day's stars go by its own par, whichever puzzle is open" {
   tab.click("Sunday, Feb 28, 2027")
   expect tab.count(css(".week .earned")) == 2 and stars(tab, ".scoreline") == "0 of 3 stars"
 }
+
+// That happens when a route stopped on the exit, short of a word that has since joined the list.
+test "a saved route that comes back as a win is scored" {
+  tab = open_tab("/")
+  route = `["south","south","west","west","south","west","south"]`
+  draft = "\{\"labels\":\"{par_die}\",\"route\":{route}}"
+  tab.store(:local, "spelling-die", "\{\"entries\":\{\"2027-03-01\":\{\"draft\":{draft}}}}")
+  if each(true, false) {
+    tab.reload()
+  } else {
+    tab.click("Sunday, Feb 28, 2027")
+    tab.click("Monday, Mar 1, 2027")
+  }
+
+  expect tab.is_visible("Out in 7!")
+  expect figures(tab) == ["Rolls 7", "Par 7", "Best 7"]
+}

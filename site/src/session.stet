@@ -49,6 +49,13 @@ fn save() {
   progress.keep(@puzzle_id, draft, if @game.is_won() { @game.rolls() } else { none })
 }
 
+// A saved route can come back as a win that has no score, if its last word has since joined the list.
+task score_restored_win {
+  restart on @puzzle_id
+
+  if @game.is_won() { save() }
+}
+
 pub fn open(id: PuzzleId) {
   if id == @puzzle_id { return }
   interrupt()
