@@ -43,8 +43,10 @@ test "a die that's out rolls no further, until a roll is undone" {
 }
 
 test "a die that can't go on says so" {
-  expect commentary_of(open_with_die("XXXXXX"))
-    == "No roll from here spells anything. Undo, or change a letter."
+  tab = open_with_die("XXXXXX")
+  steer(tab, "D")
+  expect record_of(tab) == ["X"]
+  expect commentary_of(tab) == "No roll from here spells anything. Undo, or change a letter."
 }
 
 test "the buttons roll, undo and restart" {

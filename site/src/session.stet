@@ -49,7 +49,8 @@ fn save() {
   progress.keep(@puzzle_id, draft, if @game.is_won() { @game.rolls() } else { none })
 }
 
-// A saved route can come back as a win that has no score, if its last word has since joined the list.
+// A saved route can come back as a win that has no score, if its last word has since joined the
+// list.
 task score_restored_win {
   restart on @puzzle_id
 

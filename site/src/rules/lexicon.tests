@@ -1,8 +1,19 @@
+// A checklist that was written apart from the list. The page doesn't read it.
+const common_text: Str = embed "words/common.txt"
+
 test "the list has words of three to six capitals, each once" {
   words = built_in.words
   expect words.all(word => 3 <= word.size <= 6 and word.bytes.all(it => it is 'A'..='Z'))
   expect Set.of(words).size == words.size
-  expect words.size > 13_000
+
+  // Taking a word out would cut short any saved route that spells it.
+  expect words.size >= 14_700
+}
+
+test "no common word is missing" {
+  common = split(common_text)
+  expect common.size > 1_000
+  expect common.filter(word => not built_in.has(word)) == []
 }
 
 test "a word is found, and so is its beginning" {

@@ -704,3 +704,100 @@ YOWLS YUCCA YUCCAS YUCK YUCKY YULE YULES YUM YUMMY YUP YURT YURTS
 ZAFTIG ZANDER ZANY ZAPPED ZAPPER ZAPS ZEAL ZEALOT ZEALS ZEBRAS ZENITH ZEPHYR ZEROED ZEROES ZEROS
 ZESTED ZESTS ZESTY ZETA ZETAS ZIGZAG ZING ZINGED ZINGER ZINGS ZINNIA ZIPPED ZIPPER ZIPPY ZIPS ZIRCON
 ZITHER ZODIAC ZOMBIE ZONAL ZONED ZONES ZONING ZOOMED ZOOMS ZOOS
+
+ABOUND ABRUPT ADIEUS ADS AFFIRM AFRESH AGEING AGEISM AGEIST AGLEAM AGOUTI AHS AIRBAG AIRBED AIRILY
+AIRMAN AIRMEN AIRWAY AKIMBO ALBINO ALGA ALKALI ALKANE ALKYL ALLELE ALLIUM ALUMNA ALUMNI AMBUSH AMMO
+AMOUR AMOURS AMPULE ANEMIC ANGINA ANGORA ANGST ANIME ANKLET ANNALS ANNEAL ANORAK ANTED ANTEED ANTLER
+AORTIC APIARY APLOMB APNEA APOGEE APPAL APPALL APTEST ARABLE ARCANA ARCHLY ARDOUR ARGOT ARGYLE
+ARIGHT ARMLET ARMORY ARMPIT ASHCAN ASSIZE ASTIR ATOLL ATOLLS ATONAL ATRIA ATRIAL ATRIUM AUTEUR
+AVIDLY AVOCET AVOWAL AWAKED BAA BAAED BAAS BACKUP BAP BAPS BARF BARFS BARIUM BARKER BARMAN BARMEN
+BARMY BASER BASSET BAUD BAUDS BEAKED BEDBUG BEDPAN BEEF BEEFED BEEFS BEFOUL BEGONE BELFRY BELLOW
+BENNY BESTED BETTED BIASED BIBLE BIBLES BICEP BICEPS BIDDER BIDDY BIDET BIDETS BIGAMY BIGGIE BIGWIG
+BIKED BIKING BILLET BILLY BINGO BINGOS BIONIC BIOTIC BIRDIE BITMAP BLAZON BLEEP BLEEPS BLINDS BLING
+BLOOP BLOOPS BLOWUP BLUED BLUEST BLURRY BOBBLE BODEGA BOFFIN BOGGLE BOMBER BONBON BONDER BONK BONKS
+BONNY BONOBO BOOGIE BOOKIE BOOMER BOOTIE BORAX BORON BOSUN BOSUNS BOWEL BOWELS BOWMAN BOXFUL BRAINY
+BRATTY BRILL BROADS BROODY BROWNY BRUIN BRUINS BUCKO BUFFED BUGLER BULGY BULLED BUMMED BUMMER BUNGEE
+BURBLE BURGLE BURKA BURKAS BURQA BURQAS BURSAR BUSBOY BUSED BUSIED BUSIES BUSING BUSK BUSKER BUSKS
+BUSSED BUSTER BUYOUT BUZZY BYLINE BYWORD CABBIE CABBY CADDY CADGE CADGED CADGES CADRE CADRES CALIPH
+CALVE CALVED CALYX CANKER CANOLA CAPFUL CAROB CAROBS CARPED CARREL CATGUT CAULK CAULKS CHADOR CHAISE
+CHANCY CHEAPO CHEEP CHEEPS CHERT CHEWER CHINO CHINOS CHIPPY CHIRPY CHITON CHOKER CHOREA CHUMMY CHUMP
+CHUMPS CIGS CIRRUS CIVICS CLAQUE CLINGY CLOACA CLONAL CLOY CLOYS CLUNK CLUNKS CLUNKY COCCYX COCKY
+CODEX CODIFY COINER COKE COKES COLDS COLIC COLLAB COMBO COMBOS COMER COMERS CONGA CONGAS CONIC
+CONICS CONK CONKED CONKS CONMAN COOPED CORNED CORPUS COSSET COTTER COWED COWING COWPOX CRAWLY CRICK
+CRICKS CROAKY CROCK CROCKS CROTCH CROUP CRUDDY CRUET CRUETS CRUX CUBISM CUBIST CUBOID CUDDLY CUPFUL
+CUPID CUPIDS CURLER CURLEW CURTLY CUSSED CUTELY CUTESY CUTOFF CUTOUT CYBORG CYCLIC DACHA DACHAS
+DADDY DAEMON DANDER DASHER DAYBED DEBASE DEBUG DEBUGS DECAF DECAMP DEEDED DEFANG DEFOG DEFOGS DEFRAG
+DEICE DEMOED DENTIN DEPUTE DESALT DESCRY DETOX DEVEIN DEWLAP DHOW DHOWS DICKER DICTUM DIDDLE DIKE
+DIKES DIMMED DIMS DINGLE DIPOLE DIPPER DIRER DIREST DISBAR DISCUS DISUSE DITZY DIVVY DOBBIN DOCENT
+DOCKER DODDER DODDLE DODGER DOGGIE DOGGY DOGLEG DOINGS DOLLED DOLMEN DORKY DORMER DOTCOM DOUGHY
+DRAFTY DRAPER DRAWER DRECK DRIPPY DROVES DUBBER DUCAT DUCATS DUCKY DUFF DUFFEL DUFFER DUFFS DUG
+DUGONG DULCET DUMB DUMBER DUMBLY DUMPER DURUM DYAD DYADS EARBUD EAVE ECZEMA EDGER EDGIER EERIER
+EFFACE ELFISH ELIDE ELIDED ELIDES EMBALM EMIGRE EMIRS EMOJI EMOJIS EMS ENFOLD ENROL ENROLS ENS
+ESCHEW ESPIED ESPIES ETCHED ETCHES ETHYL EUNUCH EVILLY EXEC EXECS EXHUME EXPAT EXPATS EYING FAB
+FABLED FAERIE FAMED FANDOM FANGED FAVE FAVES FECAL FECES FECUND FEDS FEEBLY FELON FELONS FELTED
+FELTS FEMUR FEMURS FERNY FERRIC FERVID FETTLE FEWEST FIBBER FIBULA FIDDLY FINK FINKS FINNED FIRTH
+FIST FISTS FITLY FIXATE FIXITY FLAX FLEDGE FLEXOR FLOATY FLOWY FLUBS FLUNKY FLYBY FOBBED FOGEY FOGY
+FOLKSY FOODIE FOOTIE FORBAD FOULLY FOXED FRAMER FRANC FRANCS FRAPPE FRAT FRATS FREAKY FRIARY FRIZZY
+FRUMP FRUMPS FRUMPY FURIES FUROR FURORE FURRED FURZE FUZZED GABBY GABLED GAFFER GALOOT GAMELY GANGLY
+GARBED GAUCHO GAY GAYS GEISHA GELATO GELCAP GENERA GEODE GEODES GHETTO GIBBER GIBBET GIBLET GIGGLY
+GILT GIMLET GINKGO GIRLIE GLAM GLAZER GLIBLY GLITZ GLITZY GLOOP GLOP GLOWER GLUMLY GLYPH GLYPHS
+GNARL GNARLS GOBBED GOERS GOINGS GOITER GOLEM GOLEMS GOODIE GOOP GOOSED GORIER GOTCHA GOUDA GOWNED
+GRAIL GRAILS GRAMP GRAMPS GRAN GRANGE GRANS GRAVES GRAYER GRAZER GREED GREYER GRIPPE GROG GROGS
+GROTTY GRUMP GRUMPS GRUNGE GRUNGY GUANO GUFF GUIDER GUMMED GUNK GUNKY GUNMAN GUNMEN GURNEY GYBE
+GYPSUM GYRO GYROS HACKLE HADJ HAIRDO HAIRED HAJ HAJJ HALAL HALITE HALLO HALLOS HALLOW HALOED HALOES
+HALVED HAMMED HANGED HANKIE HANKY HANSOM HAP HAPTIC HATBOX HATPIN HATTED HAULER HAWKER HAWSER HAYED
+HAZED HAZIER HAZILY HAZING HAZMAT HEDGER HEFTED HEPCAT HEREOF HERTZ HEWER HEWERS HEWN HEXANE HICKEY
+HIJAB HIJABS HIPPY HOAGIE HOBNOB HOGAN HOKUM HOLDUP HOLISM HOODY HOOEY HOOKAH HOOKUP HOOKY HOOPOE
+HOORAH HORSY HOSIER HOTDOG HOTPOT HOTROD HOWLER HUBBY HUED HUGGER HULA HULAS HUMMER HUMPH HUNKER
+HUNKY HURLER HUSKER HYAENA HYDRO HYSSOP IAMB IAMBS ICEMAN ICINGS ICK IMAM IMAMS IMBED IMPUGN INBOX
+INCANT INDIE INDIES INFIX INGOTS INKJET INLINE INRUSH IODIDE IODIZE IVIED JABOT JACK JACKED JACKS
+JADED JAG JAMMER JAMMY JAPE JAPES JAWED JAWING JAZZED JEEZ JERKIN JETLAG JETSAM JIGGLY JIMMY JINGLY
+JITNEY JOCOSE JOCUND JOEY JOEYS JOKEY JOSH JOSHED JOUNCE JOWLY JOYED JUDDER JUJUBE JUKE JULEP JULEPS
+JUMBOS JUNCO JUNKED JUNKER JUNKET JUNKIE JUNKY JUNTA JUNTAS KABOB KABOBS KAFTAN KAISER KAPPA KAPPAS
+KAPUT KARMIC KASBAH KELPIE KENO KERB KERBS KETONE KEYWAY KHAN KHANS KIBBLE KIBOSH KIDDER KIDDIE
+KIDDO KIDDY KILTED KILTER KIMCHI KINKY KIP KIPS KISMET KISSER KITSCH KITTED KLUTZ KLUTZY KNURL
+KNURLS KOAN KOANS KOOK KOOKS KRAKEN KRAUT KUDZU LACIER LACTIC LAGGY LAMED LANAI LANAIS LASE LASED
+LASES LASING LATISH LATKE LATKES LAWMAN LAWMEN LAXITY LAYMEN LAYUP LAYUPS LEADED LEAKER LEAPER
+LEAVER LEGGED LEMONY LETUP LETUPS LEVIED LEWDLY LEXEME LIMN LIMNS LIMPLY LINKER LIPPED LIPPY LISTER
+LIVEN LIVENS LOCKUP LOCUM LOCUMS LOGIC LOGICS LOGIN LOGINS LOGJAM LOGOUT LOLLY LOO LOOKER LOONIE
+LOOS LOSSY LOUCHE LOUVRE LOVEY LOWED LOWING LUAUS LUBE LUBED LUBES LUCKED LUCKS LUFF LUMBAR LUNACY
+LUPUS LURKER LUSHLY LUX LUXE LYCHEE LYMPH LYRIST MADMEN MAG MAGI MAGLEV MAGNUM MAIN MAINS MAKEUP
+MAMMA MAMMY MANFUL MANGA MANILA MAPPER MARKUP MARQUE MASALA MASER MASTED MATZO MATZOS MAULER MAX
+MAXED MAXI MAXIMA MAYO MAYOS MEASLE MEETUP MEH MENSCH MERMEN METH METHYL MEWL MEWLS MEZZO MIASMA
+MICRON MIDDEN MIDDY MIDI MIFF MIFFED MIFFS MIL MILER MILERS MILKER MIN MINIMA MINKE MINX MINXES
+MISSUS MISSY MIXUP MIXUPS MOA MOANER MOATED MOCKER MODDED MODULO MOIETY MOIL MOMMA MOMMAS MOMMY
+MONIED MONODY MOPPET MORAY MORAYS MORNAY MOSEY MOSH MOSSES MOULDY MOULT MOULTS MOUTHY MOXIE MUCKED
+MUFFED MUGFUL MULISH MULLAH MUMPS MUNCHY MUSCLY MUUMUU MYOPIC NAAN NAANS NABOB NABOBS NAGGER NAILER
+NAN NAPALM NAPPER NAPPY NARC NARCS NAYS NEWTON NOCKED NOEL NOELS NOG NOGS NOIR NONFAT NOSH NOSHED
+NOSIER NOWISE NUBBY NUDES NUKE NUKED NUKES NULLS NUTTED OAKUM OBI OCULUS ODIUM OFFED OHS OINK OINKED
+OINKS OLE ONYX OODLES OOHED OOHS OOMPH OPINED OPTIMA OPUSES ORATED ORRERY OUTBOX OUTRO OVULE OVULES
+OVUM OWLET OWLETS OWLISH OXFORD PALMY PANINI PANTY PAP PAPYRI PAS PASSE PATCHY PATSY PAWPAW PAYOLA
+PAYOUT PEACHY PEBBLY PEE PEED PEEING PEES PENNE PENNON PEPSIN PHISH PHLEGM PHLOX PHOEBE PHONEY PHYLA
+PHYLUM PHYSIO PICKAX PIKER PILAF PILAFS PIMPLY PINATA PINOT PINUPS PINYIN PIPIT PIPITS PIPPIN PLONK
+PLUGIN PLUMMY PLUSES PLUSHY POINTY POL POLIO POMELO PONG PONGS POO POOCH POOH POOHS POOPED POPPA
+POPPAS POPUP POPUPS PORKY POSSET POUF POUFS POW PRICY PRIMP PRIMPS PRISE PRISED PRISES PROF PROFS
+PSEUDO PSYCH PSYCHO PSYCHS PUKE PUKED PUKES PUNCHY PURDAH PURL PURLED PURLS QUALM QUALMS QUANTA
+QUARTO QUOIT QUOITS RACEME RAGA RAGAS RAGBAG RAMIFY RARING RAVER RAVERS RAZZ RAZZED REBIND REBOOK
+REC RECODE REDACT REDDER REEDIT REFLUX REFOLD REGREW REHANG REIKI REJIG RELINK REMAP REORG REPOT
+RESIZE RETIED REWASH REZONE RHEUM RHO RIGHTY RIGOR RIGORS RILL RILLS RINGED RIPPLY RISKY ROOMIE
+ROSIN ROSINS ROTGUT ROUST ROUSTS RUBLE RUBLES RUCK RUCKS RUMMY RUNTY RUSHER RUSK RUSKS RUSSET SAHIB
+SCABBY SCATS SCHLEP SCHWA SCREWY SCUMMY SCUZZY SEGUE SEGUED SEGUES SEMI SEMIS SENSEI SEPTUM SEX
+SEXED SEXES SEXIER SEXILY SEXING SEXISM SEXIST SEXUAL SEXY SHAD SHADS SHAH SHAHS SHALOM SHANDY
+SHARPS SHH SHLEP SHOED SHOOED SHOWED SHTICK SHYEST SHYING SIDED SILTED SKIMP SKIMPS SKINK SKINKS
+SKUA SKUAS SKYWAY SLANG SLANGY SLINKY SLOSHY SLUDGY SLYEST SMIDGE SMOGGY SMOKEY SMUDGY SNAFU SNAFUS
+SNARK SNARKY SNIFFY SNIPER SNOOD SNOODS SNOOPY SNOTTY SOAKER SOBERS SOFTY SONNY SORES SOUSE SOUSED
+SOUSES SOYA SPACEY SPADED SPANK SPANKS SPARKY SPIFFY SPLATS SPOOR SPOORS SPRITZ SQUIB SQUIBS STAGER
+STAYER STIFFS STODGE STOREY STREP STROP STROPS STYLER SUBPAR SUCCOR SUDOKU SUMAC SUMACS SUNHAT SUNUP
+SUSS SUSSED SUTRA SUTRAS SWASH SWEDE SWEDES SWIRLY SWISHY SWOOSH SYNC SYNCED SYNCH SYNCS SYNTH
+SYNTHS TAHINI TALKIE TANSY TAPAS TARED TATAMI TAXMAN TEABAG TECHIE TECHNO TEENSY TELEX TELLY TENSOR
+THEMED THINLY THUNK THUNKS THYMUS TICKLY TIGHTS TILL TILLED TILLS TINGLY TINPOT TIPPY TIZZY TOONIE
+TOTER TOTERS TOURER TOWNIE TRIPLY TRYOUT TSK TUBFUL TUMOR TUMORS TURFED TUTTI TWAIN TWEEN TWEENS
+TWEEZE TWERK TWIRLY TYPO TYPOS TZAR TZARS UDON UKE ULNA ULNAS UMAMI UMM UNBAR UNBOX UNCAP UNCAPS
+UNCLAD UNCLIP UNCLOG UNCOOL UNCUT UNDOCK UNLINK UNMUTE UNPICK UPLINK UPMOST UPPED UPPING UPSELL
+UPTICK UPTIME URINE UVULA UVULAS VAGUER VAPE VAPED VAPES VAUNT VAUNTS VEG VERSA VERVE VESPER VETCH
+VID VILELY VLOG VLOGS VOCAB VOILA VOMIT VOMITS WACKO WADI WADIS WAILER WANGLE WARE WARES WARMUP
+WASABI WAXIER WEBCAM WEDGIE WEENIE WELLY WETLY WHAM WHAMMY WHAMS WHEE WHEW WHINGE WHIPPY WHIRR
+WHIRRS WHISKY WHIZZ WHOMP WHUP WIGGLY WIKI WIKIS WILDS WILFUL WINKLE WIZEN WOAD WOLFED WOLFS WOMB
+WOMBS WONK WONKS WONKY WONTON WOODED WOODSY WORT WORTS WREAK WREAKS WUSS WYVERN XENON XYLEM YAH YANG
+YAPPY YAW YAWED YAWING YAWS YAY YESES YIKES YOW YOYO YOYOS YUAN YUPPIE ZAG ZAGS ZANIER ZED ZEDS ZEE
+ZEN ZIG ZIGS ZILCH ZINE ZINES ZINGY ZIT ZITS
