@@ -22,5 +22,8 @@ pub fn recipe_for(id: PuzzleId) -> Recipe {
 }
 
 pub fn puzzle_for(id: PuzzleId) -> Puzzle {
+  // The week's stars go by the recipe's par, so as not to set seven puzzles.
+  claim result.par() == recipe_for(id).par
+
   set_puzzle(recipe_for(id), if id is :daily(day) { day.day_number() } else { 1 })
 }

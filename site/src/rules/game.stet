@@ -65,13 +65,15 @@ pub fn Game.try_roll(self, direction: Direction) -> Letter fails Refusal {
 
 spec fn Game.keeps_record_readable(self, direction: Direction) -> Bool {
   letter = @labels.on(@route.end().pose.rolled(direction).top) else return false
-  can_be_read(@lexicon, @record + [letter])
+
+  // No list can be longer than this, so the limit is only for the prover.
+  @record.size < Size.max_items() and can_be_read(@lexicon, @record + [letter])
 }
 
 // Rule 3 of the README.
 pub spec fn Game.allows(self, direction: Direction) -> Bool {
   @labels.is_complete()
-    and not @is_won()
+    and not (@route.end().square == @route.board.exit and divides(@lexicon, @record))
     and @route.board.maze.is_open(@route.end().square, direction)
     and @keeps_record_readable(direction)
 }
@@ -140,6 +142,20 @@ pub fn Game.roll_along(edit self, directions: [Direction]) {
   }
 }
 
+// A game that has gone only part of the way of another may always make that one's next roll.
+pub proof fn may_follow(behind: Game, ahead: Game) {
+  require identical(behind.lexicon, ahead.lexicon) and behind.labels == ahead.labels
+  require identical(behind.route.board, ahead.route.board)
+  require behind.route.steps.size < ahead.route.steps.size
+  require every i, step in behind.route.steps { step == ahead.route.steps[i] }
+  claim behind.allows(ahead.route.steps[behind.route.steps.size].direction)
+
+  rolls = behind.route.steps.size
+  prove behind.record == ahead.record[..rolls]
+  prove behind.route.end() == ahead.route.place_after(rolls)
+  prove behind.record + [ahead.record[rolls]] == ahead.record[..rolls + 1]
+}
+
 pub fn Game.can_roll(self, direction: Direction) -> Bool {
   claim result == @allows(direction)
 
@@ -148,7 +164,7 @@ pub fn Game.can_roll(self, direction: Direction) -> Bool {
 }
 
 pub fn Game.is_stuck(self) -> Bool {
-  claim result == every direction: Direction { not @can_roll(direction) }
+  claim result == every direction: Direction { not @allows(direction) }
 
   not Direction.all.any(direction => @can_roll(direction))
 }

@@ -1,6 +1,6 @@
 // Writes the work on a puzzle down as a draft, and plays a draft back by the rules.
 import ./board { Board }
-import ./game { Game }
+import ./game { Game, may_follow }
 import ./journal { Draft }
 import ./labels { Labels, spelling_reads_back }
 import ./lexicon { Lexicon }
@@ -29,7 +29,10 @@ pub fn a_saved_game_comes_back(game: Game, sketch: Route) -> ProofOnly<Bool> {
   restored = game_from(draft_of(game, sketch), game.lexicon, game.route.board)
   proof spelling_reads_back(game.labels)
   proof same_directions_same_steps(restored.route, game.route, restored.route.steps.size)
-  prove restored.record == game.record[..restored.record.size]
+  prove restored.route.steps.size == game.route.steps.size by {
+    if restored.route.steps.size < game.route.steps.size { may_follow(restored, game) }
+  }
+
   proof_only(
     restored.labels == game.labels
       and restored.route.steps == game.route.steps

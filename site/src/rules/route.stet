@@ -106,3 +106,36 @@ pub proof fn same_directions_same_steps(a: Route, b: Route, rolls: Int) {
 
   if rolls > 0 { same_directions_same_steps(a, b, rolls - 1) }
 }
+
+// No route gets to a square in fewer rolls than its distance from the start.
+pub proof fn no_route_beats_the_distances(route: Route, distances: Map<Square, Int>, rolls: Int) {
+  require distances.get(route.board.start) == 0 and route.board.maze.has_no_shortcut(distances)
+  require 0 <= rolls <= route.steps.size
+  claim distances.get(route.place_after(rolls).square) is some(distance) and distance <= rolls
+
+  if rolls > 0 { no_route_beats_the_distances(route, distances, rolls - 1) }
+}
+
+// Whether every way from the start to the exit takes at least this many rolls.
+pub spec fn takes_at_least(board: Board, rolls: Int) -> Bool {
+  every route: Route {
+    if identical(route.board, board) and route.is_at_exit() { route.steps.size >= rolls }
+  }
+}
+
+// The fewest rolls from the start to the exit, if spelling didn't matter.
+pub fn shortest_way_out(board: Board) -> Int? {
+  claim if result is some(rolls) { takes_at_least(board, rolls) }
+
+  distances = board.maze.distances(board.start)
+  rolls = try distances.get(board.exit)
+  prove every route: Route {
+    if identical(route.board, board) and route.is_at_exit() { route.steps.size >= rolls }
+  } by {
+    if identical(route.board, board) {
+      no_route_beats_the_distances(route, distances, route.steps.size)
+    }
+  }
+
+  rolls
+}

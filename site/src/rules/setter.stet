@@ -8,6 +8,7 @@ import ./game { Game }
 import ./lexicon { built_in }
 import ./maze { Edge, Maze, Square }
 import ./phrase { Phrase, try_phrase }
+import ./route { shortest_way_out, takes_at_least }
 
 // `walls` is the least number of inner walls. `spinners` counts those on the setter's route, and
 // `decoys` is the most that are put elsewhere.
@@ -16,6 +17,8 @@ pub data Recipe { columns: Int, rows: Int, par: Int, walls: Int, spinners: Int, 
 // A puzzle carries a finished game, so there can't be one without a solution.
 pub type Puzzle { pub readonly answer: Game, pub readonly words: List<Text> }
   claim @answer.is_won()
+  // Nobody can get out in less than par, whatever their letters.
+  claim takes_at_least(@answer.route.board, @answer.rolls())
 
 pub fn Puzzle.board(self) -> read Board { @answer.route.board }
 
@@ -23,6 +26,8 @@ pub fn Puzzle.par(self) -> Int { @answer.rolls() }
 
 // The same recipe and seed always give the same puzzle.
 pub fn set_puzzle(recipe: Recipe, seed: Int) -> Puzzle {
+  claim result.par() == recipe.par
+
   var rng = random.new(seed)
   loop {
     phrase = try_phrase(edit rng, recipe.par) else continue
@@ -37,7 +42,8 @@ fn try_puzzle(edit rng: Rng, recipe: Recipe, phrase: Phrase) -> Puzzle? {
   maze = try try_maze(edit rng, recipe, trail)
   var answer = Game(built_in, furnish(edit rng, recipe, trail, maze), phrase.labels)
   answer.roll_along(trail.directions)
-  if not answer.is_won() { return none }
+  if not answer.is_won() or answer.rolls() != recipe.par { return none }
+  if shortest_way_out(answer.route.board) != recipe.par { return none }
   Puzzle { answer, words: phrase.words }
 }
 
