@@ -64,3 +64,15 @@ test "a par with no hints is still shared as one, after the hints are read and i
   tab.click("Share")
   expect tab.copied() == "The Spelling Die 🎲 Monday, Mar 1, 2027\n★★★ 7 rolls, par 7, no hints"
 }
+
+test "it's the best score that's shared, and not a worse one that came after it" {
+  tab = open_with_die(par_die)
+  tab.click("Show a route")
+  tab.click("Roll the sketch")
+  wait(3s)
+  write_die(tab, "AETSRN")
+  steer(tab, "LRDDLDLLDUD")
+  expect tab.is_visible("Out in 11!") and tab.is_visible("Get out in 7 for the third star.")
+  tab.click("Share")
+  expect tab.copied() == "The Spelling Die 🎲 Monday, Mar 1, 2027\n★★★ 7 rolls, par 7, 1 hint"
+}

@@ -1,0 +1,132 @@
+import test_tabs { BrowserTab, css, open_tab, wait }
+import ./player {
+  commentary_of, die_of, open_with_die, par_die, par_route, record_of, steer, write_die,
+}
+
+with test_tabs
+
+type Deed = roll | undo | restart | retype | wipe | pencil | hint | follow
+
+// Drawing every frame would take most of these tests' time.
+fn open_still() -> BrowserTab {
+  tab = open_tab("/")
+  tab.set_reduced_motion(true)
+  tab
+}
+
+// The die has rolled UGL, and the sketch is par's route.
+fn open_partway() -> BrowserTab {
+  tab = open_still()
+  write_die(tab, par_die)
+  tab.click("Pencil")
+  steer(tab, par_route)
+  tab.click("Roll")
+  steer(tab, "DDL")
+  tab
+}
+
+// The die, how far it has rolled, and how long the sketch is.
+fn work_in(tab: BrowserTab) -> (Text, Text, Int) {
+  tab.click("Pencil")
+  (die_of(tab), tab.texts(css(".scoreline p"))[0], tab.count(css(".rack input")))
+}
+
+test "whatever the player did last is saved" {
+  set_time_limit(120s)
+  (deed, die, rolls, sketched) = each(
+    (Deed.roll, par_die, 4, 7),
+    (Deed.undo, par_die, 2, 7),
+    (Deed.restart, par_die, 0, 7),
+    (Deed.retype, "YPLEUG", 0, 7),
+    (Deed.wipe, "......", 0, 7),
+    (Deed.pencil, par_die, 3, 6),
+    (Deed.hint, par_die, 3, 7),
+    (Deed.follow, par_die, 7, 7),
+  )
+  tab = open_partway()
+  match deed {
+    :roll => steer(tab, "L")
+    :undo => tab.click("Undo")
+    :restart => tab.click("Restart")
+    :retype => tab.type("Face 4, left", "e")
+    :wipe => tab.click("Wipe")
+    :pencil => for label in ["Pencil", "Undo"] { tab.click(label) }
+    :hint => for label in ["Pencil", "Restart", "Show a route"] { tab.click(label) }
+    :follow => {
+      tab.click("Roll the sketch")
+      wait(2s)
+    }
+  }
+
+  tab.reload()
+  expect work_in(tab) == (die, "Rolls {rolls}", sketched)
+}
+
+test "someone who had only sketched gets the pencil back, and someone who had rolled doesn't" {
+  tab = open_partway()
+  tab.reload()
+  expect tab.attribute("Pencil", "aria-pressed") == "false"
+  tab.click("Restart")
+  tab.reload()
+  expect tab.attribute("Pencil", "aria-pressed") == "true"
+  tab.click("Sunday, Feb 28, 2027")
+  tab.click("Monday, Mar 1, 2027")
+  expect tab.attribute("Pencil", "aria-pressed") == "true"
+}
+
+test "the die goes back to where it left the sketch, and follows it from there" {
+  tab = open_with_die("AETSRN")
+  tab.click("Pencil")
+  steer(tab, "LRDD")
+  tab.click("Roll")
+  steer(tab, "LRL")
+  expect record_of(tab) == ["TAT"]
+  tab.click("Roll the sketch")
+  expect record_of(tab) == ["TA"]
+  wait(1s)
+  expect record_of(tab) == ["TARN"]
+}
+
+test "a new letter, an arrow or the pencil stops a die that's following the sketch" {
+  set_time_limit(120s)
+  deed = each(Deed.retype, Deed.roll, Deed.pencil)
+  tab = open_partway()
+  tab.click("Restart")
+  tab.click("Roll the sketch")
+  wait(700ms)
+  match deed {
+    :retype => tab.type("Face 4, left", "e")
+    :roll => steer(tab, "L")
+    else => tab.click("Pencil")
+  }
+
+  wait(3s)
+  rolls = match deed {
+    :retype => 0
+    :roll => 3
+    else => 2
+  }
+
+  expect work_in(tab).1 == "Rolls {rolls}" and work_in(tab).2 == 7
+  expect commentary_of(tab) == "That works! Now roll it."
+}
+
+test "two tabs that take turns on different days keep each other's work, hints and scores" {
+  set_time_limit(120s)
+  (monday, sunday) = (open_still(), open_still())
+  write_die(monday, par_die)
+  sunday.click("Sunday, Feb 28, 2027")
+  steer(monday, "DDL")
+  sunday.click("Show a route")
+  steer(monday, "LDL")
+  sunday.click("Show initials")
+  steer(monday, "D")
+  sunday.type("Face 1, top", "a")
+
+  third = open_still()
+  third.click("Share")
+  expect third.copied() == "The Spelling Die 🎲 Monday, Mar 1, 2027\n★★★ 7 rolls, par 7, no hints"
+  third.click("Sunday, Feb 28, 2027")
+  expect work_in(third) == ("A.....", "Rolls 0", 12)
+  expect third.texts(css(".hints b")) == ["S···· D·· H···"]
+}
