@@ -1,6 +1,8 @@
 // Boards and moves for the tests, written so that they can be checked by eye.
 import ./board { Board }
 import ./compass { Direction }
+import ./labels { Labels }
+import ./lexicon { Lexicon }
 import ./maze { Edge, Maze, Square }
 
 // S is the start, X is the exit, and @ spins the die clockwise.
@@ -30,6 +32,16 @@ pub fn moves(letters: Str) -> List<Direction> {
     'W' => Direction.west
     else => panic("that isn't a compass letter")
   })
+}
+
+// With only three letters, a random die often spells something, and often has a letter twice.
+pub type Trio = a | e | t
+
+pub fn die_from(faces: [Trio; 6]) -> Labels { Labels.from_spelled(faces.map(it => it.name).join("")) }
+
+// Some of these begin or end others, so that a record can be read in several ways.
+pub fn trio_words() -> Lexicon {
+  Lexicon(["AT", "ATE", "EAT", "ETA", "TAT", "TATE", "TEA", "TEAT", "TEE", "TEETEE"])
 }
 
 // A board as text, in the style of the yard above. % spins the die counterclockwise.
