@@ -54,6 +54,19 @@ test "the picture shows the face on top, the track, and which rolls are allowed"
   expect top_color(tab, 3, 0) == face_color(:one) and mark_color(tab, 3, 2) == "#f3e7cc"
 }
 
+test "a disc takes a spin into account, and there's none behind a wall or once the die is out" {
+  tab = open_with_die(par_die)
+  tab.set_reduced_motion(true)
+  steer(tab, "DDLLDL")
+  wait(100ms)
+
+  // Without the spinner here, face 6 would come up to the south. A wall is to the north.
+  expect mark_color(tab, 0, 4) == face_color(:two) and mark_color(tab, 0, 2) == "#fbf3e0"
+  steer(tab, "D")
+  wait(100ms)
+  expect mark_color(tab, 1, 4) == "#f3e7cc"
+}
+
 test "walls and the exit are drawn where they are" {
   tab = open_with_die(par_die)
   wait(1s)
@@ -84,6 +97,15 @@ test "a click rolls the die in a straight line, as far as it can spell" {
   // The pointer does nothing once its button is up.
   point_to(tab, center_of(at(1, 2)))
   expect record_of(tab) == ["UG"]
+}
+
+test "a click finds its square on a board of another size" {
+  tab = open_tab("/")
+  tab.click("Sunday, Feb 28, 2027")
+  (x, y) = on_screen(tab, center_of(at(4, 5)), maze: board_of_february(28).maze)
+  tab.point_at(css("#board"), x, y)
+  tab.pointer_down()
+  expect tab.has_text(css("#surroundings"), "The die is at column 5, row 6.")
 }
 
 test "the die can be dragged by its top, which is drawn over the square behind" {
