@@ -37,7 +37,9 @@ pub fn moves(letters: Str) -> List<Direction> {
 // With only three letters, a random die often spells something, and often has a letter twice.
 pub type Trio = a | e | t
 
-pub fn die_from(faces: [Trio; 6]) -> Labels { Labels.from_spelled(faces.map(it => it.name).join("")) }
+pub fn die_from(faces: [Trio; 6]) -> Labels {
+  Labels.from_spelled(faces.map(it => it.name).join(""))
+}
 
 // Some of these begin or end others, so that a record can be read in several ways.
 pub fn trio_words() -> Lexicon {

@@ -152,7 +152,6 @@ pub proof fn may_follow(behind: Game, ahead: Game) {
 
   rolls = behind.route.steps.size
   prove behind.record == ahead.record[..rolls]
-  prove behind.route.end() == ahead.route.place_after(rolls)
   prove behind.record + [ahead.record[rolls]] == ahead.record[..rolls + 1]
 }
 

@@ -2,7 +2,7 @@
 import ./board { Board }
 import ./game { Game, may_follow }
 import ./journal { Draft }
-import ./labels { Labels, spelling_reads_back }
+import ./labels { Labels }
 import ./lexicon { Lexicon }
 import ./route { Route, same_directions_same_steps }
 
@@ -27,7 +27,6 @@ pub fn a_saved_game_comes_back(game: Game, sketch: Route) -> ProofOnly<Bool> {
   claim result
 
   restored = game_from(draft_of(game, sketch), game.lexicon, game.route.board)
-  proof spelling_reads_back(game.labels)
   proof same_directions_same_steps(restored.route, game.route, restored.route.steps.size)
   prove restored.route.steps.size == game.route.steps.size by {
     if restored.route.steps.size < game.route.steps.size { may_follow(restored, game) }
