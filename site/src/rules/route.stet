@@ -27,6 +27,12 @@ pub fn next_place(board: Board, from: Place, direction: Direction) -> Place? {
     board.maze.has(to.square) and to.pose.top.touches(from.pose.top)
   }
 
+  // Only a wall or the rim stops the die, and it never gets past either.
+  claim (result is none)
+    == (board.maze.walls.has(from.square.edge(direction))
+      or not (0 <= from.square.toward(direction).column < board.maze.columns)
+      or not (0 <= from.square.toward(direction).row < board.maze.rows))
+
   if not board.maze.is_open(from.square, direction) { return none }
   square = from.square.toward(direction)
   landed = from.pose.rolled(direction)
