@@ -2,13 +2,13 @@
 import ./progress
 import ./rules/compass { Direction }
 import ./rules/daily { PuzzleId, puzzle_for }
+import ./rules/desk { Desk }
 import ./rules/forecast { forecast_of }
-import ./rules/game { Game, Refusal }
+import ./rules/game { Refusal }
 import ./rules/labels { Labels }
 import ./rules/lexicon { built_in }
 import ./rules/maze { Square }
-import ./rules/replay { draft_of, game_from, sketch_from }
-import ./rules/route { Route }
+import ./rules/replay { draft_of }
 import ./rules/setter { Puzzle }
 import ./sound
 
@@ -17,31 +17,20 @@ pub data Refused { direction: Direction, reason: Refusal, streak: Int }
 
 pub var puzzle_id = PuzzleId.daily(progress.today)
 pub var puzzle = puzzle_for(@puzzle_id)
-pub var game = saved_game(@puzzle_id, @puzzle)
-
-// A route in pencil. It minds the walls but not the spelling, and never counts as a solution.
-pub var sketch = saved_sketch(@puzzle_id, @puzzle)
-var has_picked_up_pencil = was_sketching(@game, @sketch)
+var desk = saved_desk(@puzzle_id, @puzzle)
 
 // The last move, if it was refused and the player has done nothing since.
 pub var refused: Refused? = none
 
-// A die with a blank face can't roll, so until it's lettered every move is in pencil.
-pub live is_sketching = @has_picked_up_pencil or not @game.labels.is_complete()
+pub live game = @desk.game
+pub live sketch = @desk.sketch
+pub live is_sketching = @desk.is_sketching()
 pub live active_route = if @is_sketching { @sketch } else { @game.route }
 pub live is_out = not @is_sketching and @game.is_won()
 pub live forecast = forecast_of(built_in, @game.labels, @sketch)
 
-fn saved_game(id: PuzzleId, puzzle: Puzzle) -> Game {
-  game_from(progress.entry(id).draft, built_in, puzzle.board())
-}
-
-fn saved_sketch(id: PuzzleId, puzzle: Puzzle) -> Route {
-  sketch_from(progress.entry(id).draft, puzzle.board())
-}
-
-fn was_sketching(game: Game, sketch: Route) -> Bool {
-  game.rolls() == 0 and not sketch.steps.is_empty()
+fn saved_desk(id: PuzzleId, puzzle: Puzzle) -> Desk {
+  Desk.restored(progress.entry(id).draft, built_in, puzzle.board())
 }
 
 fn save() {
@@ -62,9 +51,7 @@ pub fn open(id: PuzzleId) {
   interrupt()
   @puzzle_id = id
   @puzzle = puzzle_for(id)
-  @game = saved_game(id, @puzzle)
-  @sketch = saved_sketch(id, @puzzle)
-  @has_picked_up_pencil = was_sketching(@game, @sketch)
+  @desk = saved_desk(id, @puzzle)
 }
 
 // Whatever the player does takes over from a die that's following the sketch.
@@ -88,14 +75,9 @@ pub fn head_for(target: Square) {
 }
 
 fn step(direction: Direction) {
-  refusal = Refused { direction, reason: :wall, streak: (@refused?.streak else 0) + 1 }
+  streak = (@refused?.streak else 0) + 1
   @refused = none
-  if @is_sketching {
-    if @sketch.extend(direction) { @has_picked_up_pencil = true } else { @refused = refusal }
-  } else {
-    @game.roll(direction) catch reason { @refused = Refused { ..refusal, reason } }
-  }
-
+  @desk.move(direction) catch reason { @refused = Refused { direction, reason, streak } }
   save()
   sound_move()
 }
@@ -110,26 +92,24 @@ pub fn undo() { rewind(max(0, @active_route.steps.size - 1)) }
 
 pub fn rewind(rolls: Size) {
   interrupt()
-  if @is_sketching { @sketch.rewind(rolls) } else { @game.rewind(rolls) }
+  @desk.rewind(rolls)
   save()
 }
 
-// The route that's lost is kept in pencil, unless that would rub out a longer sketch.
 pub fn relabel(labels: Labels) {
   interrupt()
-  if labels != @game.labels and @game.rolls() > @sketch.steps.size { @sketch = @game.route }
-  @game.relabel(labels)
+  @desk.relabel(labels)
   save()
 }
 
 pub fn use_pencil(is_wanted: Bool) {
   interrupt()
-  @has_picked_up_pencil = is_wanted
+  @desk.use_pencil(is_wanted)
 }
 
 pub fn sketch_answer() {
-  use_pencil(true)
-  @sketch = @puzzle.answer.route
+  interrupt()
+  @desk.sketch_along(@puzzle.answer.route.directions())
   save()
 }
 
@@ -138,9 +118,8 @@ pub action follow_sketch() {
   restart if running
 
   if not @game.labels.is_complete() { return }
-  @has_picked_up_pencil = false
   @refused = none
-  @game.rewind(@game.route.shared_rolls(@sketch))
+  @desk.return_to_sketch()
   save()
   for next in copy @sketch.steps[@game.rolls()..] {
     await sleep(300ms)

@@ -1,0 +1,65 @@
+// All of a player's work on one board: the game, a sketch in pencil, and which of them is in hand.
+import ./board { Board }
+import ./compass { Direction }
+import ./game { Game, Refusal }
+import ./journal { Draft }
+import ./labels { Labels }
+import ./lexicon { Lexicon }
+import ./replay { game_from, sketch_from }
+import ./route { Route }
+
+// The sketch minds the walls but not the spelling, and never counts as a solution.
+pub type Desk { pub readonly game: Game, pub readonly sketch: Route, has_picked_up_pencil: Bool }
+  claim identical(@sketch.board, @game.route.board)
+
+// Someone who had only sketched gets the pencil back.
+pub fn Desk.restored(draft: Draft, lexicon: Frozen<Lexicon>, board: Board) -> Desk {
+  (game, sketch) = (game_from(draft, lexicon, board), sketch_from(draft, board))
+  has_picked_up_pencil = game.rolls() == 0 and not sketch.steps.is_empty()
+  Desk { game, sketch, has_picked_up_pencil }
+}
+
+// A die with a blank face can't roll, so until it's lettered every move is in pencil.
+pub fn Desk.is_sketching(self) -> Bool { @has_picked_up_pencil or not @game.labels.is_complete() }
+
+pub fn Desk.use_pencil(edit self, is_wanted: Bool) { @has_picked_up_pencil = is_wanted }
+
+// Whichever of the game and the sketch isn't in hand has been left alone.
+spec fn Desk.has_kept_the_other(self, before: Desk) -> Bool {
+  if before.is_sketching() {
+    identical(@game, before.game)
+  } else {
+    identical(@sketch, before.sketch)
+  }
+}
+
+pub fn Desk.move(edit self, direction: Direction) fails Refusal {
+  claim @has_kept_the_other(old self)
+
+  if not @is_sketching() { return @game.roll(direction) }
+  if not @sketch.extend(direction) { fail Refusal.wall }
+  @has_picked_up_pencil = true
+}
+
+pub fn Desk.rewind(edit self, rolls: Size) {
+  claim @has_kept_the_other(old self)
+
+  if @is_sketching() { @sketch.rewind(rolls) } else { @game.rewind(rolls) }
+}
+
+// The route that's lost is kept in pencil, unless that would rub out a longer sketch.
+pub fn Desk.relabel(edit self, labels: Labels) {
+  if labels != @game.labels and @game.rolls() > @sketch.steps.size { @sketch = @game.route }
+  @game.relabel(labels)
+}
+
+pub fn Desk.sketch_along(edit self, directions: [Direction]) {
+  @sketch = Route.along(@sketch.board, directions)
+  @has_picked_up_pencil = true
+}
+
+// Puts the pencil down, and takes the die back to where its route parts from the sketch.
+pub fn Desk.return_to_sketch(edit self) {
+  @has_picked_up_pencil = false
+  @game.rewind(@game.route.shared_rolls(@sketch))
+}
