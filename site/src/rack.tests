@@ -71,6 +71,22 @@ test "a short route doesn't rub out a longer sketch" {
   expect sketched_faces(tab) == "5631242"
 }
 
+test "someone who got out the long way can sketch a shorter one, and type on it" {
+  tab = open_with_die("AETSRN")
+  steer(tab, "LRDDLDLLDUD")
+  tab.click("Pencil")
+  steer(tab, par_route)
+  type_on_sketch(tab, "uglypop")
+  expect sketched_faces(tab) == "5631242" and die_of(tab) == par_die
+}
+
+test "a hint's route outlasts a longer one that's lost, even with the pencil down" {
+  tab = open_with_die("AETSRN")
+  steer(tab, "LRDDLDLL")
+  for label in ["Show a route", "Roll", "Wipe"] { tab.click(label) }
+  expect sketched_faces(tab) == "5631242"
+}
+
 test "the die stops following the sketch when the player steps in" {
   tab = open_with_die(par_die)
   tab.click("Pencil")
