@@ -49,6 +49,26 @@ pub fn Desk.rewind(edit self, rolls: Size) {
 
 // The route that's lost is kept in pencil, unless that would rub out a longer sketch.
 pub fn Desk.relabel(edit self, labels: Labels) {
+  spec before = old self
+  claim @game.labels == labels
+  claim if labels == before.game.labels { identical(self, before) } else { @game.rolls() == 0 }
+
+  // Nobody loses the tiles that they're looking at, or a way out that they've planned.
+  claim if not before.sketch.steps.is_empty()
+      and (before.is_sketching() or before.sketch.is_at_exit()) {
+    identical(@sketch, before.sketch)
+  }
+
+  // Any other sketch gives way just to a longer route.
+  claim if before.sketch.steps.is_empty()
+      or not (before.is_sketching() or before.sketch.is_at_exit()) {
+    if labels != before.game.labels and before.game.rolls() > before.sketch.steps.size {
+      identical(@sketch, before.game.route)
+    } else {
+      identical(@sketch, before.sketch)
+    }
+  }
+
   if labels != @game.labels and @game.rolls() > @sketch.steps.size { @sketch = @game.route }
   @game.relabel(labels)
 }
