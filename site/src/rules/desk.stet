@@ -47,29 +47,27 @@ pub fn Desk.rewind(edit self, rolls: Size) {
   if @is_sketching() { @sketch.rewind(rolls) } else { @game.rewind(rolls) }
 }
 
-// The route that's lost is kept in pencil, unless that would rub out a longer sketch.
+// The route that's lost is kept in pencil, unless the sketch has more right to be there.
 pub fn Desk.relabel(edit self, labels: Labels) {
   spec before = old self
+  spec is_changed = labels != before.game.labels
   claim @game.labels == labels
-  claim if labels == before.game.labels { identical(self, before) } else { @game.rolls() == 0 }
+  claim if is_changed { @game.rolls() == 0 } else { identical(self, before) }
 
   // Nobody loses the tiles that they're looking at, or a way out that they've planned.
-  claim if not before.sketch.steps.is_empty()
-      and (before.is_sketching() or before.sketch.is_at_exit()) {
-    identical(@sketch, before.sketch)
-  }
+  spec is_valued = not before.sketch.steps.is_empty()
+    and (before.is_sketching() or before.sketch.is_at_exit())
+  claim if is_valued { identical(@sketch, before.sketch) }
 
   // Any other sketch gives way just to a longer route.
-  claim if before.sketch.steps.is_empty()
-      or not (before.is_sketching() or before.sketch.is_at_exit()) {
-    if labels != before.game.labels and before.game.rolls() > before.sketch.steps.size {
-      identical(@sketch, before.game.route)
-    } else {
-      identical(@sketch, before.sketch)
-    }
+  claim if is_changed and not is_valued {
+    is_longer = before.game.rolls() > before.sketch.steps.size
+    identical(@sketch, if is_longer { before.game.route } else { before.sketch })
   }
 
-  if labels != @game.labels and @game.rolls() > @sketch.steps.size { @sketch = @game.route }
+  if labels == @game.labels { return }
+  is_spare = @sketch.steps.is_empty() or not (@is_sketching() or @sketch.is_at_exit())
+  if is_spare and @game.rolls() > @sketch.steps.size { @sketch = @game.route }
   @game.relabel(labels)
 }
 
