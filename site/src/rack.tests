@@ -61,6 +61,25 @@ test "a route that's lost to a new letter stays in pencil" {
   expect record_of(tab) == ["UGLY", "T"]
 }
 
+test "a wiped die can be lettered on the route that it left in pencil, and then rolled" {
+  tab = open_with_die(par_die)
+  steer(tab, par_route)
+  tab.click("Wipe")
+  type_on_sketch(tab, "uglypep")
+  expect sketched_faces(tab) == "5631242" and tab.is_focused(css("#sketch-6"))
+  tab.press("enter")
+  wait(3s)
+  expect record_of(tab) == ["UGLY", "PEP"]
+}
+
+test "a face that's rubbed out and filled in on the net gives the die back, and not the pencil" {
+  tab = open_with_die(par_die)
+  steer(tab, "DDL")
+  for letter in ["", "e"] { tab.type("Face 4, left", letter) }
+  steer(tab, "D")
+  expect record_of(tab) == ["U"]
+}
+
 test "a short route doesn't rub out a longer sketch" {
   tab = open_with_die(par_die)
   tab.click("Pencil")
