@@ -102,6 +102,12 @@ pub fn relabel(labels: Labels) {
   save()
 }
 
+pub fn write_on_sketch(labels: Labels) {
+  interrupt()
+  @desk.write_on_sketch(labels)
+  save()
+}
+
 pub fn use_pencil(is_wanted: Bool) {
   interrupt()
   @desk.use_pencil(is_wanted)

@@ -55,8 +55,8 @@ pub fn Desk.relabel(edit self, labels: Labels) {
   claim if is_changed { @game.rolls() == 0 } else { identical(self, before) }
 
   // Nobody loses the tiles that they're looking at, or a way out that they've planned.
-  spec is_valued = not before.sketch.steps.is_empty()
-    and (before.is_sketching() or before.sketch.is_at_exit())
+  spec is_valued =
+    not before.sketch.steps.is_empty() and (before.is_sketching() or before.sketch.is_at_exit())
   claim if is_valued { identical(@sketch, before.sketch) }
 
   // Any other sketch gives way just to a longer route.
@@ -69,6 +69,18 @@ pub fn Desk.relabel(edit self, labels: Labels) {
   is_spare = @sketch.steps.is_empty() or not (@is_sketching() or @sketch.is_at_exit())
   if is_spare and @game.rolls() > @sketch.steps.size { @sketch = @game.route }
   @game.relabel(labels)
+}
+
+// Letters the die by way of the sketch's tiles.
+pub fn Desk.write_on_sketch(edit self, labels: Labels) {
+  // The tiles stay in front of whoever is typing on them.
+  claim if (old self).is_sketching() and not (old @sketch).steps.is_empty() {
+    @is_sketching() and identical(@sketch, old @sketch)
+  }
+
+  claim @game.labels == labels
+
+  @relabel(labels)
 }
 
 pub fn Desk.sketch_along(edit self, directions: [Direction]) {
