@@ -71,7 +71,7 @@ pub fn Desk.relabel(edit self, labels: Labels) {
   @game.relabel(labels)
 }
 
-// Letters the die by way of the sketch's tiles.
+// Letters the die by way of the sketch's tiles, which may be on show only because a face is blank.
 pub fn Desk.write_on_sketch(edit self, labels: Labels) {
   // The tiles stay in front of whoever is typing on them.
   claim if (old self).is_sketching() and not (old @sketch).steps.is_empty() {
@@ -80,6 +80,7 @@ pub fn Desk.write_on_sketch(edit self, labels: Labels) {
 
   claim @game.labels == labels
 
+  @has_picked_up_pencil = true
   @relabel(labels)
 }
 
