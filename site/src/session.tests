@@ -130,3 +130,35 @@ test "two tabs that take turns on different days keep each other's work, hints a
   expect work_in(third) == ("A.....", "Rolls 0", 12)
   expect third.texts(css(".hints b")) == ["S···· D·· H···"]
 }
+
+test "a tab that was left open on the same day doesn't erase the work that's done in another" {
+  (left_open, other) = (open_still(), open_partway())
+  other.close()
+  left_open.press("backspace")
+  left_open.reload()
+  expect work_in(left_open) == (par_die, "Rolls 2", 7)
+}
+
+test "nor does one that was asleep, and didn't hear of it" {
+  tab = open_still()
+  draft = `{"labels":"YPLOUG","route":["south","south"],"sketch":["west"]}`
+  journal = "\{\"entries\":\{\"2027-03-01\":\{\"draft\":{draft}}}}"
+  tab.store(:local, "spelling-die", journal, is_heard: false)
+  steer(tab, "D")
+  expect record_of(tab) == ["UG"]
+  steer(tab, "L")
+  tab.reload()
+  expect work_in(tab) == (par_die, "Rolls 3", 1)
+}
+
+test "two tabs that take turns on the same day play one game" {
+  set_time_limit(120s)
+  tabs = [open_still(), open_still()]
+  write_die(tabs[0], par_die)
+  for roll in 0..par_route.size {
+    steer(tabs[roll % 2], par_route[roll..roll + 1])
+    expect tabs.all(tab => record_of(tab).join("") == "UGLYPOP"[..roll + 1])
+  }
+
+  expect tabs.all(tab => tab.texts(css(".scoreline p")) == ["Rolls 7", "Par 7", "Best 7"])
+}
