@@ -21,8 +21,8 @@ task watch_date {
 
 pub fn entry(id: PuzzleId) -> Entry { @saved.value.entry(id) }
 
-pub fn keep(id: PuzzleId, draft: Draft, winning_rolls: Int?) {
-  @saved.change(it => it.keep(id, draft, winning_rolls))
+pub fn keep(id: PuzzleId, seen: Draft, draft: Draft, winning_rolls: Int?) {
+  @saved.change(it => it.keep(id, seen, draft, winning_rolls))
 }
 
 pub fn count_hint(id: PuzzleId) { @saved.change(it => it.count_hint(id)) }

@@ -19,6 +19,9 @@ pub var puzzle_id = PuzzleId.daily(progress.today)
 pub var puzzle = puzzle_for(@puzzle_id)
 var desk = saved_desk(@puzzle_id, @puzzle)
 
+// The journal's draft for this puzzle, as this tab last read or wrote it.
+var seen = progress.entry(@puzzle_id).draft
+
 // The last move, if it was refused and the player has done nothing since.
 pub var refused: Refused? = none
 
@@ -35,7 +38,8 @@ fn saved_desk(id: PuzzleId, puzzle: Puzzle) -> Desk {
 
 fn save() {
   draft = draft_of(@game, @sketch)
-  progress.keep(@puzzle_id, draft, if @game.is_won() { @game.rolls() } else { none })
+  progress.keep(@puzzle_id, @seen, draft, if @game.is_won() { @game.rolls() } else { none })
+  @seen = draft
 }
 
 // A saved route can come back as a win that has no score, if its last word has since joined the
@@ -52,6 +56,7 @@ pub fn open(id: PuzzleId) {
   @puzzle_id = id
   @puzzle = puzzle_for(id)
   @desk = saved_desk(id, @puzzle)
+  @seen = progress.entry(id).draft
 }
 
 // Whatever the player does takes over from a die that's following the sketch.

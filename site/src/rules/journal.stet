@@ -44,10 +44,14 @@ pub proof fn puzzles_never_share_a_key(a: PuzzleId, b: PuzzleId) {
 
 pub fn Journal.entry(self, id: PuzzleId) -> Entry { @entries.get(key_of(id)) else Entry {} }
 
-// `winning_rolls` is the length of the draft's route, if that gets out.
-pub fn Journal.keep(edit self, id: PuzzleId, draft: Draft, winning_rolls: Int?) {
+// `seen` is the draft that the caller last read or wrote. `winning_rolls` is the length of the new
+// draft's route, if that gets out.
+pub fn Journal.keep(edit self, id: PuzzleId, seen: Draft, draft: Draft, winning_rolls: Int?) {
   spec before = (old self).entry(id)
-  claim @entry(id).draft == draft and @entry(id).hints == before.hints
+
+  // Work is never replaced by someone who hasn't seen it, such as a tab that was left open.
+  claim @entry(id).draft == if before.draft == seen { draft } else { before.draft }
+  claim @entry(id).hints == before.hints
   claim @entry(id).best == match (winning_rolls, before.best) {
     (some(rolls), none) => some(Score { rolls, hints: before.hints })
     (some(rolls), some(best)) if rolls < best.rolls => some(Score { rolls, hints: before.hints })

@@ -3,7 +3,7 @@ import time { Date }
 test "only a shorter way out replaces the best score" {
   var journal = Journal {}
   for rolls in [some(11), none, some(13), some(9), some(11)] {
-    journal.keep(:warm_up, Draft {}, rolls)
+    journal.keep(:warm_up, Draft {}, Draft {}, rolls)
   }
 
   expect journal.entry(:warm_up).best == Score { rolls: 9, hints: 0 }
@@ -11,11 +11,11 @@ test "only a shorter way out replaces the best score" {
 
 test "an equal score, made after some hints, doesn't replace the best one" {
   var journal = Journal {}
-  journal.keep(:warm_up, Draft {}, 9)
+  journal.keep(:warm_up, Draft {}, Draft {}, 9)
   for _ in 0..3 { journal.count_hint(:warm_up) }
-  journal.keep(:warm_up, Draft {}, 9)
+  journal.keep(:warm_up, Draft {}, Draft {}, 9)
   expect journal.entry(:warm_up).best == Score { rolls: 9, hints: 0 }
-  journal.keep(:warm_up, Draft {}, 7)
+  journal.keep(:warm_up, Draft {}, Draft {}, 7)
   expect journal.entry(:warm_up).best == Score { rolls: 7, hints: 3 }
 }
 
