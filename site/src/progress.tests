@@ -77,6 +77,7 @@ test "the day is the player's own, and midnight doesn't take the open puzzle awa
 test "a second tab doesn't erase the first one's score" {
   (first, second) = (open_with_die(par_die), open_tab("/"))
   steer(first, par_route)
+  second.click("Restart")
   steer(second, "D")
   first.reload()
   expect figures(first) == ["Rolls 1", "Par 7", "Best 7"]

@@ -19,7 +19,8 @@ pub var puzzle_id = PuzzleId.daily(progress.today)
 pub var puzzle = puzzle_for(@puzzle_id)
 var desk = saved_desk(@puzzle_id, @puzzle)
 
-// The journal's draft for this puzzle, as this tab last read or wrote it.
+// The journal's draft for this puzzle, as it is now and as this tab last read or wrote it.
+live saved_draft = progress.entry(@puzzle_id).draft
 var seen = progress.entry(@puzzle_id).draft
 
 // The last move, if it was refused and the player has done nothing since.
@@ -42,21 +43,28 @@ fn save() {
   @seen = draft
 }
 
-// A saved route can come back as a win that has no score, if its last word has since joined the
-// list.
-task score_restored_win {
-  restart on @puzzle_id
+fn restore() {
+  interrupt()
+  @desk = saved_desk(@puzzle_id, @puzzle)
+  @seen = @saved_draft
+}
 
+// Takes up whatever another tab has done with this puzzle.
+task follow_journal {
+  restart on @puzzle_id, @saved_draft
+
+  if @saved_draft != @seen { restore() }
+
+  // A saved route can come back as a win that has no score, if its last word has since joined the
+  // list.
   if @game.is_won() { save() }
 }
 
 pub fn open(id: PuzzleId) {
   if id == @puzzle_id { return }
-  interrupt()
   @puzzle_id = id
   @puzzle = puzzle_for(id)
-  @desk = saved_desk(id, @puzzle)
-  @seen = progress.entry(id).draft
+  restore()
 }
 
 // Whatever the player does takes over from a die that's following the sketch.

@@ -21,7 +21,7 @@ live camera = Camera.framing(session.active_route.board.maze)
 live is_celebrating = session.is_out and session.refused is none
 
 task animate {
-  restart on session.active_route, session.game.labels, session.refused, session.is_sketching
+  restart on session.game, session.sketch, session.refused, session.is_sketching
 
   await next_draw()
   pen = document.element("canvas#board").get_context("2d") else return

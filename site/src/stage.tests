@@ -219,3 +219,15 @@ test "letters are drawn the right way round, on the die and on its choices" {
   wait(1s)
   expect ink_beside(tab, center_of(at(2, 2)).plus(Vector { y: 0.03 }), 0.12) == (true, false)
 }
+
+test "a sketch that another tab draws shows on the board, while this one has the die in hand" {
+  (rolling, sketching) = (open_with_die(par_die), open_tab("/"))
+  steer(rolling, "D")
+  wait(1s)
+  line = List.filled_by(13, i => center_of(at(3, 0)).plus(Vector { x: 0.55 + 0.01 * F64(i) }))
+  expect line.all(point => color_of(rolling, point) == "#fbf3e0")
+  sketching.click("Pencil")
+  steer(sketching, "R")
+  wait(1s)
+  expect line.any(point => color_of(rolling, point) != "#fbf3e0")
+}

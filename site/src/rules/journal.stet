@@ -60,7 +60,7 @@ pub fn Journal.keep(edit self, id: PuzzleId, seen: Draft, draft: Draft, winning_
 
   claim every other: PuzzleId { other == id or @entry(other) == (old self).entry(other) }
 
-  @entries.get_or_insert(key_of(id), Entry {}).keep(draft, winning_rolls)
+  @entries.get_or_insert(key_of(id), Entry {}).keep(seen, draft, winning_rolls)
 }
 
 pub fn Journal.count_hint(edit self, id: PuzzleId) {
@@ -72,13 +72,13 @@ pub fn Journal.count_hint(edit self, id: PuzzleId) {
   @entries.get_or_insert(key_of(id), Entry {}).hints += 1
 }
 
-fn Entry.keep(edit self, draft: Draft, winning_rolls: Int?) {
+fn Entry.keep(edit self, seen: Draft, draft: Draft, winning_rolls: Int?) {
   // A best score is never lost or made worse, and is always at least as good as this game.
   claim if old @best is some(before) { @best is some(best) and best.rolls <= before.rolls }
   claim if winning_rolls is some(rolls) { @best is some(best) and best.rolls <= rolls }
   claim @best == old @best or @best?.rolls == winning_rolls
 
-  @draft = draft
+  if @draft == seen { @draft = draft }
   rolls = winning_rolls else return
   if @best is some(best) and best.rolls <= rolls { return }
   @best = Score { rolls, hints: @hints }

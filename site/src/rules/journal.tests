@@ -19,6 +19,14 @@ test "an equal score, made after some hints, doesn't replace the best one" {
   expect journal.entry(:warm_up).best == Score { rolls: 7, hints: 3 }
 }
 
+test "a win in a tab that's behind is scored, though the newer work stays" {
+  var journal = Journal {}
+  journal.keep(:warm_up, Draft {}, Draft { labels: "NEWEST" }, none)
+  journal.keep(:warm_up, Draft {}, Draft { labels: "STALER" }, 9)
+  expect journal.entry(:warm_up)
+    == Entry { draft: Draft { labels: "NEWEST" }, best: Score { rolls: 9, hints: 0 } }
+}
+
 // A change of key or of format would lose everyone's work, though every claim still held.
 test "a journal that an earlier release saved is read back" {
   warm_up = `"warm-up":{"draft":{"labels":"NL.ITS","route":[],"sketch":["north","east"]},"hints":1}`
