@@ -99,6 +99,34 @@ test "a click rolls the die in a straight line, as far as it can spell" {
   expect record_of(tab) == ["UG"]
 }
 
+// Clicks a point of the board with a hand that shakes by a pixel, and says whether the board moved
+// under it.
+fn click_shakily(tab: BrowserTab, point: Vector) -> Bool {
+  before = tab.bounding_box(css("#board"))
+  (x, y) = on_screen(tab, point)
+  tab.point_at(css("#board"), x, y)
+  tab.pointer_down()
+  after = tab.bounding_box(css("#board"))
+  tab.point_at(css("#board"), before.x + x - after.x + 1.0, before.y + y - after.y)
+  tab.pointer_up()
+  after != before
+}
+
+// In this window the rack has room for eleven tiles, and a second row makes the board smaller.
+fn open_with_full_rack(route: Str) -> BrowserTab {
+  tab = open_tab("/")
+  tab.set_reduced_motion(true)
+  tab.resize(920, 640)
+  steer(tab, route)
+  tab
+}
+
+test "a click that shrinks the board is still one move" {
+  tab = open_with_full_rack("LRDDDLLUUUL")
+  expect click_shakily(tab, center_of(at(1, 0)).plus(Vector { x: 0.3, y: -0.3 }))
+  expect tab.count(css(".rack input")) == 12
+}
+
 test "a click finds its square on a board of another size" {
   tab = open_tab("/")
   tab.click("Sunday, Feb 28, 2027")
