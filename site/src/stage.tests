@@ -127,6 +127,35 @@ test "a click that shrinks the board is still one move" {
   expect tab.count(css(".rack input")) == 12
 }
 
+test "a click ends on the square that was clicked, wherever that is when the board shrinks" {
+  set_time_limit(120s)
+  (route, square) = each(
+    ("LRLRLRLRLRL", at(3, 0)),
+    ("DUDUDUDUDDD", at(3, 4)),
+    ("DUDUDUDDDLL", at(0, 3)),
+    ("LRLRLRLRDDD", at(4, 3)),
+  )
+  tab = open_with_full_rack(route)
+  for (x, y) in [(-0.3, -0.3), (-0.3, 0.1), (0.3, -0.3), (0.3, 0.1)] {
+    expect click_shakily(tab, center_of(square).plus(Vector { x, y }))
+    expect tab.count(css(".rack input")) == 12
+    expect tab.has_text(
+      css("#surroundings"),
+      "The die is at column {square.column + 1}, row {square.row + 1}",
+    )
+    tab.click("Undo")
+  }
+}
+
+test "a drag goes on by the board as it's now drawn, once that has shrunk" {
+  tab = open_with_full_rack("DUDUDUDUDDD")
+  point_to(tab, center_of(at(2, 3)))
+  tab.pointer_down()
+  for square in [at(1, 3), at(1, 2)] { point_to(tab, center_of(square)) }
+  expect tab.count(css(".rack input")) == 14
+  expect tab.has_text(css("#surroundings"), "The die is at column 2, row 3.")
+}
+
 test "a click finds its square on a board of another size" {
   tab = open_tab("/")
   tab.click("Sunday, Feb 28, 2027")
