@@ -41,6 +41,13 @@ test "the hints lead to a solution, and are counted in the score" {
   expect tab.texts(css(".hints b")) == ["UGLY POP"] and tab.count(css(".hints header button")) == 0
 }
 
+test "a double click on the initials doesn't give the words away" {
+  tab = open_tab("/")
+  tab.click("Show a route")
+  tab.double_click("Show initials")
+  expect tab.texts(css(".hints b")) == ["U··· P··"]
+}
+
 test "a longer way out earns fewer stars" {
   tab = open_with_die("AETRSN")
   steer(tab, "DLLDRRDLLLDUD")
