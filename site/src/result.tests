@@ -48,6 +48,30 @@ test "a double click on the initials doesn't give the words away" {
   expect tab.texts(css(".hints b")) == ["U··· P··"]
 }
 
+test "each hint takes a press of its own, in a wide window or a narrow one" {
+  set_time_limit(120s)
+  (width, is_by_key) = each((1280, false), (390, false), (1280, true))
+  tab = open_tab("/")
+  tab.set_reduced_motion(true)
+  tab.resize(width, 800)
+  for (offer, hint) in [
+    ("Show a route", "This route can be spelled in par."),
+    ("Show initials", "This route spells U··· P··"),
+    ("Show the words", "This route spells UGLY POP"),
+  ] {
+    if is_by_key {
+      tab.focus(offer)
+      tab.key_down("enter")
+      tab.key_repeat("enter")
+      tab.key_up("enter")
+    } else {
+      tab.double_click(offer)
+    }
+
+    expect tab.texts(css(".hints p")) == [hint]
+  }
+}
+
 test "a longer way out earns fewer stars" {
   tab = open_with_die("AETRSN")
   steer(tab, "DLLDRRDLLLDUD")
