@@ -14,7 +14,9 @@ pub view Hints() {
   live taken = progress.entry(session.puzzle_id).hints
   live words = session.puzzle.words
 
-  fn take_hint() {
+  fn take_hint(event: PointerEvent) {
+    // By the second half of a double click, the button is offering the next hint.
+    if event.click_count > 1 { return }
     if @taken == 0 { session.sketch_answer() }
     progress.count_hint(session.puzzle_id)
   }
@@ -23,7 +25,7 @@ pub view Hints() {
     <header>
       <h2>"Stuck?"</h2>
       if offers.get(@taken) is some(offer) {
-        <button class="small" on.click={take_hint()}><Icon name={icons.lightbulb}/>{offer}</button>
+        <button class="small" on.click={take_hint(event)}><Icon name={icons.lightbulb}/>{offer}</button>
       }
     </header>
     if @taken >= 1 {
