@@ -18,6 +18,12 @@ fn letter_bits(word: Str) -> u32 {
   bits
 }
 
+// A day's board must never change, and unlike `below`, `Rng.choice` isn't promised to give the same
+// answers in a later release of Stet.
+pub fn pick<T: Copy>(edit rng: Rng, items: [T]) -> T? {
+  if items.is_empty() { none } else { items[rng.below(items.size)] }
+}
+
 // One try at a phrase of `length` letters that uses every face. Many tries come to nothing.
 pub fn try_phrase(edit rng: Rng, length: Int) -> Phrase? {
   words = try try_words(edit rng, length)
@@ -41,7 +47,7 @@ fn try_words(edit rng: Rng, length: Int) -> List<Text>? {
   var words = List<Text>(), letters: u32 = 0, room = length
   while room > 0 {
     fitting = candidates.filter(it => fits(it, letters, room))
-    chosen = try rng.choice(fitting)
+    chosen = try pick(edit rng, fitting)
     if words.any(word => word.contains(chosen.word) or chosen.word.contains(word)) { return none }
     letters |= chosen.letters
     room -= chosen.word.size

@@ -7,7 +7,7 @@ import ./die { Pose }
 import ./game { Game }
 import ./lexicon { built_in }
 import ./maze { Edge, Maze, Square }
-import ./phrase { Phrase, try_phrase }
+import ./phrase { Phrase, pick, try_phrase }
 import ./route { shortest_way_out, takes_at_least }
 
 // `walls` is the least number of inner walls. `spinners` counts those on the setter's route, and
@@ -116,8 +116,8 @@ fn try_maze(edit rng: Rng, recipe: Recipe, trail: Trail) -> Maze? {
 
   block_shortcuts(edit rng, edit maze, trail)
   while maze.walls.size < recipe.walls {
-    square = try rng.choice(maze.squares())
-    build_wall(edit maze, trail, square, try rng.choice(Direction.all))
+    square = try pick(edit rng, maze.squares())
+    build_wall(edit maze, trail, square, try pick(edit rng, Direction.all))
   }
 
   if maze.distances(trail.exit()).size < recipe.columns * recipe.rows { return none }
