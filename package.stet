@@ -4,7 +4,7 @@ stet 56 sha384:658c0ceddce032c2ec93ad0d6c2df790ca35b82e3f3ce2910de0543e517042ed5
 limits site
   may connect to self
   // Nothing is sent anywhere. The one thing that the page's markup loads is its logo.
-  nobody may use Http, Nav, Dom.link
+  nobody may use Http, Nav, Dom.link, Cookies
   only site/src/app may use Dom.load
 
 ui site/
