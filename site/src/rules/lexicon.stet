@@ -42,6 +42,9 @@ pub fn Lexicon.has_beginning(self, letters: [u8]) -> Bool {
 }
 
 pub fn Lexicon.beginning_with(self, letters: [u8]) -> [Text] {
+  claim every word in result { word.bytes.starts_with(letters) and @words.has(word) }
+  claim every word in @words { not word.bytes.starts_with(letters) or result.has(word) }
+
   rest = @words[@position_of(letters)..]
   rest[..rest.partition_point(word => word.bytes.starts_with(letters))]
 }
