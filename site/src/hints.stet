@@ -25,7 +25,9 @@ pub view Hints() {
     <header>
       <h2>"Stuck?"</h2>
       if offers.get(@taken) is some(offer) {
-        <button class="small" on.click={take_hint(event)}><Icon name={icons.lightbulb}/>{offer}</button>
+        <button class="small" on.click={take_hint(event)}>
+          <Icon name={icons.lightbulb}/>{offer}
+        </button>
       }
     </header>
     if @taken >= 1 {

@@ -29,7 +29,7 @@ pub var refused: Refused? = none
 pub live game = @desk.game
 pub live sketch = @desk.sketch
 pub live is_sketching = @desk.is_sketching()
-pub live active_route = if @is_sketching { @sketch } else { @game.route }
+pub live active_route = @desk.in_hand()
 pub live is_out = not @is_sketching and @game.is_won()
 pub live forecast = forecast_of(built_in, @game.labels, @sketch)
 

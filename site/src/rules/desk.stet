@@ -22,6 +22,10 @@ pub fn Desk.restored(draft: Draft, lexicon: Frozen<Lexicon>, board: Board) -> De
 // A die with a blank face can't roll, so until it's lettered every move is in pencil.
 pub fn Desk.is_sketching(self) -> Bool { @has_picked_up_pencil or not @game.labels.is_complete() }
 
+pub fn Desk.in_hand(self) -> read Route {
+  if @is_sketching() { @sketch } else { @game.route }
+}
+
 pub fn Desk.use_pencil(edit self, is_wanted: Bool) { @has_picked_up_pencil = is_wanted }
 
 // Whichever of the game and the sketch isn't in hand has been left alone.
@@ -34,7 +38,20 @@ spec fn Desk.has_kept_the_other(self, before: Desk) -> Bool {
 }
 
 pub fn Desk.move(edit self, direction: Direction) fails Refusal {
-  claim @has_kept_the_other(old self)
+  spec before = old self
+  claim @has_kept_the_other(before)
+  claim succeeds
+    == if before.is_sketching() {
+      before.sketch.peek(direction) is not none
+    } else {
+      before.game.allows(direction)
+    }
+
+  claim if fails {
+    identical(self, before)
+  } else {
+    @in_hand().directions() == before.in_hand().directions() + [direction]
+  }
 
   if not @is_sketching() { return @game.roll(direction) }
   if not @sketch.extend(direction) { fail Refusal.wall }
@@ -42,7 +59,9 @@ pub fn Desk.move(edit self, direction: Direction) fails Refusal {
 }
 
 pub fn Desk.rewind(edit self, rolls: Size) {
-  claim @has_kept_the_other(old self)
+  spec before = old self
+  claim @has_kept_the_other(before) and @game.labels == before.game.labels
+  claim @in_hand().steps == before.in_hand().steps[..min(rolls, before.in_hand().steps.size)]
 
   if @is_sketching() { @sketch.rewind(rolls) } else { @game.rewind(rolls) }
 }
