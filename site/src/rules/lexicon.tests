@@ -7,7 +7,7 @@ test "the list has words of three to six capitals, each once" {
   expect Set.of(words).size == words.size
 
   // Taking a word out would cut short any saved route that spells it.
-  expect words.size >= 14_700
+  expect words.size >= 14_715
 }
 
 test "no common word is missing" {

@@ -801,3 +801,5 @@ WHIRRS WHISKY WHIZZ WHOMP WHUP WIGGLY WIKI WIKIS WILDS WILFUL WINKLE WIZEN WOAD 
 WOMBS WONK WONKS WONKY WONTON WOODED WOODSY WORT WORTS WREAK WREAKS WUSS WYVERN XENON XYLEM YAH YANG
 YAPPY YAW YAWED YAWING YAWS YAY YESES YIKES YOW YOYO YOYOS YUAN YUPPIE ZAG ZAGS ZANIER ZED ZEDS ZEE
 ZEN ZIG ZIGS ZILCH ZINE ZINES ZINGY ZIT ZITS
+
+DISTIL ENDUED EXPIRY FULFIL LITE MODULI RADIX RESCAN SIGIL SIGILS TUPLE TUPLES UNARY UNMARK ZEROTH
