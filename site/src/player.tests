@@ -55,4 +55,14 @@ pub fn record_of(tab: BrowserTab) -> List<Text> {
   tab.texts(css(".rack .group")).map(group => group.words().list().join(""))
 }
 
+// The number of the face on each of the sketch's tiles, such as "563".
+pub fn sketched_faces(tab: BrowserTab) -> Text {
+  List
+    .filled_by(
+      tab.count(css(".rack input")),
+      roll => tab.attribute(css("#sketch-{roll}"), "placeholder") else "?",
+    )
+    .join("")
+}
+
 pub fn commentary_of(tab: BrowserTab) -> Text { tab.texts(css(".commentary")).join("") }

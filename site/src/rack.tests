@@ -1,16 +1,7 @@
 import test_tabs { BrowserTab, css, open_tab, wait }
-import ./player { commentary_of, die_of, open_with_die, par_die, par_route, record_of, steer }
+import ./player { commentary_of, die_of, open_with_die, par_die, par_route, record_of, sketched_faces, steer }
 
 with test_tabs
-
-fn sketched_faces(tab: BrowserTab) -> Text {
-  List
-    .filled_by(
-      tab.count(css(".rack input")),
-      roll => tab.attribute(css("#sketch-{roll}"), "placeholder") else "?",
-    )
-    .join("")
-}
 
 fn type_on_sketch(tab: BrowserTab, letters: Str) {
   tab.click(css("#sketch-0"))
