@@ -1,5 +1,7 @@
 import test_tabs { BrowserTab, css, open_tab, wait }
-import ./player { commentary_of, die_of, open_with_die, par_die, par_route, record_of, sketched_faces, steer }
+import ./player {
+  commentary_of, die_of, open_with_die, par_die, par_route, record_of, sketched_faces, steer,
+}
 
 with test_tabs
 

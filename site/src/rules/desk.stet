@@ -8,9 +8,41 @@ import ./lexicon { Lexicon }
 import ./replay { game_from, sketch_from }
 import ./route { Route }
 
-// The sketch minds the walls but not the spelling, and never counts as a solution.
-pub type Desk { pub readonly game: Game, pub readonly sketch: Route, has_picked_up_pencil: Bool }
+// What was on the desk at some moment.
+data Work { game: Game, sketch: Route, has_picked_up_pencil: Bool }
+
+// The sketch minds the walls but not the spelling, and never counts as a solution. `lost` is the
+// work that was last thrown away.
+pub type Desk {
+  pub readonly game: Game,
+  pub readonly sketch: Route,
+  has_picked_up_pencil: Bool,
+  lost: Work? = none,
+}
   claim identical(@sketch.board, @game.route.board)
+  // No slip costs more than a step, unless all the work as it stood can be brought back.
+  claim every method {
+    @has_set_aside(old self)
+      or (identical(@lost, (old self).lost)
+        and is_at_most_a_step_back((old self).game.route, @game.route)
+        and is_at_most_a_step_back((old self).sketch, @sketch))
+  }
+
+spec fn Desk.has_set_aside(self, before: Desk) -> Bool {
+  @lost is some(work) and before.holds(work)
+}
+
+spec fn Desk.holds(self, work: Work) -> Bool {
+  identical(@game, work.game)
+    and identical(@sketch, work.sketch)
+    and @has_picked_up_pencil == work.has_picked_up_pencil
+}
+
+spec fn is_at_most_a_step_back(before: Route, after: Route) -> Bool {
+  every i in 0..before.steps.size - 1 {
+    i < after.steps.size and after.steps[i].direction == before.steps[i].direction
+  }
+}
 
 // Someone who had only sketched gets the pencil back.
 pub fn Desk.restored(draft: Draft, lexicon: Frozen<Lexicon>, board: Board) -> Desk {
