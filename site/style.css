@@ -104,6 +104,7 @@ aside { display: flex; flex-direction: column; gap: 12px; overflow-y: auto }
 
 .controls { display: flex; flex-wrap: wrap; justify-content: center; align-items: center; gap: 8px 16px }
 .button-set { display: flex; gap: 6px }
+.controls .button-set { flex-wrap: wrap; justify-content: center }
 .felt button { border-color: transparent; color: inherit; background: rgb(255 255 255 / 0.12) }
 .felt button:hover:enabled { background: rgb(255 255 255 / 0.22) }
 

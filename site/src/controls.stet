@@ -65,7 +65,10 @@ pub view Controls() {
       <button disabled={not @has_moved} on.click={session.undo()}>
         <Icon name={icons.undo_2}/>"Undo"
       </button>
-      <button disabled={not @has_moved} on.click={session.rewind(0)}>
+      <button disabled={not session.can_bring_back} on.click={session.bring_back()}>
+        <Icon name={icons.history}/>"Bring back"
+      </button>
+      <button disabled={not @has_moved} on.click={session.restart()}>
         <Icon name={icons.rotate_ccw}/>"Restart"
       </button>
     </div>

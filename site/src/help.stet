@@ -55,6 +55,10 @@ pub view Help(on.close) {
       <dd>
         "Drag the die, click a square in line with it, or use the arrow keys. Backspace undoes a move."
       </dd>
+      <dt>"Bring back"</dt>
+      <dd>
+        "If Wipe, a restart, a new letter, a hint or rolling the sketch throws work away, this puts it all back as it was. Press it again to swap back. It lasts until you reload or open another board."
+      </dd>
     </dl>
     <footer>
       <button

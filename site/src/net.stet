@@ -32,7 +32,7 @@ pub view Net() {
       <button
         class="ghost small"
         disabled={session.game.labels == Labels.blank()}
-        on.click={session.relabel(Labels.blank())}
+        on.click={session.wipe()}
       >
         <Icon name={icons.eraser}/>"Wipe"
       </button>

@@ -53,7 +53,7 @@ pub view Result() {
       } else {
         <button class="primary" on.click={share()}><Icon name={icons.share_2}/>"Share"</button>
       }
-      <button on.click={session.rewind(0)}>"Try another way"</button>
+      <button on.click={session.restart()}>"Try another way"</button>
     </div>
   </section>
 }

@@ -30,6 +30,7 @@ pub live game = @desk.game
 pub live sketch = @desk.sketch
 pub live is_sketching = @desk.is_sketching()
 pub live active_route = @desk.in_hand()
+pub live can_bring_back = @desk.can_bring_back()
 pub live is_out = not @is_sketching and @game.is_won()
 pub live forecast = forecast_of(built_in, @game.labels, @sketch)
 
@@ -101,11 +102,27 @@ fn sound_move() {
   if @is_out { sound.fanfare() }
 }
 
-pub fn undo() { rewind(max(0, @active_route.steps.size - 1)) }
-
-pub fn rewind(rolls: Size) {
+pub fn undo() {
   interrupt()
-  @desk.rewind(rolls)
+  @desk.undo()
+  save()
+}
+
+pub fn restart() {
+  interrupt()
+  @desk.restart()
+  save()
+}
+
+pub fn wipe() {
+  interrupt()
+  @desk.wipe()
+  save()
+}
+
+pub fn bring_back() {
+  interrupt()
+  @desk.bring_back()
   save()
 }
 

@@ -20,6 +20,9 @@ pub type Desk {
   lost: Work? = none,
 }
   claim identical(@sketch.board, @game.route.board)
+  claim if @lost is some(work) {
+    identical(work.game.route.board, @sketch.board) and identical(work.sketch.board, @sketch.board)
+  }
   // No slip costs more than a step, unless all the work as it stood can be brought back.
   claim every method {
     @has_set_aside(old self)
@@ -30,6 +33,11 @@ pub type Desk {
 
 spec fn Desk.has_set_aside(self, before: Desk) -> Bool {
   @lost is some(work) and before.holds(work)
+}
+
+// Work is set aside just when it's thrown away, so that a harmless deed can't push out a loss.
+spec fn Desk.has_set_aside_just_if(self, is_loss: Bool, before: Desk) -> Bool {
+  if is_loss { @has_set_aside(before) } else { identical(@lost, before.lost) }
 }
 
 spec fn Desk.holds(self, work: Work) -> Bool {
@@ -58,7 +66,29 @@ pub fn Desk.in_hand(self) -> read Route {
   if @is_sketching() { @sketch } else { @game.route }
 }
 
-pub fn Desk.use_pencil(edit self, is_wanted: Bool) { @has_picked_up_pencil = is_wanted }
+pub fn Desk.use_pencil(edit self, is_wanted: Bool) {
+  claim identical(self, Desk { ..old self, has_picked_up_pencil: is_wanted })
+
+  @has_picked_up_pencil = is_wanted
+}
+
+fn Desk.work(self) -> Work {
+  Work { game: @game, sketch: @sketch, has_picked_up_pencil: @has_picked_up_pencil }
+}
+
+pub fn Desk.can_bring_back(self) -> Bool { @lost is not none }
+
+// Trades what's on the desk for the work that was lost, so that a second call undoes the first.
+pub fn Desk.bring_back(edit self) {
+  spec before = old self
+  claim match before.lost {
+    some(work) => @holds(work) and @has_set_aside(before)
+    none => identical(self, before)
+  }
+
+  Work { game, sketch, has_picked_up_pencil } = @lost else return
+  self = Desk { game, sketch, has_picked_up_pencil, lost: @work() }
+}
 
 // Whichever of the game and the sketch isn't in hand has been left alone.
 spec fn Desk.has_kept_the_other(self, before: Desk) -> Bool {
@@ -71,7 +101,7 @@ spec fn Desk.has_kept_the_other(self, before: Desk) -> Bool {
 
 pub fn Desk.move(edit self, direction: Direction) fails Refusal {
   spec before = old self
-  claim @has_kept_the_other(before)
+  claim @has_kept_the_other(before) and identical(@lost, before.lost)
   claim succeeds
     == if before.is_sketching() {
       before.sketch.peek(direction) is not none
@@ -90,12 +120,24 @@ pub fn Desk.move(edit self, direction: Direction) fails Refusal {
   @has_picked_up_pencil = true
 }
 
-pub fn Desk.rewind(edit self, rolls: Size) {
+pub fn Desk.undo(edit self) {
   spec before = old self
   claim @has_kept_the_other(before) and @game.labels == before.game.labels
-  claim @in_hand().steps == before.in_hand().steps[..min(rolls, before.in_hand().steps.size)]
+  claim @in_hand().steps == before.in_hand().steps[..max(0, before.in_hand().steps.size - 1)]
+  claim identical(@lost, before.lost)
 
+  rolls = max(0, @in_hand().steps.size - 1)
   if @is_sketching() { @sketch.rewind(rolls) } else { @game.rewind(rolls) }
+}
+
+pub fn Desk.restart(edit self) {
+  spec before = old self
+  claim @has_kept_the_other(before) and @game.labels == before.game.labels
+  claim @in_hand().steps.is_empty()
+  claim @has_set_aside_just_if(not before.in_hand().steps.is_empty(), before)
+
+  if not @in_hand().steps.is_empty() { @lost = @work() }
+  if @is_sketching() { @sketch.rewind(0) } else { @game.rewind(0) }
 }
 
 // The route that's lost is kept in pencil, unless the sketch has more right to be there.
@@ -104,6 +146,7 @@ pub fn Desk.relabel(edit self, labels: Labels) {
   spec is_changed = labels != before.game.labels
   claim @game.labels == labels
   claim if is_changed { @game.rolls() == 0 } else { identical(self, before) }
+  claim @has_set_aside_just_if(is_changed and before.game.rolls() > 0, before)
 
   // Nobody loses the tiles that they're looking at, or a way out that they've planned.
   spec is_valued =
@@ -117,9 +160,20 @@ pub fn Desk.relabel(edit self, labels: Labels) {
   }
 
   if labels == @game.labels { return }
+  if @game.rolls() > 0 { @lost = @work() }
   is_spare = @sketch.steps.is_empty() or not (@is_sketching() or @sketch.is_at_exit())
   if is_spare and @game.rolls() > @sketch.steps.size { @sketch = @game.route }
   @game.relabel(labels)
+}
+
+// Unlike a changed letter, this is a loss even before the die has rolled.
+pub fn Desk.wipe(edit self) {
+  spec before = old self
+  claim @game.labels == Labels.blank()
+  claim @has_set_aside_just_if(before.game.labels != Labels.blank(), before)
+
+  if @game.labels != Labels.blank() { @lost = @work() }
+  @relabel(Labels.blank())
 }
 
 // Letters the die by way of the sketch's tiles, which may be on show only because a face is blank.
@@ -130,18 +184,29 @@ pub fn Desk.write_on_sketch(edit self, labels: Labels) {
   }
 
   claim @game.labels == labels
+  claim @has_set_aside_just_if(labels != (old @game).labels and (old @game).rolls() > 0, old self)
 
-  @has_picked_up_pencil = true
   @relabel(labels)
+  @has_picked_up_pencil = true
 }
 
 pub fn Desk.sketch_along(edit self, directions: [Direction]) {
-  @sketch = Route.along(@sketch.board, directions)
+  spec before = old self
+  spec had_sketch = not before.sketch.steps.is_empty()
+  claim @has_set_aside_just_if(had_sketch and @sketch.steps != before.sketch.steps, before)
+
+  sketch = Route.along(@sketch.board, directions)
+  if not @sketch.steps.is_empty() and sketch.steps != @sketch.steps { @lost = @work() }
+  @sketch = sketch
   @has_picked_up_pencil = true
 }
 
 // Puts the pencil down, and takes the die back to where its route parts from the sketch.
 pub fn Desk.return_to_sketch(edit self) {
+  claim @has_set_aside_just_if(@game.rolls() < (old @game).rolls(), old self)
+
+  shared = @game.route.shared_rolls(@sketch)
+  if shared < @game.rolls() { @lost = @work() }
   @has_picked_up_pencil = false
-  @game.rewind(@game.route.shared_rolls(@sketch))
+  @game.rewind(shared)
 }
