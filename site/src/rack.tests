@@ -1,6 +1,7 @@
 import test_tabs { BrowserTab, css, open_tab, wait }
 import ./player {
   commentary_of, die_of, open_with_die, par_die, par_route, record_of, sketched_faces, steer,
+  write_die,
 }
 
 with test_tabs
@@ -122,4 +123,35 @@ test "the advice follows a sketch from blank to ready" {
   expect commentary_of(tab) == "That reaches the exit, but DED isn’t a whole word."
   tab.click("Undo")
   expect commentary_of(tab) == "This is only a sketch. Pencil on to the exit, or switch to Roll."
+}
+
+fn dimmed_tiles(tab: BrowserTab) -> List<Int> {
+  List
+    .filled_by(tab.count(css(".rack input")), roll => roll)
+    .filter(roll => tab.count(css(".unused #sketch-{roll}")) == 1)
+}
+
+test "a sketch works if the die would get out partway, and is kept whole for other letters" {
+  tab = open_with_die(par_die)
+  tab.click("Pencil")
+  steer(tab, "{par_route}UD")
+  expect commentary_of(tab) == "That works! It gets out in 7 rolls. Now roll it."
+  expect dimmed_tiles(tab) == [7, 8] and tab.texts(css(".ready")) == ["Roll the sketch"]
+
+  write_die(tab, "EAGRLE")
+  expect commentary_of(tab) == "That works! Now roll it."
+  expect dimmed_tiles(tab) == [] and tab.texts(css(".ready")) == ["Roll the sketch"]
+  tab.click("Roll the sketch")
+  wait(4s)
+  expect record_of(tab) == ["LEG", "EAR", "ARE"] and tab.is_visible("Out in 9!")
+}
+
+test "a die that's already out isn't refused for the rest of its sketch" {
+  tab = open_with_die(par_die)
+  steer(tab, par_route)
+  tab.click("Pencil")
+  steer(tab, "{par_route}UD")
+  tab.click("Roll the sketch")
+  wait(1s)
+  expect commentary_of(tab) == "You’re out, in 7 rolls."
 }
