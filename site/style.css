@@ -153,6 +153,7 @@ input.tile:focus { outline: 3px solid var(--foreground); outline-offset: 1px }
 .group.in-word { margin-inline-end: -4px; padding-inline-end: 4px; border-color: #7fe0b4 }
 .group.word-end { margin-inline-end: 8px; padding-inline-end: 0 }
 .group.unreadable { border-color: #ff8a70 }
+.group.unused { opacity: 0.4 }
 .slot { background: rgb(0 0 0 / 0.2) }
 
 .net {

@@ -50,6 +50,8 @@ pub fn describe_sketch(sketch: Route, labels: Labels, forecast: Forecast) -> Tex
     return "Write six letters on the die, or pencil a route first to see which faces come up."
   }
 
+  if forecast.gets_out() { return describe_way_out(sketch, labels, forecast.rolls) }
+
   rest = forecast.reading.rest
   if forecast.halt == :unreadable {
     next = labels.on(sketch.steps[forecast.rolls].place.pose.top)
@@ -68,15 +70,16 @@ pub fn describe_sketch(sketch: Route, labels: Labels, forecast: Forecast) -> Tex
     return "Now type on the tiles to make words. Tiles with one number share a letter."
   }
 
-  if not forecast.is_whole() {
-    return "That reaches the exit, but {rest} isn’t a whole word."
-  }
+  "That reaches the exit, but {rest} isn’t a whole word."
+}
 
+fn describe_way_out(sketch: Route, labels: Labels, rolls: Int) -> Text {
+  how_soon = if rolls < sketch.steps.size { " It gets out in {rolls} rolls." } else { "" }
   if labels.blank_faces().first() is some(face) {
-    return "That works! Give face {face.number} any letter, and then roll."
+    return "That works!{how_soon} Give face {face.number} any letter, and then roll."
   }
 
-  "That works! Now roll it."
+  "That works!{how_soon} Now roll it."
 }
 
 fn unfinished_word(game: Game) -> Text { reading_of(game.lexicon, game.record).rest }

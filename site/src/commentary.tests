@@ -1,5 +1,6 @@
-import ./rules/fixtures { Trio, die_from, trio_words, yard }
+import ./rules/fixtures { Trio, die_from, moves, trio_words, yard }
 import ./rules/forecast { forecast_of }
+import ./rules/lexicon { Lexicon }
 
 // A random walk seldom finds the exit, so this one is led there between its two parts.
 fn by_way_of_the_exit(before: [Direction], after: [Direction]) -> Route {
@@ -28,4 +29,13 @@ test "the advice says that a sketch works just when rolling it gets the die out,
 
     sketch.rewind(sketch.steps.size - 1)
   }
+}
+
+// Faces 4, 6, 3, 1 and 4 come up on the way out, and then face 5.
+test "a blank tile beyond the way out doesn't hide it" {
+  (labels, sketch) = (Labels.from_spelled("ATET.T"), Route.along(yard(), moves("EEESSW")))
+  forecast = forecast_of(Lexicon(["TTE", "AT"]), labels, sketch)
+  expect labels.on(sketch.end().pose.top) is none
+  expect describe_sketch(sketch, labels, forecast)
+    == "That works! It gets out in 5 rolls. Give face 5 any letter, and then roll."
 }

@@ -73,9 +73,7 @@ pub view Controls() {
       </button>
     </div>
     <button
-      class.ready={
-        session.is_sketching and session.sketch.is_at_exit() and session.forecast.is_whole()
-      }
+      class.ready={session.is_sketching and session.forecast.gets_out()}
       disabled={not @can_follow}
       on.click={session.follow_sketch()}
     >

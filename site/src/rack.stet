@@ -54,6 +54,7 @@ pub view SketchTiles() {
         class.in-word={@words.any(word => word.start <= roll < word.end)}
         class.word-end={@words.any(word => word.end == roll + 1)}
         class.unreadable={session.forecast.halt == :unreadable and session.forecast.rolls == roll}
+        class.unused={session.forecast.gets_out() and session.forecast.rolls <= roll}
       >
         <LetterField
           id="sketch-{roll}"

@@ -146,6 +146,20 @@ test "a sketch works if the die would get out partway, and is kept whole for oth
   expect record_of(tab) == ["LEG", "EAR", "ARE"] and tab.is_visible("Out in 9!")
 }
 
+test "that holds whatever the later tiles are, and wherever the sketch ends" {
+  tab = open_with_die(par_die)
+  tab.click("Pencil")
+  steer(tab, "{par_route}RL")
+  for _ in 0..2 {
+    expect commentary_of(tab) == "That works! It gets out in 7 rolls. Now roll it."
+    expect tab.count(css(".unreadable")) == 0 and tab.count(css(".ready")) == 1
+    tab.click("Undo")
+  }
+
+  tab.click("Undo")
+  expect dimmed_tiles(tab) == [] and tab.count(css(".ready")) == 0
+}
+
 test "a die that's already out isn't refused for the rest of its sketch" {
   tab = open_with_die(par_die)
   steer(tab, par_route)

@@ -149,7 +149,8 @@ pub fn sketch_answer() {
   save()
 }
 
-// Rolls the real die along the sketch, from where their routes part, until a roll is refused.
+// Rolls the real die along the sketch, from where their routes part, until it's out or a roll is
+// refused.
 pub action follow_sketch() {
   restart if running
 
@@ -158,8 +159,8 @@ pub action follow_sketch() {
   @desk.return_to_sketch()
   save()
   for next in copy @sketch.steps[@game.rolls()..] {
+    if @refused is not none or @game.is_won() { return }
     await sleep(300ms)
     step(next.direction)
-    if @refused is not none or @game.is_won() { return }
   }
 }

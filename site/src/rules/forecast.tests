@@ -1,7 +1,6 @@
 import ./compass { Direction }
 import ./fixtures { Trio, die_from, moves, trio_words, yard }
 import ./game { Game }
-import ./reading { is_whole }
 
 // Faces 4, 6, 3, 1 and 4 come up on this route.
 fn forecast(die: Str) -> (List<Text>, Text, Int, Halt) {
@@ -11,7 +10,7 @@ fn forecast(die: Str) -> (List<Text>, Text, Int, Halt) {
 }
 
 test "a forecast goes as far as the first blank or unreadable letter" {
-  expect forecast("A.ET.R") == (["TRE", "AT"], "", 5, :end_of_route)
+  expect forecast("A.ET.R") == (["TRE", "AT"], "", 5, :out)
   expect forecast("...T.R") == ([], "TR", 2, :blank_face)
   expect forecast("X.ET.R") == (["TRE"], "", 3, :unreadable)
 }
@@ -23,10 +22,9 @@ test "a forecast says just what the real die does on that route" (
   var sketch = Route(yard())
   var game = Game(Frozen.of(trio_words()), yard(), die_from(faces))
 
-  // A die that's out stops, so the sketch ends there too.
   var is_rolling = true
   for direction in directions {
-    if game.is_won() or not sketch.extend(direction) { continue }
+    if not sketch.extend(direction) { continue }
     if is_rolling {
       game.roll(direction) catch _ { is_rolling = false }
     }
@@ -35,7 +33,15 @@ test "a forecast says just what the real die does on that route" (
   found = forecast_of(trio_words(), game.labels, sketch)
   expect found.rolls == game.rolls()
   expect found.reading.words.join("") + found.reading.rest == game.record
-  expect found.halt == if is_rolling { Halt.end_of_route } else { Halt.unreadable }
-  expect found.is_whole() == (is_rolling and is_whole(trio_words(), game.record))
-  expect (found.is_whole() and sketch.is_at_exit()) == game.is_won()
+  expect found.halt
+    == if game.is_won() {
+      Halt.out
+    } else if is_rolling {
+      Halt.end_of_route
+    } else {
+      Halt.unreadable
+    }
+
+  expect found.reading.rest.is_empty() == is_whole(trio_words(), game.record)
+  expect found.gets_out() == game.is_won()
 }
