@@ -45,6 +45,8 @@ pub fn describe_game(game: Game) -> Text {
 }
 
 pub fn describe_sketch(sketch: Route, labels: Labels, forecast: Forecast) -> Text {
+  claim result.starts_with("That works!") == (forecast.gets_out() and not sketch.steps.is_empty())
+
   if sketch.steps.is_empty() {
     if labels.is_complete() { return "Pencil a route to see what it would spell." }
     return "Write six letters on the die, or pencil a route first to see which faces come up."
