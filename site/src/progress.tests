@@ -141,3 +141,47 @@ test "a saved route that comes back as a win is scored" {
   expect tab.is_visible("Out in 7!")
   expect figures(tab) == ["Rolls 7", "Par 7", "Best 7"]
 }
+
+const some_is_lost = "Some saved work couldn’t be read. The rest is still here."
+const all_is_lost = "Your saved work couldn’t be read, so you’re starting afresh."
+
+fn says(tab: BrowserTab, notice: Str) -> Bool { tab.screen().contains(notice) }
+
+fn has_copy_of(tab: BrowserTab, text: Str) -> Bool {
+  tab.stored_keys(:local).any(key => tab.stored(:local, key) == text)
+}
+
+// What's saved, with an entry for February 28 that can't be read.
+fn with_damaged_day(tab: BrowserTab) -> Text {
+  entry = `"2027-02-28":{"draft":{"labels":"ABCDEF","route":["sideways"],"sketch":[]},"hints":0}`
+  (tab.stored(:local, "spelling-die") else "").replace(`"entries":{`, "\"entries\":\{{entry},")
+}
+
+test "a damaged day costs only that day, and the page says so" {
+  tab = open_with_die(par_die)
+  steer(tab, par_route)
+  damaged = with_damaged_day(tab)
+  tab.store(:local, "spelling-die", damaged)
+  tab.reload()
+  expect tab.is_visible("Out in 7!") and stars(tab, ".scoreline") == "3 of 3 stars"
+  wait(1m)
+  expect says(tab, some_is_lost)
+  tab.click("Sunday, Feb 28, 2027")
+  expect die_of(tab) == "......"
+  tab.type("Face 1, top", "a")
+
+  tab.reload()
+  expect stars(tab, ".scoreline") == "3 of 3 stars" and not says(tab, some_is_lost)
+  tab.click("Sunday, Feb 28, 2027")
+  expect die_of(tab) == "A....." and has_copy_of(tab, damaged)
+}
+
+test "if nothing can be read, the page says so and starts afresh" {
+  tab = open_with_die(par_die)
+  tab.store(:local, "spelling-die", `{"entr`)
+  tab.reload()
+  expect die_of(tab) == "......" and says(tab, all_is_lost)
+  tab.type("Face 1, top", "a")
+  tab.reload()
+  expect die_of(tab) == "A....." and not says(tab, all_is_lost) and has_copy_of(tab, `{"entr`)
+}
