@@ -99,6 +99,8 @@ aside { display: flex; flex-direction: column; gap: 12px; overflow-y: auto }
 .stage canvas { position: absolute; inset: 0; margin: auto; max-width: 100%; max-height: 100% }
 .stage canvas { outline: none; cursor: pointer; touch-action: none }
 
+.damage { display: flex; align-items: center; justify-content: space-between; padding-block: 6px }
+
 .commentary { min-height: 1.5em; text-align: center }
 .commentary.refused { color: #ffc4b4 }
 

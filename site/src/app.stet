@@ -42,6 +42,7 @@ view Page() {
     </header>
     <main>
       <section class="felt dark" aria-label="The table">
+        <progress.DamageNotice/>
         <Scoreline/>
         <div class="stage"><Stage/></div>
         <p id="surroundings" class="sr-only" aria-live="polite">

@@ -185,3 +185,83 @@ test "if nothing can be read, the page says so and starts afresh" {
   tab.reload()
   expect die_of(tab) == "A....." and not says(tab, all_is_lost) and has_copy_of(tab, `{"entr`)
 }
+
+test "damage that comes while the page is open costs no good day either, heard of or not" {
+  set_time_limit(120s)
+  tab = open_with_die(par_die)
+  steer(tab, par_route)
+  tab.click("Restart")
+  damaged = with_damaged_day(tab)
+  tab.store(:local, "spelling-die", damaged, is_heard: each(true, false))
+  tab.click(each("Roll down", "Show a route"))
+  expect die_of(tab) == par_die and tab.is_enabled("Bring back")
+  expect says(tab, some_is_lost)
+  tab.reload()
+  expect die_of(tab) == par_die and stars(tab, ".scoreline") == "3 of 3 stars"
+  expect has_copy_of(tab, damaged)
+}
+
+test "an open tab takes up the newer days in a damaged text, and keeps those that it had read" {
+  tab = open_with_die(par_die)
+  damaged = `{"entries":{"2027-02-28":{"hints":0,"best":{"rolls":12,"hints":0}},"2027-03-01":{"dra`
+  tab.store(:local, "spelling-die", damaged, is_heard: each(true, false))
+  steer(tab, "D")
+  tab.reload()
+  expect record_of(tab) == ["U"] and tab.count(css(".week .earned")) == 3
+}
+
+test "a move is saved even if it leads back to what this tab read before the damage" {
+  tab = open_with_die(par_die)
+  tab.store(
+    :local,
+    "spelling-die",
+    with_damaged_day(tab).replace(`"route":[]`, `"route":["south"]`),
+  )
+  expect record_of(tab) == ["U"]
+  tab.click("Undo")
+  tab.reload()
+  expect die_of(tab) == par_die and record_of(tab) == []
+}
+
+test "two tabs each tell of damage once, and go on with one game" {
+  tabs = [open_with_die(par_die), open_tab("/")]
+  tabs[0].store(:local, "spelling-die", with_damaged_day(tabs[0]))
+  for tab in tabs {
+    expect says(tab, some_is_lost)
+    tab.click("Dismiss")
+    tab.focus(css("#board"))
+  }
+
+  for roll in 0..4 { steer(tabs[roll % 2], par_route[roll..roll + 1]) }
+  expect tabs.all(tab => record_of(tab) == ["UGLY"] and not says(tab, some_is_lost))
+}
+
+test "a damaged text stays where it is while there's no room for a copy" {
+  tab = open_with_die(par_die)
+  damaged = with_damaged_day(tab)
+  tab.store(:local, "spelling-die", damaged)
+  tab.reload()
+  tab.set_storage_full(true)
+  tab.click("Show a route")
+  tab.click("Roll")
+  steer(tab, "DDL")
+  expect record_of(tab) == ["UGL"] and tab.is_visible("Show initials")
+  expect tab.stored(:local, "spelling-die") == damaged
+
+  tab.set_storage_full(false)
+  steer(tab, "L")
+  tab.reload()
+  expect record_of(tab) == ["UGLY"] and tab.is_visible("Show initials")
+  expect has_copy_of(tab, damaged)
+}
+
+test "a second damaged text doesn't replace the copy of the first" {
+  tab = open_tab("/")
+  for text in [`{"entr`, "not JSON"] {
+    tab.store(:local, "spelling-die", text)
+    tab.reload()
+    tab.type("Face 1, top", "a")
+  }
+
+  expect has_copy_of(tab, `{"entr`) and has_copy_of(tab, "not JSON")
+}

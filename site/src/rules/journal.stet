@@ -1,5 +1,6 @@
 // What's kept between visits: the work in progress on each puzzle, and its best score.
 import json { Json }
+import time { Date }
 import ./compass { Direction }
 import ./daily { PuzzleId }
 
@@ -19,6 +20,7 @@ pub type Journal { entries: Map<Text, Entry> = Map() }
   }
 
 pub Journal is Json
+pub Entry is Json
 
 // A best score gives way only to a shorter one, and a hint that has been taken stays taken.
 spec fn is_no_setback(before: Entry, after: Entry) -> Bool {
@@ -31,12 +33,30 @@ spec fn is_no_setback(before: Entry, after: Entry) -> Bool {
 
 pub fn Journal.new() -> Journal { Journal {} }
 
+// This is for reading a saved text, which has the last word on its days.
+pub fn Journal.with_entries(self, entries: Map<PuzzleId, Entry>) -> Journal {
+  var journal = self
+  for id, entry in entries { journal.entries[key_of(id)] = entry }
+  journal
+}
+
 fn key_of(id: PuzzleId) -> Text {
   match id {
     :warm_up => "warm-up"
     :daily(day) => "{day}"
   }
 }
+
+pub fn id_of(key: Str) -> PuzzleId? {
+  if key == "warm-up" { :warm_up } else { :daily(try Date.parse(key)) }
+}
+
+pub proof fn every_key_reads_back(id: PuzzleId) {
+  claim id_of(key_of(id)) == id
+}
+
+// Only damage can leave an entry that belongs to no puzzle.
+pub fn Journal.has_stray_key(self) -> Bool { @entries.any((key, _) => id_of(key) is none) }
 
 pub proof fn puzzles_never_share_a_key(a: PuzzleId, b: PuzzleId) {
   claim (key_of(a) == key_of(b)) == (a == b)

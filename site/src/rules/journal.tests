@@ -1,5 +1,3 @@
-import time { Date }
-
 test "only a shorter way out replaces the best score" {
   var journal = Journal {}
   for rolls in [some(11), none, some(13), some(9), some(11)] {

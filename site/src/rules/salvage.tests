@@ -1,7 +1,5 @@
 import time { Date }
 import ./compass { Direction }
-import ./daily { PuzzleId }
-import ./journal { Draft, Entry }
 
 const days = [
   PuzzleId.daily(Date { year: 2027, month: 3, day: 1 }),
@@ -75,4 +73,27 @@ test "a text that's cut short keeps each day that's all there" (plays: [Play; 3]
       expect found.entry(id) == if ends[i] <= size { journal.entry(id) } else { Entry {} }
     }
   }
+}
+
+test "whatever the page saves is read back whole, and isn't called damaged" (plays: [Play; 3]) {
+  journal = journal_of(plays)
+  expect read_intact(json.encode(journal)) == journal and salvage(json.encode(journal)) == journal
+}
+
+test "damage that leaves good JSON is noticed too" {
+  text = `{"entries":{"2027-03-01":{"hints":1,"best":{"rolls":7,"hints":0}},"warm-up":{"hints":2}}}`
+  (good, bad) = each(("entries", "entrie"), ("best", "bust"), ("03-01", "13-01"), (":1,", ":-1,"))
+  expect read_intact(text) is not none and read_intact(text.replace(good, bad)) is none
+  expect salvage(text.replace(good, bad)).entry(:warm_up).hints == 2
+}
+
+test "a date that's damaged into another day's doesn't take that day's place" {
+  route = `["south","south","west","west","south","west","south"]`
+  real = "\"2027-03-01\":\{\"draft\":\{\"labels\":\"YPLOUG\",\"route\":{route}}}"
+  stray = each(
+    `"2027-03-01":{"draft":{"labels":"ABCDEF","sketch":["east","east"]}}`,
+    `"2027-03-01":{"draft":{"labels":"ABCDEF","route":["north"]}}`,
+  )
+  text = "\{\"entries\":\{{each([real, stray], [stray, real]).join(",")}}}"
+  expect read_intact(text) is none and salvage(text).entry(days[0]).draft.labels == "YPLOUG"
 }
