@@ -32,3 +32,11 @@ test "a word can be looked up without moving the die" {
   tab.type("Look up a word", "zebra")
   expect tab.is_visible("ZEBRA is in the list.") and record_of(tab) == ["U"]
 }
+
+test "the newest words are found, and so is a doubtful old one" {
+  tab = open_with_die(par_die)
+  for word in ["BLED", "LYE", "CRUELS"] {
+    tab.type("Look up a word", word)
+    expect tab.is_visible("{word} is in the list.")
+  }
+}

@@ -1,3 +1,6 @@
+import codec
+import sha256
+
 // A checklist that was written apart from the list. The page doesn't read it.
 const common_text: Str = embed "words/common.txt"
 
@@ -7,7 +10,13 @@ test "the list has words of three to six capitals, each once" {
   expect Set.of(words).size == words.size
 
   // Taking a word out would cut short any saved route that spells it.
-  expect words.size >= 14_715
+  expect words.size >= 14_717
+}
+
+// New words go at the end of other.txt, where they leave this fingerprint alone.
+test "no word has been swapped for another" {
+  released = split(other_text)[..12_135].join(" ")
+  expect codec.hex(sha256.sha256(released)[..4]) == "38d5c183"
 }
 
 test "no common word is missing" {

@@ -803,3 +803,4 @@ YAPPY YAW YAWED YAWING YAWS YAY YESES YIKES YOW YOYO YOYOS YUAN YUPPIE ZAG ZAGS 
 ZEN ZIG ZIGS ZILCH ZINE ZINES ZINGY ZIT ZITS
 
 DISTIL ENDUED EXPIRY FULFIL LITE MODULI RADIX RESCAN SIGIL SIGILS TUPLE TUPLES UNARY UNMARK ZEROTH
+BLED LYE
