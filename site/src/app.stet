@@ -11,10 +11,12 @@ import ./result { Result }
 import ./rules/labels { Labels }
 import ./score { Scoreline }
 import ./session
-import ./sound { SoundSwitch }
+import ./sound { SoundSwitch, Speaker, WebAudio }
 import ./stage { Stage }
 import ./week { Week }
 import ./word_list { WordList }
+
+with Speaker = WebAudio {}
 
 // No handler can go around the journal's claims, by writing to the browser's storage itself.
 claim never uses Storage.set except [progress.keep, progress.count_hint, SoundSwitch]

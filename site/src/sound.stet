@@ -9,6 +9,11 @@ live is_on = storage.slot("spelling-die-sound", true)
 // A browser allows sound only after a click or a key press, so this is made for the first note.
 var audio: AudioContext? = none
 
+// A test puts its own speaker in the browser's place, to hear which notes start.
+pub port Speaker {
+  start_note(frequency: F64, delay: F64, seconds: F64)
+}
+
 // Each face has its own note of a pentatonic scale, so that every route plays a tune.
 const notes = [392.0, 440.0, 523.25, 587.33, 659.25, 783.99]
 
@@ -27,17 +32,25 @@ pub fn fanfare() {
 
 fn strike(frequency: F64, delay: F64, seconds: F64) {
   if not @is_on.value { return }
-  if @audio is none and window.supports("AudioContext") { @audio = AudioContext() }
-  context = @audio else return
-  start = context.current_time + delay
-  tone = OscillatorNode(context, frequency: frequency, type: :triangle)
-  volume = GainNode(context)
-  volume.gain.set_value_at_time(0.12, start)
-  volume.gain.exponential_ramp_to_value_at_time(0.001, start + seconds)
-  tone.connect(volume)
-  volume.connect(context.destination)
-  tone.start(start)
-  tone.stop(start + seconds)
+  Speaker.start_note(frequency, delay, seconds)
+}
+
+pub data WebAudio {}
+
+pub WebAudio is Speaker {
+  fn start_note(self, frequency: F64, delay: F64, seconds: F64) {
+    if sound.audio is none and window.supports("AudioContext") { sound.audio = AudioContext() }
+    context = sound.audio else return
+    start = context.current_time + delay
+    tone = OscillatorNode(context, frequency: frequency, type: :triangle)
+    volume = GainNode(context)
+    volume.gain.set_value_at_time(0.12, start)
+    volume.gain.exponential_ramp_to_value_at_time(0.001, start + seconds)
+    tone.connect(volume)
+    volume.connect(context.destination)
+    tone.start(start)
+    tone.stop(start + seconds)
+  }
 }
 
 pub view SoundSwitch() {
