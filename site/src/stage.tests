@@ -1,14 +1,16 @@
-import test_tabs { BrowserTab, css, open_tab, wait }
+import codec
+import test_tabs { BrowserTab, TestColor, css, open_tab, wait }
 import time { Date }
 import ./picture/camera { Vector, center_of }
 import ./picture/cube { face_color }
 import ./picture/solid { die_size }
-import ./player { open_with_die, par_die, record_of, steer }
+import ./player { open_with_die, par_die, record_of, steer, write_die }
 import ./rules/board { Board }
 import ./rules/compass { Spin }
 import ./rules/daily { puzzle_for }
+import ./rules/die { Face }
 import ./rules/fixtures { at }
-import ./rules/maze { Maze }
+import ./rules/maze { Maze, Square }
 
 with test_tabs
 
@@ -275,6 +277,79 @@ test "letters are drawn the right way round, on the die and on its choices" {
   steer(tab, "DD")
   wait(1s)
   expect ink_beside(tab, center_of(at(2, 2)).plus(Vector { y: 0.03 }), 0.12) == (true, false)
+}
+
+// The sides of a resting die that can be seen, and how much shade is laid over each.
+table Side | shade: F64 {
+  top      | 0.0
+  front    | 0.168
+  right    | 0.333
+}
+
+// `across` and `along` run from -0.5 to 0.5 over the side.
+fn pixel_on(tab: BrowserTab, square: Square, side: Side, across: F64, along: F64) -> TestColor {
+  offset = match side {
+    :top => Vector { x: across, y: along, z: 1.0 }
+    :front => Vector { x: across, y: -0.5, z: 0.5 + along }
+    :right => Vector { x: 0.5, y: across, z: 0.5 + along }
+  }
+
+  (x, y) = on_screen(tab, center_of(square).plus(offset.times(die_size)))
+  tab.color_at(css("#board"), x, y)
+}
+
+fn look_of(tab: BrowserTab, square: Square, side: Side) -> List<TestColor> {
+  spots = [-0.2, -0.12, -0.04, 0.04, 0.12, 0.2]
+  spots.flat_map(across => spots.map(along => pixel_on(tab, square, side, across, along)))
+}
+
+// Whose color is in a corner of the side, under its shade and under a sketched die's pale `wash`.
+fn faces_colored_like(tab: BrowserTab, square: Square, side: Side, wash: F64) -> List<Face> {
+  pixel = pixel_on(tab, square, side, 0.36, 0.34)
+  channels = [(pixel.r, 40.0, 255.0), (pixel.g, 25.0, 253.0), (pixel.b, 60.0, 247.0)]
+  Face.all.filter(face => {
+    own = codec.from_hex(face_color(face)[1..]) else panic("that isn't a color")
+    for i, (found, shade, paper) in channels {
+      shaded = F64(own[i]) * (1.0 - side.shade) + shade * side.shade
+      if (F64(found) - (shaded * (1.0 - wash) + paper * wash)).abs() > 3.0 { return false }
+    }
+
+    true
+  })
+}
+
+fn draw_die(tab: BrowserTab, letters: Str, tool: Str, route: Str) {
+  write_die(tab, letters)
+  tab.click(tool)
+  if tab.is_enabled("Restart") { tab.click("Restart") }
+  steer(tab, route)
+  wait(100ms)
+}
+
+// Fonts differ, so a letter is known by how that side looks when every face has that letter.
+test "the drawn die has the right letter and color on each side, rolled or sketched" {
+  set_time_limit(120s)
+  (tool, route, square, letters, faces) = each(
+    ("Roll", "", at(3, 0), "YPL", [Face.one, :two, :three]),
+    ("Roll", "D", at(3, 1), "UYL", [Face.five, :one, :three]),
+    ("Roll", "L", at(2, 0), "LPG", [Face.three, :two, :six]),
+    ("Pencil", "DLLL", at(0, 1), "OUG", [Face.four, :five, :six]),
+  )
+  tab = open_tab("/")
+  tab.set_reduced_motion(true)
+  samples = par_die.bytes.map(letter => {
+    draw_die(tab, "{Char(letter)}".repeat(6), tool, route)
+    (letter, Side.all.map(side => look_of(tab, square, side)))
+  })
+
+  draw_die(tab, par_die, tool, route)
+  wash = if tool == "Pencil" { 0.35 } else { 0.0 }
+  for i, side in Side.all {
+    look = look_of(tab, square, side)
+    alike = samples.filter(((_, looks)) => looks[i] == look).map(((letter, _)) => letter)
+    expect (side, alike.utf8_lossy()) == (side, Text(letters[i..i + 1]))
+    expect (side, faces_colored_like(tab, square, side, wash)) == (side, [faces[i]])
+  }
 }
 
 test "a sketch that another tab draws shows on the board, while this one has the die in hand" {
