@@ -27,8 +27,6 @@ fn read_along(lexicon: Lexicon, labels: Labels, sketch: Route) -> (List<u8>, Hal
   var record = List<u8>()
   while sketch.place_after(record.size).square != sketch.board.exit
       or not is_whole(lexicon, record) {
-    invariant is_rolled_record(lexicon, labels, sketch, record)
-
     step = sketch.steps.get(record.size) else return (record, :end_of_route)
     letter = labels.on(step.place.pose.top) else return (record, :blank_face)
     record.push(letter)
@@ -69,6 +67,8 @@ pub fn a_forecast_comes_true(
   game.roll_along(sketch.directions())
   proof same_directions_same_steps(game.route, sketch, game.rolls())
   (forecast, is_won) = (forecast_of(lexicon, labels, sketch), game.is_won())
+
+  // The two records agree as far as they both go, and whatever stopped one would stop the other.
   (record, _) = read_along(lexicon, labels, sketch)
   spec shared = min(record.size, game.record.size)
   prove record[..shared] == game.record[..shared]

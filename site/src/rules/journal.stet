@@ -51,9 +51,7 @@ pub fn id_of(key: Str) -> PuzzleId? {
   if key == "warm-up" { :warm_up } else { :daily(try Date.parse(key)) }
 }
 
-pub proof fn every_key_reads_back(id: PuzzleId) {
-  claim id_of(key_of(id)) == id
-}
+pub proof fn every_key_reads_back(id: PuzzleId) { claim id_of(key_of(id)) == id }
 
 // Only damage can leave an entry that belongs to no puzzle.
 pub fn Journal.has_stray_key(self) -> Bool { @entries.any((key, _) => id_of(key) is none) }
