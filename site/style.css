@@ -136,6 +136,15 @@ input.tile::placeholder { color: rgb(35 32 46 / 0.62); font-size: 0.75em; font-w
 input.tile::selection { background: transparent }
 input.tile:focus { outline: 3px solid var(--foreground); outline-offset: 1px }
 
+.face-number {
+  position: absolute;
+  inset: 2px auto auto calc(var(--tile) / 12);
+  color: var(--ink);
+  font-size: max(9px, var(--tile) / 5);
+  line-height: 1;
+  pointer-events: none;
+}
+
 .rack {
   flex: none;
   --tile: 40px;
@@ -150,7 +159,7 @@ input.tile:focus { outline: 3px solid var(--foreground); outline-offset: 1px }
   overflow-y: auto;
 }
 
-.group { display: flex; gap: 4px; padding-bottom: 5px; border-bottom: 3px solid transparent }
+.group { position: relative; display: flex; gap: 4px; padding-bottom: 5px; border-bottom: 3px solid transparent }
 .group.word { margin-inline: 5px; border-color: #7fe0b4 }
 .group.in-word { margin-inline-end: -4px; padding-inline-end: 4px; border-color: #7fe0b4 }
 .group.word-end { margin-inline-end: 8px; padding-inline-end: 0 }

@@ -28,7 +28,7 @@ pub view Help(on.close) {
   <dialog.Dialog class="help" aria-label="How to play" on.close={on.close()}>
     <h2>"How to play"</h2>
     <p>
-      "Write six letters on the die, and roll it to the exit. Each roll records the letter that lands on top. You’re out when you reach the exit with whole words, such as STAR TEA."
+      "Write six letters on the die, and roll it to the exit. Each roll records the letter that lands on top. The letter that’s on top at the start isn’t recorded. You’re out when you reach the exit with whole words, such as STAR TEA."
     </p>
     <dl>
       <dt>"Spelling"</dt>

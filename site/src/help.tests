@@ -22,3 +22,9 @@ test "a newcomer can play the warm-up, and go on to the day's puzzle" {
   tab.click("Play today’s puzzle")
   expect tab.texts(css(".scoreline h2")) == ["Monday, Mar 1, 2027"]
 }
+
+test "the help says that the first letter on top doesn't count" {
+  tab = open_tab("/")
+  tab.click("How to play")
+  expect tab.has_text(role(:dialog), "The letter that’s on top at the start isn’t recorded.")
+}

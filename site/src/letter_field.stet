@@ -32,6 +32,10 @@ pub view LetterField(face: Face, on.write: Labels, on.advance, on.retreat, ...in
     on.focus={select_text(event.handle)}
     ...
   />
+  // A blank face has its number as its placeholder.
+  if session.game.labels.on(face) is not none {
+    <span class="face-number" aria-hidden="true">"{face.number}"</span>
+  }
 }
 
 fn select_text(event: EventHandle) {

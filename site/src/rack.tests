@@ -169,3 +169,19 @@ test "a die that's already out isn't refused for the rest of its sketch" {
   wait(1s)
   expect commentary_of(tab) == "You’re out, in 7 rolls."
 }
+
+test "a lettered face keeps a small number, on the net and on the sketch's tiles" {
+  tab = open_tab("/")
+  steer(tab, par_route)
+  type_on_sketch(tab, "ug")
+  expect tab.texts(css(".rack .face-number")) == ["5", "6"]
+  type_on_sketch(tab, "uglypop")
+  expect tab.texts(css(".rack .face-number")).join("") == "5631242"
+  expect tab.texts(css(".net .face-number")).join("") == "142356"
+  for place in [".rack", ".net"] {
+    tiles = tab.bounding_boxes(css("{place} input"))
+    for i, number in tab.bounding_boxes(css("{place} .face-number")) {
+      expect number.overlaps(tiles[i]) and number.height < tiles[i].height / 3.0
+    }
+  }
+}
