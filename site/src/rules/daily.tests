@@ -27,6 +27,8 @@ fn expect_fair(puzzle: Puzzle, recipe: Recipe) {
   board = puzzle.board()
   expect puzzle.par() == recipe.par and fewest_rolls(puzzle) == recipe.par
   expect puzzle.answer.record == puzzle.words.join("")
+  expect puzzle.tray().letters() == Set.of(puzzle.answer.record).keys().sorted()
+  expect puzzle.tray().letters().size == 6
   expect puzzle.words.all(word => everyday_words.has(word))
   expect board.maze.distances(board.start).size == recipe.columns * recipe.rows
   expect board.spinners.size >= recipe.spinners and board.maze.walls.size >= recipe.walls

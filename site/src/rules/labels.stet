@@ -35,6 +35,11 @@ pub fn Labels.is_complete(self) -> Bool {
   @letters.all(letter => letter is not none)
 }
 
+// The first face that has this letter.
+pub fn Labels.face_with(self, letter: Letter) -> Face? {
+  Face.all.first_where(face => @on(face) == letter)
+}
+
 pub fn Labels.blank_faces(self) -> List<Face> { Face.all.filter(face => @on(face) is none) }
 
 // The letters on faces 1 to 6, with a dot for a blank, as in "ST.RAE".

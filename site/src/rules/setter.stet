@@ -2,6 +2,7 @@
 // walls until no way to the exit is shorter than that one.
 import random { Rng }
 import ./board { Board }
+import ./challenge { Tray }
 import ./compass { Direction, Spin }
 import ./die { Pose }
 import ./game { Game }
@@ -19,10 +20,14 @@ pub type Puzzle { pub readonly answer: Game, pub readonly words: List<Text> }
   claim @answer.is_won()
   // Nobody can get out in less than par, whatever their letters.
   claim takes_at_least(@answer.route.board, @answer.rolls())
+  // The solution has six different letters, so it's a solution of the Challenge too.
+  claim @answer.labels.is_complete() and Tray(@answer.labels).allows(@answer.labels)
 
 pub fn Puzzle.board(self) -> read Board { @answer.route.board }
 
 pub fn Puzzle.par(self) -> Int { @answer.rolls() }
+
+pub fn Puzzle.tray(self) -> Tray { Tray(@answer.labels) }
 
 // The same recipe and seed always give the same puzzle.
 pub fn set_puzzle(recipe: Recipe, seed: Int) -> Puzzle {
@@ -44,6 +49,7 @@ fn try_puzzle(edit rng: Rng, recipe: Recipe, phrase: Phrase) -> Puzzle? {
   answer.roll_along(trail.directions)
   if not answer.is_won() or answer.rolls() != recipe.par { return none }
   if shortest_way_out(answer.route.board) != recipe.par { return none }
+  if not phrase.labels.is_complete() or not Tray(phrase.labels).allows(phrase.labels) { return none }
   Puzzle { answer, words: phrase.words }
 }
 
