@@ -2,15 +2,14 @@
 import browser
 import ./picture/cube { face_color }
 import ./rules/die { Face }
-import ./rules/labels { Labels, letter_from, letter_text, retyped }
+import ./rules/labels { Letter, letter_from, letter_text, retyped }
 import ./session
 
-// `on.write` sends the die's letters as they should now be. `on.advance` asks for the focus to move
+// `on.write` sends the letter that the face should now have. `on.advance` asks for the focus to move
 // on, once a letter has been typed. `on.retreat` asks for it to go back, at a Backspace on a blank.
-pub view LetterField(face: Face, on.write: Labels, on.advance, on.retreat, ...input) {
+pub view LetterField(face: Face, on.write: Letter?, on.advance, on.retreat, ...input) {
   fn write(typed: Str) {
-    labels = session.game.labels
-    on.write(labels.with_letter(face, retyped(labels.on(face), typed)))
+    on.write(retyped(session.game.labels.on(face), typed))
     if typed.bytes.last() is some(byte) and letter_from(byte) is not none { on.advance() }
   }
 

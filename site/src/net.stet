@@ -44,7 +44,7 @@ pub view Net() {
             id="face-{side.name}"
             face={side.face}
             aria-label="Face {side.face.number}, {side.name}"
-            on.write={session.relabel(value)}
+            on.write={session.write(side.face, value)}
             on.advance={focus_after(side)}
             on.retreat={
               if Side.all.get(Int(side) - 1) is some(before) { Window.focus("face-{before.name}") }

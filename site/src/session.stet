@@ -3,9 +3,10 @@ import ./progress
 import ./rules/compass { Direction }
 import ./rules/daily { PuzzleId, puzzle_for }
 import ./rules/desk { Desk }
+import ./rules/die { Face }
 import ./rules/forecast { forecast_of }
 import ./rules/game { Refusal }
-import ./rules/labels { Labels }
+import ./rules/labels { Letter }
 import ./rules/lexicon { built_in }
 import ./rules/maze { Square }
 import ./rules/replay { draft_of }
@@ -35,7 +36,7 @@ pub live is_out = not @is_sketching and @game.is_won()
 pub live forecast = forecast_of(built_in, @game.labels, @sketch)
 
 fn saved_desk(id: PuzzleId, puzzle: Puzzle) -> Desk {
-  Desk.restored(progress.entry(id).draft, built_in, puzzle.board())
+  Desk.restored(progress.entry(id).draft, puzzle, :free_play)
 }
 
 fn save() {
@@ -126,15 +127,15 @@ pub fn bring_back() {
   save()
 }
 
-pub fn relabel(labels: Labels) {
+pub fn write(face: Face, letter: Letter?) {
   interrupt()
-  @desk.relabel(labels)
+  @desk.write(face, letter) catch _ { return }
   save()
 }
 
-pub fn write_on_sketch(labels: Labels) {
+pub fn write_on_sketch(face: Face, letter: Letter?) {
   interrupt()
-  @desk.write_on_sketch(labels)
+  @desk.write_on_sketch(face, letter) catch _ { return }
   save()
 }
 

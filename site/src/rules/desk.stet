@@ -1,19 +1,21 @@
 // All of a player's work on one board: the game, a sketch in pencil, and which of them is in hand.
-import ./board { Board }
+import ./challenge { Mode, NotInTray, Tray }
 import ./compass { Direction }
+import ./die { Face }
 import ./game { Game, Refusal }
 import ./journal { Draft }
-import ./labels { Labels }
-import ./lexicon { Lexicon }
+import ./labels { Labels, Letter }
 import ./replay { game_from, sketch_from }
 import ./route { Route }
+import ./setter { Puzzle }
 
 // What was on the desk at some moment.
 data Work { game: Game, sketch: Route, has_picked_up_pencil: Bool }
 
 // The sketch minds the walls but not the spelling, and never counts as a solution. `lost` is the
-// work that was last thrown away.
+// work that was last thrown away. Only a Challenge has a tray.
 pub type Desk {
+  pub readonly tray: Tray?,
   pub readonly game: Game,
   pub readonly sketch: Route,
   has_picked_up_pencil: Bool,
@@ -23,6 +25,11 @@ pub type Desk {
   claim if @lost is some(work) {
     identical(work.game.route.board, @sketch.board) and identical(work.sketch.board, @sketch.board)
   }
+  // A Challenge die has only the tray's letters, each on one face at most, however they got there.
+  claim if @tray is some(tray) {
+    tray.allows(@game.labels) and if @lost is some(work) { tray.allows(work.game.labels) }
+  }
+  claim every method { identical(@tray, (old self).tray) }
   // No slip costs more than a step, unless all the work as it stood can be brought back.
   claim every method {
     @has_set_aside(old self)
@@ -53,10 +60,19 @@ spec fn is_at_most_a_step_back(before: Route, after: Route) -> Bool {
 }
 
 // Someone who had only sketched gets the pencil back.
-pub fn Desk.restored(draft: Draft, lexicon: Frozen<Lexicon>, board: Board) -> Desk {
-  (game, sketch) = (game_from(draft, lexicon, board), sketch_from(draft, board))
+pub fn Desk.restored(draft: Draft, puzzle: Puzzle, mode: Mode) -> Desk {
+  claim identical(result.tray, if mode == :challenge { some(puzzle.tray()) } else { none })
+  claim identical(result.game.route.board, puzzle.board())
+  claim identical(result.game.lexicon, puzzle.answer.lexicon)
+
+  tray = if mode == :challenge { some(puzzle.tray()) } else { none }
+  var game = game_from(draft, puzzle.answer.lexicon, puzzle.board())
+
+  // The page throws such a draft out as it's read, unless its seal was forged.
+  if tray is some(given) and not given.allows(game.labels) { game.relabel(Labels.blank()) }
+  sketch = sketch_from(draft, puzzle.board())
   has_picked_up_pencil = game.rolls() == 0 and not sketch.steps.is_empty()
-  Desk { game, sketch, has_picked_up_pencil }
+  Desk { tray, game, sketch, has_picked_up_pencil }
 }
 
 // A die with a blank face can't roll, so until it's lettered every move is in pencil.
@@ -87,7 +103,7 @@ pub fn Desk.bring_back(edit self) {
   }
 
   Work { game, sketch, has_picked_up_pencil } = @lost else return
-  self = Desk { game, sketch, has_picked_up_pencil, lost: @work() }
+  self = Desk { tray: @tray, game, sketch, has_picked_up_pencil, lost: @work() }
 }
 
 // Whichever of the game and the sketch isn't in hand has been left alone.
@@ -141,7 +157,8 @@ pub fn Desk.restart(edit self) {
 }
 
 // The route that's lost is kept in pencil, unless the sketch has more right to be there.
-pub fn Desk.relabel(edit self, labels: Labels) {
+fn Desk.relabel(edit self, labels: Labels) {
+  proved require if @tray is some(tray) { tray.allows(labels) }
   spec before = old self
   spec is_changed = labels != before.game.labels
   claim @game.labels == labels
@@ -176,17 +193,50 @@ pub fn Desk.wipe(edit self) {
   @relabel(Labels.blank())
 }
 
+// The die as it would be with `letter` written on `face`.
+fn Desk.lettered(self, face: Face, letter: Letter?) -> Labels fails NotInTray {
+  tray = @tray else return @game.labels.with_letter(face, letter)
+  tray.place(@game.labels, face, letter)
+}
+
+spec fn Desk.refuses(self, letter: Letter?) -> Bool {
+  @tray is some(tray) and letter is some(wanted) and not tray.has(wanted)
+}
+
+// In a Challenge, a face that had the letter has traded it. However many faces changed, that's one
+// loss at most.
+spec fn Desk.has_written(self, face: Face, letter: Letter?, before: Desk) -> Bool {
+  (was, now) = (before.game.labels, @game.labels)
+  trades = before.tray is not none and letter is not none
+  now.on(face) == letter
+    and @has_set_aside_just_if(now != was and before.game.rolls() > 0, before)
+    and @game.rolls() == (if now == was { before.game.rolls() } else { 0 })
+    and every other: Face {
+      other == face
+        or now.on(other) == was.on(if trades and was.on(other) == letter { face } else { other })
+    }
+}
+
+pub fn Desk.write(edit self, face: Face, letter: Letter?) fails NotInTray {
+  spec before = old self
+  claim fails == before.refuses(letter)
+  claim if fails or before.game.labels.on(face) == letter { identical(self, before) }
+  claim if succeeds { @has_written(face, letter, before) }
+
+  @relabel(@lettered(face, letter))
+}
+
 // Letters the die by way of the sketch's tiles, which may be on show only because a face is blank.
-pub fn Desk.write_on_sketch(edit self, labels: Labels) {
+pub fn Desk.write_on_sketch(edit self, face: Face, letter: Letter?) fails NotInTray {
   // The tiles stay in front of whoever is typing on them.
   claim if (old self).is_sketching() and not (old @sketch).steps.is_empty() {
     @is_sketching() and identical(@sketch, old @sketch)
   }
 
-  claim @game.labels == labels
-  claim @has_set_aside_just_if(labels != (old @game).labels and (old @game).rolls() > 0, old self)
+  claim fails == (old self).refuses(letter)
+  claim if fails { identical(self, old self) } else { @has_written(face, letter, old self) }
 
-  @relabel(labels)
+  @write(face, letter)
   @has_picked_up_pencil = true
 }
 
