@@ -77,7 +77,8 @@ aside { display: flex; flex-direction: column; gap: 12px; overflow-y: auto }
 .stars .earned svg { fill: #f0b014; opacity: 1 }
 
 .scoreline { display: flex; align-items: center; gap: 16px; padding-inline: 6px; white-space: nowrap }
-.scoreline h2 { margin-right: auto; font-size: 1rem; color: inherit }
+.scoreline h2 { font-size: 1rem; color: inherit }
+.scoreline .modes { margin-right: auto }
 .scoreline p { color: #b9d3cb }
 .scoreline b { color: #fff; font-variant-numeric: tabular-nums }
 .scoreline .stars { font-size: 1.2rem }
@@ -110,9 +111,10 @@ aside { display: flex; flex-direction: column; gap: 12px; overflow-y: auto }
 .felt button { border-color: transparent; color: inherit; background: rgb(255 255 255 / 0.12) }
 .felt button:hover:enabled { background: rgb(255 255 255 / 0.22) }
 
-.felt .tools { gap: 0; padding: 2px; border-radius: var(--radius); background: rgb(0 0 0 / 0.25) }
-.felt .tools button { background: none }
-.felt .tools button[aria-pressed="true"]:enabled { color: var(--ink); background: #f4f1e6 }
+.felt :is(.tools, .modes) { gap: 0; padding: 2px; border-radius: var(--radius); background: rgb(0 0 0 / 0.25) }
+.felt :is(.tools, .modes) button { background: none }
+.felt :is(.tools, .modes) button[aria-pressed="true"]:enabled { color: var(--ink); background: #f4f1e6 }
+.modes button { min-height: 28px; padding-block: 0 }
 .felt button.ready:enabled { color: var(--ink); background: var(--gold) }
 
 /* Letters */
@@ -166,6 +168,10 @@ input.tile:focus { outline: 3px solid var(--foreground); outline-offset: 1px }
 .group.unreadable { border-color: #ff8a70 }
 .group.unused { opacity: 0.4 }
 .slot { background: rgb(0 0 0 / 0.2) }
+
+.tray { --tile: 36px; display: flex; flex: none; align-self: center; gap: 6px; padding: 4px 6px; border-radius: 12px; background: rgb(0 0 0 / 0.25) }
+.tray .tile { background: #f4f1e6 }
+.tray .placed { opacity: 0.4 }
 
 .net {
   --tile: 62px;
@@ -222,6 +228,14 @@ input.tile:focus { outline: 3px solid var(--foreground); outline-offset: 1px }
 .words li { margin: 0; padding: 1px 6px; border-radius: 6px; background: var(--paper); font-size: 0.78rem; letter-spacing: 0.04em }
 .under-way li { color: var(--ink); background: #b5efd3; font-weight: 600 }
 
+/* The switch has a row to itself, so that a first score can't wrap the line and resize the board. */
+@media (max-width: 1200px) {
+  .scoreline { flex-wrap: wrap; row-gap: 4px }
+  .scoreline h2 { margin-right: auto }
+  .scoreline .modes { order: 1; width: 100% }
+  .modes button { flex: 1 }
+}
+
 /* With room for two lines, a long sentence doesn't resize the board in the middle of a drag. */
 @media (max-width: 1100px) {
   .commentary { min-height: 3em }
@@ -246,7 +260,7 @@ input.tile:focus { outline: 3px solid var(--foreground); outline-offset: 1px }
   .week { order: 1; width: 100%; gap: 0 }
   .week .icon { width: 24px; min-width: 0; padding: 0 }
   .day { flex: 1; width: auto; font-size: 0.7rem }
-  .scoreline { flex-wrap: wrap; gap: 0 10px; font-size: 0.8rem }
+  .scoreline { gap: 4px 10px; font-size: 0.8rem }
   .scoreline h2 { font-size: 0.85rem }
   main { grid-template: none / minmax(0, 1fr); gap: 12px }
   .felt { padding: 8px 8px 12px }

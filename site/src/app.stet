@@ -1,6 +1,6 @@
 import icons { Icon }
 import widgets/toasts
-import ./commentary { describe_game, describe_sketch, describe_surroundings, explain_refusal }
+import ./commentary { describe_game, describe_sketch, describe_surroundings, explain_foreign_letter, explain_refusal }
 import ./controls { Controls, press_key }
 import ./help { Help, Primer }
 import ./hints { Hints }
@@ -13,21 +13,25 @@ import ./score { Scoreline }
 import ./session
 import ./sound { SoundSwitch, Speaker, WebAudio }
 import ./stage { Stage }
+import ./tray { LetterTray }
 import ./week { Week }
 import ./word_list { WordList }
 
 with Speaker = WebAudio {}
 
 // No handler can go around the journal's claims, by writing to the browser's storage itself.
-claim never uses Storage.set except [progress.keep, progress.count_hint, SoundSwitch]
+claim never uses Storage.set except [progress.keep, progress.count_hint, progress.hold_mode, progress.keep_choice, SoundSwitch]
 
 live commentary = match session.refused {
   some(refused) => explain_refusal(session.game, refused.reason)
+  none if session.refused_letter is some(letter) and session.tray is some(tray) =>
+    explain_foreign_letter(letter, tray)
   none if session.is_sketching =>
     describe_sketch(session.sketch, session.game.labels, session.forecast)
   none => describe_game(session.game)
 }
 
+live is_refusal = session.refused is not none or session.refused_letter is not none
 live is_untouched = session.game.labels == Labels.blank() and session.sketch.steps.is_empty()
 
 view Page() {
@@ -51,7 +55,8 @@ view Page() {
           {describe_surroundings(session.active_route)}
         </p>
         if session.is_sketching { <SketchTiles/> } else { <Record/> }
-        <p class="commentary" class.refused={session.refused is not none} role="status">
+        if session.tray is some(tray) { <LetterTray tray={tray}/> }
+        <p class="commentary" class.refused={@is_refusal} role="status">
           {@commentary}
         </p>
         <Controls/>

@@ -11,7 +11,7 @@ fn initials(words: [Text]) -> Text {
 }
 
 pub view Hints() {
-  live taken = progress.entry(session.puzzle_id).hints
+  live taken = progress.hints(session.puzzle_id)
   live words = session.puzzle.words
 
   fn take_hint(event: PointerEvent) {

@@ -10,6 +10,7 @@ import ./session
 pub view LetterField(face: Face, on.write: Letter?, on.advance, on.retreat, ...input) {
   fn write(typed: Str) {
     on.write(retyped(session.game.labels.on(face), typed))
+    if session.refused_letter is not none { return }
     if typed.bytes.last() is some(byte) and letter_from(byte) is not none { on.advance() }
   }
 

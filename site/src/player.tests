@@ -33,6 +33,25 @@ pub fn write_die(tab: BrowserTab, letters: Str) {
   for i, field in fields { tab.type(field, letters[i..i + 1]) }
 }
 
+// Drawing every frame would take most of a long test's time.
+pub fn open_challenge() -> BrowserTab {
+  tab = open_tab("/")
+  tab.set_reduced_motion(true)
+  tab.click("Challenge")
+  tab
+}
+
+pub fn mode_of(tab: BrowserTab) -> Text { tab.texts(css(`.modes [aria-pressed="true"]`)).join("") }
+
+pub fn tray_of(tab: BrowserTab) -> Text { tab.texts(css(".tray .tile")).join("") }
+
+pub fn dimmed_in_tray(tab: BrowserTab) -> Text { tab.texts(css(".tray .placed")).join("") }
+
+pub fn type_on_sketch(tab: BrowserTab, letters: Str) {
+  tab.click(css("#sketch-0"))
+  for letter in letters.chars { tab.press("{letter}") }
+}
+
 // The letters on faces 1 to 6, with a dot for a blank.
 pub fn die_of(tab: BrowserTab) -> Text {
   fields.map(field => tab.value(field).pad_end(1, fill: '.')).join("")

@@ -1,32 +1,28 @@
-// The date, and the player's journal as the browser keeps it.
+// The date, and the player's journals and choice of mode as the browser keeps them.
 import icons { Icon }
 import locale
 import storage
 import time { Date }
+import ./rules/challenge { Mode }
 import ./rules/daily { PuzzleId }
-import ./rules/journal { Draft, Entry, Journal }
+import ./rules/journal { Draft, Entry, Journal, Score }
 import ./rules/salvage { read_intact, salvage }
 
-const journal_key = "spelling-die"
+// Each mode has a text of its own. So a save in one can't undo a save in the other, not even from a
+// tab that has been open since before there were modes.
+const free_play_key = "spelling-die"
+const challenge_key = "spelling-die-challenge"
 
-// Before this slot saves over a text that it can't read, it keeps a copy under another key.
-live saved = storage.slot(journal_key, Journal(), from_text: read_intact)
+const mode_key = "spelling-die-mode"
 
-// The same text as it stands, which is only read.
-live saved_text = storage.slot(journal_key, Text(""), from_text: as_it_stands)
+// Before a slot saves over a text that it can't read, it keeps a copy under another key.
+live free_play_slot = storage.slot(free_play_key, Journal(), from_text: read_intact)
+live challenge_slot = storage.slot(challenge_key, Journal(), from_text: read_intact)
 
-// After a failed save, the slot's own value is newer than the text.
-live needs_mending = @saved.is_unreadable and not @saved.has_failed
+live free_play = saved_journal(@free_play_slot, free_play_key)
+live challenge = saved_journal(@challenge_slot, challenge_key)
 
-live readable = if @needs_mending {
-  salvage(@saved_text.value, last_read: @saved.value)
-} else {
-  @saved.value
-}
-
-// The damaged text that the player was last told of, and what they were told, until they dismiss
-// it.
-var reported: Text? = none
+// What the player was told of a damaged text, until they dismiss it.
 var notice: Text? = none
 
 pub var today = local_today()
@@ -43,16 +39,47 @@ task watch_date {
   }
 }
 
-task watch_for_damage {
-  restart on @saved.is_unreadable, @saved_text.value
+// One mode's journal, or as much of it as can be read.
+helper saved_journal(saved: storage.slot<Journal>, key: Str) {
+  // The same text as it stands, which is only read.
+  live saved_text = storage.slot(key, Text(""), from_text: as_it_stands)
 
-  report_damage()
+  // After a failed save, the slot's own value is newer than the text.
+  live needs_mending = saved.is_unreadable and not saved.has_failed
+
+  pub live readable = if @needs_mending {
+    salvage(@saved_text.value, last_read: saved.value)
+  } else {
+    saved.value
+  }
+
+  // The damaged text that the player was last told of.
+  var reported: Text? = none
+
+  task watch_for_damage {
+    restart on saved.is_unreadable, @saved_text.value
+
+    report_damage()
+  }
+
+  fn report_damage() {
+    if not saved.is_unreadable or @reported == @saved_text.value { return }
+    @reported = @saved_text.value
+    tell_of_damage()
+  }
+
+  // Left to itself, the slot would save over the good days in a damaged text, even in one that this
+  // tab hasn't heard of yet.
+  pub fn mend() {
+    saved.read_again()
+    @saved_text.read_again()
+    report_damage()
+    if @needs_mending { saved.set(@readable) }
+  }
 }
 
-fn report_damage() {
-  if not @saved.is_unreadable or @reported == @saved_text.value { return }
-  @reported = @saved_text.value
-  @notice = if @readable == Journal() {
+fn tell_of_damage() {
+  @notice = if @free_play.readable == Journal() and @challenge.readable == Journal() {
     "Your saved work couldn’t be read, so you’re starting afresh."
   } else {
     "Some saved work couldn’t be read. The rest is still here."
@@ -71,23 +98,50 @@ pub view DamageNotice() {
   }
 }
 
-// Left to itself, the slot would save over the good days in a damaged text, even in one that this
-// tab hasn't heard of yet.
-fn mend() {
-  @saved.read_again()
-  @saved_text.read_again()
-  report_damage()
-  if @needs_mending { @saved.set(@readable) }
+// Any save mends both texts, or else the notice would come back at every visit.
+fn mend_both() {
+  @free_play.mend()
+  @challenge.mend()
 }
 
-pub fn entry(id: PuzzleId) -> Entry { @readable.entry(id) }
+fn entry(id: PuzzleId, mode: Mode) -> Entry {
+  match mode {
+    :free_play => @free_play.readable.entry(id)
+    :challenge => @challenge.readable.entry(id)
+  }
+}
 
-pub fn keep(id: PuzzleId, seen: Draft, draft: Draft, winning_rolls: Int?) {
-  mend()
-  @saved.change(it => it.keep(id, seen, draft, winning_rolls))
+pub fn draft(id: PuzzleId, mode: Mode) -> Draft { entry(id, mode).draft }
+
+pub fn best(id: PuzzleId, mode: Mode) -> Score? { entry(id, mode).best }
+
+// A day has one count for both modes.
+pub fn hints(id: PuzzleId) -> Size { entry(id, :free_play).hints }
+
+pub fn keep(id: PuzzleId, mode: Mode, seen: Draft, work: Draft, winning_rolls: Int?) {
+  mend_both()
+  taken = hints(id)
+  match mode {
+    :free_play => @free_play_slot.change(it => it.keep(id, seen, work, winning_rolls))
+    :challenge => @challenge_slot.change(it => {
+      it.note_hints(id, taken)
+      it.keep(id, seen, work, winning_rolls)
+    })
+  }
 }
 
 pub fn count_hint(id: PuzzleId) {
-  mend()
-  @saved.change(it => it.count_hint(id))
+  mend_both()
+  @free_play_slot.change(it => it.count_hint(id))
 }
+
+// The mode that this tab had before a reload, or else the one that was last chosen in any tab.
+pub fn opening_mode() -> Mode {
+  name = Storage.get(:session, mode_key) else Storage.get(:local, mode_key) else ""
+  Mode.from_name(name) else :free_play
+}
+
+// If there's no room for these, the next move says that nothing can be saved.
+pub fn hold_mode(mode: Mode) { _ = Storage.set(:session, mode_key, mode.name) }
+
+pub fn keep_choice(mode: Mode) { _ = Storage.set(:local, mode_key, mode.name) }

@@ -60,7 +60,7 @@ pub view SketchTiles() {
           id="sketch-{roll}"
           face={face}
           aria-label="Roll {roll + 1}, face {face.number}"
-          on.write={session.write_on_sketch(face, value)}
+          on.write={session.write(face, value, is_on_sketch: true)}
           on.advance={focus_after(roll)}
           on.retreat={if roll > 0 { Window.focus("sketch-{roll - 1}") }}
           on.keydown.enter={session.follow_sketch()}

@@ -1,15 +1,10 @@
 import test_tabs { BrowserTab, css, open_tab, wait }
 import ./player {
   commentary_of, die_of, open_with_die, par_die, par_route, record_of, sketched_faces, steer,
-  write_die,
+  type_on_sketch, write_die,
 }
 
 with test_tabs
-
-fn type_on_sketch(tab: BrowserTab, letters: Str) {
-  tab.click(css("#sketch-0"))
-  for letter in letters.chars { tab.press("{letter}") }
-}
 
 test "a blank die moves in pencil, which shows the faces that would come up" {
   tab = open_tab("/")

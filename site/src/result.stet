@@ -17,7 +17,7 @@ fn boast(score: Score, par: Int) -> Text {
 action share() {
   skip if running
 
-  best = progress.entry(session.puzzle_id).best else return
+  best = progress.best(session.puzzle_id, session.mode) else return
   if await Clipboard.write(boast(best, session.puzzle.par())) {
     toasts.show("Your best score is copied, ready to paste.", kind: :success)
   } else {

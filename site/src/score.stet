@@ -1,12 +1,13 @@
 // How the player has done on the open puzzle.
 import icons { Icon }
 import locale
+import ./modes { ModeSwitch }
 import ./progress
 import ./rules/daily { PuzzleId }
 import ./rules/journal { Score }
 import ./session
 
-live best = progress.entry(session.puzzle_id).best
+live best = progress.best(session.puzzle_id, session.mode)
 
 pub fn title_of(id: PuzzleId) -> Text {
   match id {
@@ -28,6 +29,7 @@ pub view Stars(count: Int) {
 pub view Scoreline() {
   <header class="scoreline">
     <h2>{title_of(session.puzzle_id)}</h2>
+    <ModeSwitch/>
     <p>"Rolls " <b>"{session.game.rolls()}"</b></p>
     <p>"Par " <b>"{session.puzzle.par()}"</b></p>
     if @best is some(best) { <p>"Best " <b>"{best.rolls}"</b></p> }

@@ -1,5 +1,6 @@
 // The puzzle on the table, and all that the player has done with it.
 import ./progress
+import ./rules/challenge { Mode }
 import ./rules/compass { Direction }
 import ./rules/daily { PuzzleId, puzzle_for }
 import ./rules/desk { Desk }
@@ -10,7 +11,6 @@ import ./rules/labels { Letter }
 import ./rules/lexicon { built_in }
 import ./rules/maze { Square }
 import ./rules/replay { draft_of }
-import ./rules/setter { Puzzle }
 import ./sound
 
 // `streak` counts refusals in a row, so that the same one twice can be told apart.
@@ -18,15 +18,20 @@ pub data Refused { direction: Direction, reason: Refusal, streak: Int }
 
 pub var puzzle_id = PuzzleId.daily(progress.today)
 pub var puzzle = puzzle_for(@puzzle_id)
-var desk = saved_desk(@puzzle_id, @puzzle)
+pub var mode = progress.opening_mode()
+var desk = Desk.restored(progress.draft(@puzzle_id, @mode), @puzzle, @mode)
 
-// The journal's draft for this puzzle, as it is now and as this tab last read or wrote it.
-live saved_draft = progress.entry(@puzzle_id).draft
-var seen = progress.entry(@puzzle_id).draft
+// The journal's draft for this puzzle and mode, as it is now and as this tab last read or wrote it.
+live saved_draft = progress.draft(@puzzle_id, @mode)
+var seen = progress.draft(@puzzle_id, @mode)
 
 // The last move, if it was refused and the player has done nothing since.
 pub var refused: Refused? = none
 
+// The same for a letter that isn't in the tray.
+pub var refused_letter: Letter? = none
+
+pub live tray = @desk.tray
 pub live game = @desk.game
 pub live sketch = @desk.sketch
 pub live is_sketching = @desk.is_sketching()
@@ -35,25 +40,21 @@ pub live can_bring_back = @desk.can_bring_back()
 pub live is_out = not @is_sketching and @game.is_won()
 pub live forecast = forecast_of(built_in, @game.labels, @sketch)
 
-fn saved_desk(id: PuzzleId, puzzle: Puzzle) -> Desk {
-  Desk.restored(progress.entry(id).draft, puzzle, :free_play)
-}
-
 fn save() {
   draft = draft_of(@game, @sketch)
-  progress.keep(@puzzle_id, @seen, draft, if @game.is_won() { @game.rolls() } else { none })
+  progress.keep(@puzzle_id, @mode, @seen, draft, if @game.is_won() { @game.rolls() } else { none })
   @seen = draft
 }
 
 fn restore() {
   interrupt()
-  @desk = saved_desk(@puzzle_id, @puzzle)
+  @desk = Desk.restored(@saved_draft, @puzzle, @mode)
   @seen = @saved_draft
 }
 
 // Takes up whatever another tab has done with this puzzle.
 task follow_journal {
-  restart on @puzzle_id, @saved_draft
+  restart on @puzzle_id, @mode, @saved_draft
 
   if @saved_draft != @seen { restore() }
 
@@ -69,10 +70,29 @@ pub fn open(id: PuzzleId) {
   restore()
 }
 
+pub fn choose(mode: Mode) {
+  progress.keep_choice(mode)
+  if mode == @mode { return }
+  @mode = mode
+  restore()
+}
+
+// Even a tab in which nobody has chosen keeps its mode over a reload, whatever another has chosen.
+task hold_mode {
+  restart on @mode
+
+  progress.hold_mode(@mode)
+}
+
 // Whatever the player does takes over from a die that's following the sketch.
 fn interrupt() {
   follow_sketch.stop()
+  forget_refusal()
+}
+
+fn forget_refusal() {
   @refused = none
+  @refused_letter = none
 }
 
 pub fn move(direction: Direction) {
@@ -91,7 +111,7 @@ pub fn head_for(target: Square) {
 
 fn step(direction: Direction) {
   streak = (@refused?.streak else 0) + 1
-  @refused = none
+  forget_refusal()
   @desk.move(direction) catch reason { @refused = Refused { direction, reason, streak } }
   save()
   sound_move()
@@ -127,16 +147,12 @@ pub fn bring_back() {
   save()
 }
 
-pub fn write(face: Face, letter: Letter?) {
+pub fn write(face: Face, letter: Letter?, is_on_sketch: Bool = false) {
   interrupt()
-  @desk.write(face, letter) catch _ { return }
-  save()
-}
-
-pub fn write_on_sketch(face: Face, letter: Letter?) {
-  interrupt()
-  @desk.write_on_sketch(face, letter) catch _ { return }
-  save()
+  {
+    if is_on_sketch { @desk.write_on_sketch(face, letter) } else { @desk.write(face, letter) }
+    save()
+  } catch refusal { @refused_letter = refusal.letter }
 }
 
 pub fn use_pencil(is_wanted: Bool) {
@@ -156,7 +172,7 @@ pub action follow_sketch() {
   restart if running
 
   if not @game.labels.is_complete() { return }
-  @refused = none
+  forget_refusal()
   @desk.return_to_sketch()
   save()
   for next in copy @sketch.steps[@game.rolls()..] {

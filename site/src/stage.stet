@@ -16,13 +16,18 @@ const wobble_seconds = 0.3
 
 var motion = Motion.resting(session.active_route)
 
+// The other mode's route is on the same board, but the die never rolls from one to the other.
+var drawn_mode = session.mode
+
 live camera = Camera.framing(session.active_route.board.maze)
 
 live is_celebrating = session.is_out and session.refused is none
 
 task animate {
-  restart on session.game, session.sketch, session.refused, session.is_sketching
+  restart on session.game, session.sketch, session.refused, session.is_sketching, session.mode
 
+  if @drawn_mode != session.mode { @motion = Motion.resting(session.active_route) }
+  @drawn_mode = session.mode
   await next_draw()
   pen = document.element("canvas#board").get_context("2d") else return
   brush = Brush { pen, camera: @camera }

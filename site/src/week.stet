@@ -30,7 +30,7 @@ pub view Week() {
 
 view Day(day: Date) {
   live id = PuzzleId.daily(day)
-  live stars = star_count(progress.entry(@id).best, recipe_for(@id).par)
+  live stars = star_count(progress.best(@id, session.mode), recipe_for(@id).par)
 
   <button
     class="plain day"

@@ -90,6 +90,17 @@ pub fn Journal.count_hint(edit self, id: PuzzleId) {
   @entries.get_or_insert(key_of(id), Entry {}).hints += 1
 }
 
+// A day's hints are counted in Free play's journal. Challenge's is told the count before each save,
+// for the sake of its scores.
+pub fn Journal.note_hints(edit self, id: PuzzleId, hints: Size) {
+  spec before = (old self).entry(id)
+  claim @entry(id) == Entry { ..before, hints: max(before.hints, hints) }
+  claim every other: PuzzleId { other == id or @entry(other) == (old self).entry(other) }
+
+  edit entry = @entries.get_or_insert(key_of(id), Entry {})
+  entry.hints = max(entry.hints, hints)
+}
+
 fn Entry.keep(edit self, seen: Draft, draft: Draft, winning_rolls: Int?) {
   // A best score is never lost or made worse, and is always at least as good as this game.
   claim if old @best is some(before) { @best is some(best) and best.rolls <= before.rolls }

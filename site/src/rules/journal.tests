@@ -40,3 +40,13 @@ test "a journal that an earlier release saved is read back" {
 }
 
 expect [7, 8, 9, 11, 12, 13].map(rolls => Score { rolls, hints: 0 }.stars(7)) == [3, 2, 2, 2, 1, 1]
+
+test "a score keeps the count of hints that its journal was last told of" {
+  var journal = Journal {}
+  for (hints, rolls) in [(Size(1), 9), (2, 9)] {
+    journal.note_hints(:warm_up, hints)
+    journal.keep(:warm_up, Draft {}, Draft {}, rolls)
+  }
+
+  expect journal.entry(:warm_up).best == Score { rolls: 9, hints: 1 }
+}
