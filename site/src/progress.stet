@@ -6,7 +6,7 @@ import time { Date }
 import ./rules/challenge { Mode }
 import ./rules/daily { PuzzleId }
 import ./rules/journal { Draft, Entry, Journal, Score }
-import ./rules/salvage { read_intact, salvage }
+import ./rules/salvage { read_intact, salvage, write_sealed }
 
 // Each mode has a text of its own. So a save in one can't undo a save in the other, not even from a
 // tab that has been open since before there were modes.
@@ -16,11 +16,17 @@ const challenge_key = "spelling-die-challenge"
 const mode_key = "spelling-die-mode"
 
 // Before a slot saves over a text that it can't read, it keeps a copy under another key.
-live free_play_slot = storage.slot(free_play_key, Journal(), from_text: read_intact)
-live challenge_slot = storage.slot(challenge_key, Journal(), from_text: read_intact)
+live free_play_slot = storage.slot(free_play_key, Journal(), from_text: read_intact(_, :free_play))
 
-live free_play = saved_journal(@free_play_slot, free_play_key)
-live challenge = saved_journal(@challenge_slot, challenge_key)
+live challenge_slot = storage.slot(
+  challenge_key,
+  Journal(),
+  from_text: read_intact(_, :challenge),
+  to_text: write_sealed,
+)
+
+live free_play = saved_journal(@free_play_slot, free_play_key, :free_play)
+live challenge = saved_journal(@challenge_slot, challenge_key, :challenge)
 
 // What the player was told of a damaged text, until they dismiss it.
 var notice: Text? = none
@@ -40,7 +46,7 @@ task watch_date {
 }
 
 // One mode's journal, or as much of it as can be read.
-helper saved_journal(saved: storage.slot<Journal>, key: Str) {
+helper saved_journal(saved: storage.slot<Journal>, key: Str, mode: Mode) {
   // The same text as it stands, which is only read.
   live saved_text = storage.slot(key, Text(""), from_text: as_it_stands)
 
@@ -48,7 +54,7 @@ helper saved_journal(saved: storage.slot<Journal>, key: Str) {
   live needs_mending = saved.is_unreadable and not saved.has_failed
 
   pub live readable = if @needs_mending {
-    salvage(@saved_text.value, last_read: saved.value)
+    salvage(@saved_text.value, mode, last_read: saved.value)
   } else {
     saved.value
   }

@@ -1,5 +1,7 @@
 import test_tabs { BrowserTab, css, open_blank_tab, open_tab, wait }
-import ./player { die_of, open_with_die, par_die, par_route, record_of, steer, write_die }
+import ./player {
+  die_of, mode_of, open_challenge, open_with_die, par_die, par_route, record_of, steer, write_die,
+}
 
 with test_tabs
 
@@ -264,4 +266,79 @@ test "a second damaged text doesn't replace the copy of the first" {
   }
 
   expect has_copy_of(tab, `{"entr`) and has_copy_of(tab, "not JSON")
+}
+
+fn damage_challenge(tab: BrowserTab, good: Str, bad: Str, is_heard: Bool = true) -> Text {
+  damaged = (tab.stored(:local, "spelling-die-challenge") else "").replace(good, bad)
+  tab.store(:local, "spelling-die-challenge", damaged, is_heard: is_heard)
+  damaged
+}
+
+// The release before Challenge saved this, for a way out in nine rolls with two hints.
+const released_text = `{"entries":{"2027-03-01":{"draft":{"labels":"EAGRLE",`
+  + `"route":["south","south","west","west","south","west","south","north","south"],`
+  + `"sketch":["south","south","west","west","south","west","south"]},`
+  + `"hints":2,"best":{"rolls":9,"hints":2}}}}`
+
+test "what was saved before is Free play, and a Challenge die with two Ys is damage" {
+  set_time_limit(120s)
+  tab = open_blank_tab()
+  tab.store(:local, "spelling-die", released_text)
+  tab.visit("/")
+  expect mode_of(tab) == "Free play" and stars(tab, ".scoreline") == "2 of 3 stars"
+  expect tab.is_visible("Out in 9!") and tab.count(css(".damage")) == 0
+  tab.click("Challenge")
+  expect die_of(tab) == "......" and tab.count(css(".earned")) == 0
+  expect tab.is_visible("Show the words")
+  write_die(tab, par_die)
+  tab.click("Sunday, Feb 28, 2027")
+  tab.type("Face 1, top", "a")
+
+  damaged = damage_challenge(tab, par_die, "YYLOUG")
+  tab.reload()
+  expect says(tab, some_is_lost) and mode_of(tab) == "Challenge" and die_of(tab) == "......"
+  tab.click("Sunday, Feb 28, 2027")
+  expect die_of(tab) == "A....."
+  tab.type("Face 2, front", "a")
+  tab.reload()
+  expect not says(tab, some_is_lost) and has_copy_of(tab, damaged)
+  expect tab.stored(:local, "spelling-die") == released_text
+}
+
+test "a foreign letter is reported whichever board and mode are open, until any save" {
+  tab = open_challenge()
+  tab.type("Face 1, top", "y")
+  tab.click("Sunday, Feb 28, 2027")
+  tab.type("Face 1, top", "a")
+  tab.click("Free play")
+  damaged = damage_challenge(tab, "A.....", "Z.....")
+  tab.reload()
+  expect says(tab, some_is_lost)
+  steer(tab, "D")
+  tab.reload()
+  expect not says(tab, some_is_lost)
+    and tab.stored(:local, "spelling-die-challenge.unread") == damaged
+  tab.click("Challenge")
+  expect die_of(tab) == "Y....."
+}
+
+test "a Challenge that's open keeps its own die when the saved one is damaged, heard of or not" {
+  tab = open_challenge()
+  write_die(tab, par_die)
+  damaged = damage_challenge(tab, par_die, "YYLOUG", is_heard: each(true, false))
+  steer(tab, "D")
+  expect says(tab, some_is_lost)
+  tab.reload()
+  expect die_of(tab) == par_die and record_of(tab) == ["U"] and has_copy_of(tab, damaged)
+}
+
+test "nobody starts afresh while either mode's work can be read" {
+  tab = open_challenge()
+  tab.type("Face 1, top", "y")
+  tab.store(:local, "spelling-die", "not JSON")
+  tab.reload()
+  expect says(tab, some_is_lost) and die_of(tab) == "Y....."
+  _ = damage_challenge(tab, "Y.....", "YY....")
+  tab.reload()
+  expect says(tab, all_is_lost) and die_of(tab) == "......"
 }

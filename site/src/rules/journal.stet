@@ -1,4 +1,5 @@
 // What's kept between visits: the work in progress on each puzzle, and its best score.
+import fnv
 import json { Json }
 import time { Date }
 import ./compass { Direction }
@@ -11,7 +12,8 @@ pub data Draft { labels: Text = "", route: List<Direction> = [], sketch: List<Di
 // `hints` is how many had been taken when the score was made.
 pub data Score { rolls: Int, hints: Size }
 
-pub data Entry { draft: Draft = Draft {}, hints: Size = 0, best: Score? = none }
+// Only a Challenge's entry has a seal.
+pub data Entry { draft: Draft = Draft {}, hints: Size = 0, best: Score? = none, seal: u32? = none }
 
 // The entries are private, so only the methods here can change them.
 pub type Journal { entries: Map<Text, Entry> = Map() }
@@ -54,7 +56,20 @@ pub fn id_of(key: Str) -> PuzzleId? {
 pub proof fn every_key_reads_back(id: PuzzleId) { claim id_of(key_of(id)) == id }
 
 // Only damage can leave an entry that belongs to no puzzle.
-pub fn Journal.has_stray_key(self) -> Bool { @entries.any((key, _) => id_of(key) is none) }
+pub fn Journal.is_all(self, is_sound: fn(PuzzleId, Entry) -> Bool) -> Bool {
+  @entries.all((key, entry) => id_of(key) is some(id) and is_sound(id, entry))
+}
+
+// A seal shows that a die and its date are still as the page wrote them.
+fn seal_of(key: Str, draft: Draft) -> u32 { fnv.hash_32("{key} {draft.labels}") }
+
+pub fn Entry.is_sealed(self, id: PuzzleId) -> Bool { @seal == seal_of(key_of(id), @draft) }
+
+pub fn Journal.sealed(self) -> Journal {
+  var journal = self
+  for key, edit entry in journal.entries { entry.seal = seal_of(key, entry.draft) }
+  journal
+}
 
 pub proof fn puzzles_never_share_a_key(a: PuzzleId, b: PuzzleId) {
   claim (key_of(a) == key_of(b)) == (a == b)

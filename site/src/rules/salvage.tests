@@ -58,7 +58,10 @@ test "whatever is cut from one day's text or put into it, the other days are rea
   text = json.encode(journal)
   (start, end) = span_of(plays, damaged)
   for at in start..end {
-    found = salvage(text[..at] + junk.map(it => it.text).join("") + text[min(end, at + cut)..])
+    found = salvage(
+      text[..at] + junk.map(it => it.text).join("") + text[min(end, at + cut)..],
+      :free_play,
+    )
     expect days.all(id => id == days[damaged] or found.entry(id) == journal.entry(id))
   }
 }
@@ -68,7 +71,7 @@ test "a text that's cut short keeps each day that's all there" (plays: [Play; 3]
   text = json.encode(journal)
   ends = List.filled_by(3, day => span_of(plays, day).1)
   for size in 0..=text.size {
-    found = salvage(text[..size])
+    found = salvage(text[..size], :free_play)
     for i, id in days {
       expect found.entry(id) == if ends[i] <= size { journal.entry(id) } else { Entry {} }
     }
@@ -77,14 +80,16 @@ test "a text that's cut short keeps each day that's all there" (plays: [Play; 3]
 
 test "whatever the page saves is read back whole, and isn't called damaged" (plays: [Play; 3]) {
   journal = journal_of(plays)
-  expect read_intact(json.encode(journal)) == journal and salvage(json.encode(journal)) == journal
+  text = json.encode(journal)
+  expect read_intact(text, :free_play) == journal and salvage(text, :free_play) == journal
 }
 
 test "damage that leaves good JSON is noticed too" {
   text = `{"entries":{"2027-03-01":{"hints":1,"best":{"rolls":7,"hints":0}},"warm-up":{"hints":2}}}`
   (good, bad) = each(("entries", "entrie"), ("best", "bust"), ("03-01", "13-01"), (":1,", ":-1,"))
-  expect read_intact(text) is not none and read_intact(text.replace(good, bad)) is none
-  expect salvage(text.replace(good, bad)).entry(:warm_up).hints == 2
+  expect read_intact(text, :free_play) is not none
+  expect read_intact(text.replace(good, bad), :free_play) is none
+  expect salvage(text.replace(good, bad), :free_play).entry(:warm_up).hints == 2
 }
 
 test "a date that's damaged into another day's doesn't take that day's place" {
@@ -95,5 +100,51 @@ test "a date that's damaged into another day's doesn't take that day's place" {
     `"2027-03-01":{"draft":{"labels":"ABCDEF","route":["north"]}}`,
   )
   text = "\{\"entries\":\{{each([real, stray], [stray, real]).join(",")}}}"
-  expect read_intact(text) is none and salvage(text).entry(days[0]).draft.labels == "YPLOUG"
+  expect read_intact(text, :free_play) is none
+  expect salvage(text, :free_play).entry(days[0]).draft.labels == "YPLOUG"
+}
+
+// March 1 has the letters GLOPUY, and the warm-up EILNST.
+fn challenges() -> Text {
+  var journal = Journal()
+  journal.keep(days[0], Draft {}, Draft { labels: "YPLOUG", route: [:south] }, 7)
+  journal.keep(:warm_up, Draft {}, Draft { labels: "N.EI.S" }, none)
+  write_sealed(journal)
+}
+
+test "a Challenge die with a foreign or repeated letter is damage, which costs only its day" {
+  (good, bad) = each(
+    ("YPLOUG", "YYLOUG"),
+    ("YPLOUG", "YPLEUG"),
+    ("YPLOUG", "N....."),
+    ("YPLOUG", "YPLOUÉ"),
+    ("YPLOUG", "YPLOUGY"),
+    ("03-01", "03-02"),
+  )
+  text = challenges().replace(good, bad)
+  expect read_intact(challenges(), :challenge) is not none and read_intact(text, :challenge) is none
+  found = salvage(text, :challenge)
+  expect found.is_all((id, _) => id == :warm_up) and found.entry(:warm_up).draft.labels == "N.EI.S"
+}
+
+test "a broken seal alone isn't damage" {
+  text = challenges().replace("YPLOUG", "POYL.U")
+  journal = read_intact(text, :challenge) else panic("it's called damaged")
+  expect journal.entry(days[0]).draft.labels == "POYL.U"
+  expect not journal.entry(days[0]).is_sealed(days[0])
+  expect journal.entry(:warm_up).is_sealed(:warm_up)
+}
+
+test "no one changed byte gets a bad die past the seal, or costs another day's Challenge" {
+  text = challenges()
+  intact = salvage(text, :challenge)
+  letter = each("Y", "E", "2", ".")
+  end = text.find_bytes(`,"warm-up"`) else panic("the warm-up is written second")
+  for at in 0..end {
+    found = salvage(text[..at] + letter + text[at + 1..], :challenge)
+    expect found.entry(:warm_up) == intact.entry(:warm_up)
+    expect found.is_all(
+      (id, entry) => puzzle_for(id).tray().allows(Labels.from_spelled(entry.draft.labels))
+    )
+  }
 }
