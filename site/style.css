@@ -170,7 +170,8 @@ input.tile:focus { outline: 3px solid var(--foreground); outline-offset: 1px }
 .slot { background: rgb(0 0 0 / 0.2) }
 
 .tray { --tile: 36px; display: flex; flex: none; align-self: center; gap: 6px; padding: 4px 6px; border-radius: 12px; background: rgb(0 0 0 / 0.25) }
-.tray .tile { background: #f4f1e6 }
+.felt .tray button.tile:enabled { color: var(--ink); background: #f4f1e6; touch-action: manipulation }
+.felt .tray button.tile[aria-pressed="true"] { background: var(--gold); opacity: 1; translate: 0 -4px }
 .tray .placed { opacity: 0.4 }
 
 .net {
@@ -270,5 +271,6 @@ input.tile:focus { outline: 3px solid var(--foreground); outline-offset: 1px }
   .stage canvas { position: static; display: block; max-height: 60dvh }
   .rack { --tile: 30px; gap: 3px }
   .group { gap: 3px }
+  .tray { --tile: 40px }
   .commentary { font-size: 0.9rem }
 }

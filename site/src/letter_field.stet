@@ -7,11 +7,26 @@ import ./session
 
 // `on.write` sends the letter that the face should now have. `on.advance` asks for the focus to move
 // on, once a letter has been typed. `on.retreat` asks for it to go back, at a Backspace on a blank.
-pub view LetterField(face: Face, on.write: Letter?, on.advance, on.retreat, ...input) {
+// `on.enter` hears Enter, unless that places a letter from the tray.
+pub view LetterField(face: Face, on.write: Letter?, on.advance, on.retreat, on.enter, ...input) {
   fn write(typed: Str) {
     on.write(retyped(session.game.labels.on(face), typed))
     if session.refused_letter is not none { return }
     if typed.bytes.last() is some(byte) and letter_from(byte) is not none { on.advance() }
+  }
+
+  fn place_picked() { if session.picked is some(letter) { on.write(letter) } }
+
+  fn press_key(event: KeyEvent) {
+    if event.key is "Enter" | " " and session.picked is not none {
+      event.prevent_default()
+      place_picked()
+    } else if event.key == "Enter" and not event.repeat {
+      on.enter()
+    } else if event.key == "Backspace" and session.game.labels.on(face) is none {
+      event.prevent_default()
+      on.retreat()
+    }
   }
 
   <input
@@ -23,12 +38,11 @@ pub view LetterField(face: Face, on.write: Letter?, on.advance, on.retreat, ...i
     spellcheck="false"
     value={letter_text(session.game.labels.on(face))}
     on.input={write(value)}
-    on.keydown={
-      if event.key == "Backspace" and session.game.labels.on(face) is none {
-        event.prevent_default()
-        on.retreat()
-      }
-    }
+    on.keydown={press_key(event)}
+    // A field that took the focus from a tap would raise a phone's keyboard.
+    inputmode={if session.picked is none { "text" } else { "none" }}
+    on.mousedown={if session.picked is not none { event.prevent_default() }}
+    on.click={place_picked()}
     on.focus={select_text(event.handle)}
     ...
   />

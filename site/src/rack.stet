@@ -63,7 +63,7 @@ pub view SketchTiles() {
           on.write={session.write(face, value, is_on_sketch: true)}
           on.advance={focus_after(roll)}
           on.retreat={if roll > 0 { Window.focus("sketch-{roll - 1}") }}
-          on.keydown.enter={session.follow_sketch()}
+          on.enter={session.follow_sketch()}
         />
       </span>
     }

@@ -31,6 +31,9 @@ pub var refused: Refused? = none
 // The same for a letter that isn't in the tray.
 pub var refused_letter: Letter? = none
 
+// The tray's letter that's waiting to be put on a face.
+pub var picked: Letter? = none
+
 pub live tray = @desk.tray
 pub live game = @desk.game
 pub live sketch = @desk.sketch
@@ -67,6 +70,7 @@ pub fn open(id: PuzzleId) {
   if id == @puzzle_id { return }
   @puzzle_id = id
   @puzzle = puzzle_for(id)
+  @picked = none
   restore()
 }
 
@@ -74,6 +78,7 @@ pub fn choose(mode: Mode) {
   progress.keep_choice(mode)
   if mode == @mode { return }
   @mode = mode
+  @picked = none
   restore()
 }
 
@@ -147,10 +152,16 @@ pub fn bring_back() {
   save()
 }
 
+pub fn pick(letter: Letter) {
+  interrupt()
+  @picked = if @picked == letter { none } else { letter }
+}
+
 pub fn write(face: Face, letter: Letter?, is_on_sketch: Bool = false) {
   interrupt()
   {
     if is_on_sketch { @desk.write_on_sketch(face, letter) } else { @desk.write(face, letter) }
+    @picked = none
     save()
   } catch refusal { @refused_letter = refusal.letter }
 }

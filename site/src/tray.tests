@@ -1,0 +1,122 @@
+import test_tabs { BrowserTab, css, open_blank_tab, wait }
+import ./player {
+  commentary_of, die_of, dimmed_in_tray, open_challenge, par_die, par_route, record_of, steer,
+  write_die,
+}
+
+with test_tabs
+
+fn in_tray(letter: Str) -> Text { css(".tray button", text: letter) }
+
+fn picked_in(tab: BrowserTab) -> Text { tab.texts(css(`.tray [aria-pressed="true"]`)).join("") }
+
+fn open_on_phone(width: Int, height: Int) -> BrowserTab {
+  tab = open_blank_tab()
+  tab.add_touch_screen()
+  tab.resize(width, height)
+  tab.set_reduced_motion(true)
+  tab.visit("/")
+  tab.tap("Challenge")
+  tab
+}
+
+// Where the board begins and the tray ends, with the tiles between them.
+fn top_and_bottom(tab: BrowserTab) -> (F64, F64) {
+  (board, rack) = (tab.bounding_box(css("#board")), tab.bounding_box(css(".rack")))
+  tray = tab.bounding_box(css(".tray"))
+  expect board.y + board.height <= rack.y and rack.y + rack.height <= tray.y
+  (board.y, tray.y + tray.height)
+}
+
+test "on a phone, taps letter the die, with no scrolling and no keyboard" {
+  tab = open_on_phone(390, 780)
+  steer(tab, par_route)
+  for roll in 0..6 {
+    tab.tap(in_tray("UGLYPO"[roll..roll + 1]))
+    tab.tap(css("#sketch-{roll}"))
+    expect tab.count(css("input:focus")) == 0
+  }
+
+  expect die_of(tab) == par_die and dimmed_in_tray(tab) == "GLOPUY" and picked_in(tab) == ""
+  expect commentary_of(tab) == "That works! Now roll it."
+  expect tab.bounding_box(css(".app")).y == 0.0 and top_and_bottom(tab).1 <= 780.0
+
+  // With no letter in hand, a tap is for typing.
+  tab.tap(css("#sketch-0"))
+  expect tab.count(css("input:focus")) == 1 and die_of(tab) == par_die
+  tab.tap(in_tray("G"))
+  tab.tap("Face 1, top")
+  expect tab.count(css("input:focus")) == 0 and die_of(tab) == "GPLOUY"
+}
+
+test "the board, two rows of tiles and the tray fit together on any phone" {
+  set_time_limit(120s)
+  (width, height) = each((390, 780), (360, 640), (320, 568), (780, 390))
+  tab = open_on_phone(width, height)
+  steer(tab, "DU".repeat(12))
+  (top, bottom) = top_and_bottom(tab)
+  expect bottom - top <= F64(height) and not tab.overflows_horizontally(css("html"))
+}
+
+test "a picked letter goes on the face that's clicked, and picking it again puts it down" {
+  tab = open_challenge()
+  for letter in ["G", "Y"] { tab.click(in_tray(letter)) }
+  expect picked_in(tab) == "Y"
+  tab.click("Face 1, top")
+  expect die_of(tab) == "Y....." and picked_in(tab) == ""
+  for _ in 0..2 { tab.click(in_tray("P")) }
+  tab.click("Face 2, front")
+  expect die_of(tab) == "Y....." and picked_in(tab) == "" and tab.is_focused("Face 2, front")
+}
+
+test "a dimmed letter can be picked, and trades places at one go" {
+  tab = open_challenge()
+  write_die(tab, par_die)
+  steer(tab, "DDLLD")
+  for field in ["Face 6, bottom", "Face 1, top"] {
+    expect record_of(tab) == ["UGLY", "P"] and tab.is_disabled("Bring back")
+    tab.click(in_tray("G"))
+    tab.click(field)
+  }
+
+  expect die_of(tab) == "GPLOUY" and record_of(tab) == []
+  tab.click("Bring back")
+  expect die_of(tab) == par_die and record_of(tab) == ["UGLY", "P"]
+}
+
+test "by keyboard, Enter or Space picks and places, and passing over a tile doesn't" {
+  key = each("enter", "space")
+  tab = open_challenge()
+  write_die(tab, "YPLOGU")
+  tab.click("Show a route")
+  tab.press_in(in_tray("G"), key)
+  for _ in 0..6 { tab.press("shift+tab") }
+  expect tab.is_focused(css("#sketch-1")) and die_of(tab) == "YPLOGU"
+  tab.key_down(key)
+  tab.key_repeat(key)
+  tab.key_up(key)
+  wait(1s)
+  expect die_of(tab) == par_die and commentary_of(tab) == "That works! Now roll it."
+  tab.press("enter")
+  wait(3s)
+  expect record_of(tab) == ["UGLY", "POP"]
+}
+
+test "a picked letter outlasts a move or a refusal, but not typing, another board or a switch" {
+  tab = open_challenge()
+  tab.click(in_tray("G"))
+  steer(tab, "D")
+  tab.press_in("Face 1, top", "e")
+  expect picked_in(tab) == "G"
+  tab.press("y")
+  expect die_of(tab) == "Y....." and picked_in(tab) == ""
+  for (away, back) in [
+    ("Sunday, Feb 28, 2027", "Monday, Mar 1, 2027"),
+    ("Free play", "Challenge"),
+  ] {
+    for target in [in_tray("G"), away, "Face 2, front"] { tab.click(target) }
+    expect die_of(tab) == "......"
+    tab.click(back)
+    expect picked_in(tab) == ""
+  }
+}
