@@ -57,6 +57,8 @@ aside { display: flex; flex-direction: column; gap: 12px; overflow-y: auto }
 /* Days and scores */
 
 .week { display: flex; align-items: center; gap: 2px; margin-inline: auto }
+.week-mode { width: 5.5em; color: var(--muted-foreground); font-size: 0.75rem; line-height: 1.2; text-align: end }
+.week-mode b { color: var(--foreground); white-space: nowrap }
 
 .day {
   display: grid;
@@ -212,6 +214,7 @@ input.tile:focus { outline: 3px solid var(--foreground); outline-offset: 1px }
 .hints b { letter-spacing: 0.12em }
 
 .result { border-color: var(--gold); background: light-dark(#fff6d6, #38321a) }
+.result .button-set { flex-wrap: wrap }
 .result h2, .result .stars { font-size: 1.6rem }
 
 @media (prefers-reduced-motion: no-preference) {
@@ -235,6 +238,11 @@ input.tile:focus { outline: 3px solid var(--foreground); outline-offset: 1px }
   .scoreline h2 { margin-right: auto }
   .scoreline .modes { order: 1; width: 100% }
   .modes button { flex: 1 }
+}
+
+@media (max-width: 1000px) {
+  .week { position: relative; padding-top: 16px }
+  .week-mode { position: absolute; inset: 0 0 auto; width: auto; text-align: center }
 }
 
 /* With room for two lines, a long sentence doesn't resize the board in the middle of a drag. */

@@ -1,6 +1,8 @@
 import icons { Icon }
 import widgets/toasts
-import ./commentary { describe_game, describe_sketch, describe_surroundings, explain_foreign_letter, explain_refusal }
+import ./commentary {
+  describe_game, describe_sketch, describe_surroundings, explain_foreign_letter, explain_refusal,
+}
 import ./controls { Controls, press_key }
 import ./help { Help, Primer }
 import ./hints { Hints }
@@ -20,7 +22,13 @@ import ./word_list { WordList }
 with Speaker = WebAudio {}
 
 // No handler can go around the journal's claims, by writing to the browser's storage itself.
-claim never uses Storage.set except [progress.keep, progress.count_hint, progress.hold_mode, progress.keep_choice, SoundSwitch]
+claim never uses Storage.set except [
+  progress.keep,
+  progress.count_hint,
+  progress.hold_mode,
+  progress.keep_choice,
+  SoundSwitch,
+]
 
 live commentary = match session.refused {
   some(refused) => explain_refusal(session.game, refused.reason)
@@ -56,9 +64,7 @@ view Page() {
         </p>
         if session.is_sketching { <SketchTiles/> } else { <Record/> }
         if session.tray is some(tray) { <LetterTray tray={tray}/> }
-        <p class="commentary" class.refused={@is_refusal} role="status">
-          {@commentary}
-        </p>
+        <p class="commentary" class.refused={@is_refusal} role="status">{@commentary}</p>
         <Controls/>
       </section>
       <aside>

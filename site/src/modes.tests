@@ -131,3 +131,16 @@ test "playing a Challenge leaves Free play's saved text as it was" {
   tab.click("Free play")
   expect figures(tab) == ["Rolls 11", "Par 7", "Best 11"]
 }
+
+test "the week says whose stars it shows, in a window of any width" {
+  tab = open_with_die(par_die)
+  tab.resize(each(1280, 1001, 901, 340), 700)
+  steer(tab, par_route)
+  for (mode, stars) in [("Free play", 3), ("Challenge", 0)] {
+    tab.click(mode)
+    expect tab.texts(css(".week-mode")) == ["{mode} stars"]
+    expect tab.attribute("Monday, Mar 1, 2027", "aria-description")
+      == "{stars} of 3 stars in {mode}"
+    expect not tab.overflows_horizontally(css("html, .masthead, .scoreline, .result"))
+  }
+}

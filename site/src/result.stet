@@ -4,14 +4,19 @@ import widgets/toasts
 import ./progress
 import ./rules/journal { Score, near_par }
 import ./rules/reading { reading_of }
-import ./score { Stars, title_of }
+import ./score { Stars, star_count, title_of }
 import ./session
+
+// The setter's words are the Challenge's answer, so Free play keeps them back until that's solved.
+live hides_answer = session.mode == :free_play
+  and star_count(progress.best(session.puzzle_id, :challenge), session.puzzle.par()) < 3
 
 // It gives no letters away, so that it's safe to send to someone who hasn't played.
 fn boast(score: Score, par: Int) -> Text {
   stars = "★".repeat(score.stars(par)) + "☆".repeat(3 - score.stars(par))
   hints = if score.hints == 0 { "no hints" } else { score.hints.with_noun("hint", "hints") }
-  "The Spelling Die 🎲 {title_of(session.puzzle_id)}\n{stars} {score.rolls} rolls, par {par}, {hints}"
+  mode = if session.mode == :challenge { "Challenge: " } else { "" }
+  "The Spelling Die 🎲 {mode}{title_of(session.puzzle_id)}\n{stars} {score.rolls} rolls, par {par}, {hints}"
 }
 
 action share() {
@@ -27,6 +32,7 @@ action share() {
 
 fn verdict(stars: Int, par: Int, words: [Text]) -> Text {
   match stars {
+    3 if @hides_answer => "That’s par."
     3 if words == session.puzzle.words => "That’s par, with the setter’s own words."
     3 => "That’s par. The setter had {session.puzzle.words.join(" ")}."
     2 => "Get out in {par} for the third star."
@@ -54,6 +60,9 @@ pub view Result() {
         <button class="primary" on.click={share()}><Icon name={icons.share_2}/>"Share"</button>
       }
       <button on.click={session.restart()}>"Try another way"</button>
+      if @hides_answer {
+        <button on.click={session.choose(:challenge)}>"Try the challenge"</button>
+      }
     </div>
   </section>
 }

@@ -1,5 +1,8 @@
-import test_tabs { css, open_tab, wait }
-import ./player { open_with_die, par_die, par_route, record_of, steer, write_die }
+import test_tabs { BrowserTab, css, open_tab, wait }
+import ./player {
+  die_of, mode_of, open_challenge, open_with_die, par_die, par_route, record_of, sketched_faces,
+  steer, write_die,
+}
 
 with test_tabs
 
@@ -7,7 +10,7 @@ test "par earns three stars, and the score can be shared" {
   tab = open_with_die(par_die)
   expect tab.count(css(".result")) == 0
   steer(tab, par_route)
-  expect tab.is_visible("Out in 7!") and tab.is_visible("That’s par, with the setter’s own words.")
+  expect tab.is_visible("Out in 7!") and tab.is_visible("That’s par.")
   tab.click("Share")
   expect tab.copied() == "The Spelling Die 🎲 Monday, Mar 1, 2027\n★★★ 7 rolls, par 7, no hints"
   tab.click("Try another way")
@@ -17,8 +20,7 @@ test "par earns three stars, and the score can be shared" {
 test "any words in the list will do" {
   tab = open_with_die("YPLEUG")
   steer(tab, par_route)
-  expect record_of(tab) == ["UGLY", "PEP"]
-    and tab.is_visible("That’s par. The setter had UGLY POP.")
+  expect record_of(tab) == ["UGLY", "PEP"] and tab.is_visible("That’s par.")
 }
 
 test "the hints lead to a solution, and are counted in the score" {
@@ -106,4 +108,80 @@ test "it's the best score that's shared, and not a worse one that came after it"
   expect tab.is_visible("Out in 11!") and tab.is_visible("Get out in 7 for the third star.")
   tab.click("Share")
   expect tab.copied() == "The Spelling Die 🎲 Monday, Mar 1, 2027\n★★★ 7 rolls, par 7, 1 hint"
+}
+
+fn verdict_of(tab: BrowserTab) -> List<Text> { tab.texts(css(".result p")) }
+
+test "Free play doesn't name the setter's words until the Challenge has three stars" {
+  set_time_limit(120s)
+  tab = open_with_die("POYLGU")
+  tab.set_reduced_motion(true)
+  steer(tab, par_route)
+  expect tab.count(css(".result .earned")) == 3 and verdict_of(tab) == ["That’s par."]
+  tab.click("Try the challenge")
+  expect mode_of(tab) == "Challenge" and die_of(tab) == "......" and tab.count(css(".earned")) == 0
+
+  write_die(tab, "LUGOPY")
+  steer(tab, "DRLLLDDLD")
+  expect record_of(tab) == ["POP", "GUY", "POP"] and tab.count(css(".result .earned")) == 2
+  expect verdict_of(tab) == ["Get out in 7 for the third star."]
+  expect not tab.is_visible("Try the challenge")
+  tab.click("Free play")
+  expect verdict_of(tab) == ["That’s par."]
+  tab.click("Try the challenge")
+
+  write_die(tab, "POYLGU")
+  steer(tab, par_route)
+  for mode in ["Challenge", "Free play"] {
+    tab.click(mode)
+    expect verdict_of(tab) == ["That’s par. The setter had UGLY POP."]
+    expect tab.count(css(".result .earned")) == 3 and not tab.is_visible("Try the challenge")
+  }
+}
+
+test "nor does it say that they were found, and another board's Challenge doesn't count" {
+  set_time_limit(120s)
+  tab = open_challenge()
+  for mode in ["Challenge", "Free play"] {
+    tab.click(mode)
+    write_die(tab, par_die)
+    steer(tab, par_route)
+    expect verdict_of(tab) == ["That’s par, with the setter’s own words."]
+  }
+
+  for label in ["How to play", "Try the warm-up"] { tab.click(label) }
+  write_die(tab, "NLEITS")
+  steer(tab, "URURUR")
+  expect record_of(tab) == ["LISTEN"] and verdict_of(tab) == ["That’s par."]
+  tab.click("Try the challenge")
+  expect mode_of(tab) == "Challenge" and tab.texts(css(".scoreline h2")) == ["Warm-up"]
+}
+
+test "the challenge is offered after a longer way out too" {
+  tab = open_with_die("AETSRN")
+  steer(tab, "LRDDLDLLDUD")
+  expect tab.is_visible("Out in 11!") and tab.is_visible("Try the challenge")
+}
+
+test "a hint that's taken in Free play counts in the Challenge, whose score is shared by that name" {
+  tab = open_tab("/")
+  for label in ["Show a route", "Challenge"] { tab.click(label) }
+  expect sketched_faces(tab) == "" and tab.texts(css(".hints header button")) == ["Show initials"]
+  write_die(tab, par_die)
+  steer(tab, par_route)
+  for label in ["Try another way", "Show initials", "Bring back", "Share"] { tab.click(label) }
+  expect tab.copied()
+    == "The Spelling Die 🎲 Challenge: Monday, Mar 1, 2027\n★★★ 7 rolls, par 7, 1 hint"
+}
+
+test "and the other way round, even in a tab that's open" {
+  set_time_limit(120s)
+  (free, challenge) = (open_with_die(par_die), open_challenge())
+  steer(free, "DDL")
+  challenge.click("Show a route")
+  expect sketched_faces(challenge) == "5631242"
+  expect free.is_visible("Show initials") and free.is_disabled("Roll the sketch")
+  steer(free, "LDLD")
+  free.click("Share")
+  expect free.copied() == "The Spelling Die 🎲 Monday, Mar 1, 2027\n★★★ 7 rolls, par 7, 1 hint"
 }

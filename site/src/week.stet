@@ -13,6 +13,7 @@ pub view Week() {
     List.filled_by(7, i => progress.today.plus_days(i - 6 - 7 * @weeks_back)).filter_map(day => day)
 
   <nav class="week" aria-label="Puzzles">
+    <p class="week-mode"><b>{session.mode.title}</b>" stars"</p>
     <button class="ghost icon" aria-label="Earlier days" on.click={@weeks_back += 1}>
       <Icon name={icons.chevron_left}/>
     </button>
@@ -35,7 +36,7 @@ view Day(day: Date) {
   <button
     class="plain day"
     aria-label={title_of(@id)}
-    aria-description="{@stars} of 3 stars"
+    aria-description="{@stars} of 3 stars in {session.mode.title}"
     aria-pressed={session.puzzle_id == @id}
     on.click={session.open(@id)}
   >
