@@ -187,6 +187,7 @@ input.tile:focus { outline: 3px solid var(--foreground); outline-offset: 1px }
 .net > div { position: relative; display: grid }
 .net .tile { padding-bottom: 12px; font-size: 30px }
 .net small { position: absolute; inset: auto 0 5px; color: var(--ink); font-size: 11px; text-align: center; pointer-events: none }
+.net-refusal { display: none }
 .side-top { grid-area: top }
 .side-left { grid-area: left }
 .side-front { grid-area: front }
@@ -204,7 +205,7 @@ input.tile:focus { outline: 3px solid var(--foreground); outline-offset: 1px }
 
 .help { width: 38rem }
 .help dl { display: grid; grid-template-columns: auto 1fr; align-items: baseline; gap: 10px 16px; margin: 16px 0 0 }
-.help h2 { margin-bottom: 8px }
+.help h2 { margin-bottom: 8px; outline: none }
 .help dt { color: var(--primary-text); font-weight: 700 }
 .help dd { margin: 0 }
 
@@ -280,5 +281,6 @@ input.tile:focus { outline: 3px solid var(--foreground); outline-offset: 1px }
   .rack { --tile: 30px; gap: 3px }
   .group { gap: 3px }
   .tray { --tile: 40px }
+  .net-refusal { display: block }
   .commentary { font-size: 0.9rem }
 }

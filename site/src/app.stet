@@ -35,7 +35,7 @@ live commentary = match session.refused {
   none if session.refused_letter is some(letter) and session.tray is some(tray) =>
     explain_foreign_letter(letter, tray)
   none if session.is_sketching =>
-    describe_sketch(session.sketch, session.game.labels, session.forecast)
+    describe_sketch(session.sketch, session.game.labels, session.forecast, session.mode)
   none => describe_game(session.game)
 }
 

@@ -1,5 +1,5 @@
 // The sentence under the board, which says what's happening or what to try.
-import ./rules/challenge { Tray }
+import ./rules/challenge { Mode, Tray }
 import ./rules/compass { Direction }
 import ./rules/forecast { Forecast }
 import ./rules/game { Game, Refusal }
@@ -50,15 +50,17 @@ pub fn describe_game(game: Game) -> Text {
   "{rest}… could still become a word."
 }
 
-pub fn describe_sketch(sketch: Route, labels: Labels, forecast: Forecast) -> Text {
+pub fn describe_sketch(sketch: Route, labels: Labels, forecast: Forecast, mode: Mode) -> Text {
   claim result.starts_with("That works!") == (forecast.gets_out() and not sketch.steps.is_empty())
 
   if sketch.steps.is_empty() {
     if labels.is_complete() { return "Pencil a route to see what it would spell." }
-    return "Write six letters on the die, or pencil a route first to see which faces come up."
+    return "{how_to_letter(mode)}, or pencil a route first to see which faces come up."
   }
 
-  if forecast.gets_out() { return describe_way_out(sketch, labels, forecast.rolls) }
+  if forecast.gets_out() {
+    return describe_way_out(sketch, labels, forecast.rolls, mode)
+  }
 
   rest = forecast.reading.rest
   if forecast.halt == :unreadable {
@@ -75,19 +77,26 @@ pub fn describe_sketch(sketch: Route, labels: Labels, forecast: Forecast) -> Tex
   }
 
   if forecast.halt == :blank_face {
-    return "Now type on the tiles to make words. Tiles with one number share a letter."
+    how = if mode == :challenge { "put the tray’s letters" } else { "type" }
+    return "Now {how} on the tiles to make words. Tiles with one number share a letter."
   }
 
   "That reaches the exit, but {rest} isn’t a whole word."
 }
 
-fn describe_way_out(sketch: Route, labels: Labels, rolls: Int) -> Text {
+fn describe_way_out(sketch: Route, labels: Labels, rolls: Int, mode: Mode) -> Text {
   how_soon = if rolls < sketch.steps.size { " It gets out in {rolls} rolls." } else { "" }
   if labels.blank_faces().first() is some(face) {
-    return "That works!{how_soon} Give face {face.number} any letter, and then roll."
+    letter = if mode == :challenge { "a spare letter from the tray" } else { "any letter" }
+    return "That works!{how_soon} Give face {face.number} {letter}, and then roll."
   }
 
   "That works!{how_soon} Now roll it."
+}
+
+pub table how_to_letter(mode: Mode) -> Str {
+  :free_play => "Write six letters on the die"
+  :challenge => "Put the tray’s six letters on the die"
 }
 
 fn unfinished_word(game: Game) -> Text { reading_of(game.lexicon, game.record).rest }

@@ -15,13 +15,15 @@ test "the advice says that a sketch works just when rolling it gets the die out,
   faces: [Trio; 6],
   before: List<Direction>,
   after: List<Direction>,
+  mode: Mode,
 ) {
   var sketch = by_way_of_the_exit(before, after)
   var game = Game(Frozen.of(trio_words()), yard(), die_from(faces))
   game.roll_along(sketch.directions())
   while not sketch.steps.is_empty() {
     game.rewind(sketch.steps.size)
-    advice = describe_sketch(sketch, game.labels, forecast_of(trio_words(), game.labels, sketch))
+    forecast = forecast_of(trio_words(), game.labels, sketch)
+    advice = describe_sketch(sketch, game.labels, forecast, mode)
     expect advice.starts_with("That works!") == game.is_won()
     if game.is_won() and game.rolls() < sketch.steps.size {
       expect advice.contains(" in {game.rolls()} rolls")
@@ -36,6 +38,8 @@ test "a blank tile beyond the way out doesn't hide it" {
   (labels, sketch) = (Labels.from_spelled("ATET.T"), Route.along(yard(), moves("EEESSW")))
   forecast = forecast_of(Lexicon(["TTE", "AT"]), labels, sketch)
   expect labels.on(sketch.end().pose.top) is none
-  expect describe_sketch(sketch, labels, forecast)
+  expect describe_sketch(sketch, labels, forecast, :free_play)
     == "That works! It gets out in 5 rolls. Give face 5 any letter, and then roll."
+  expect describe_sketch(sketch, labels, forecast, :challenge)
+    == "That works! It gets out in 5 rolls. Give face 5 a spare letter from the tray, and then roll."
 }

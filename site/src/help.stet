@@ -1,5 +1,6 @@
 // The rules, in brief for a newcomer and in full on request.
 import widgets/dialog
+import ./commentary { how_to_letter }
 import ./rules/journal { near_par }
 import ./session
 
@@ -7,7 +8,7 @@ pub view Primer() {
   <section class="panel primer">
     <h2>"How it goes"</h2>
     <ol>
-      <li>"Write six letters on the die."</li>
+      <li>"{how_to_letter(session.mode)}."</li>
       <li>"Roll it to the exit, by arrow keys or by dragging."</li>
       <li>"The letters that land on top must spell words, one after another."</li>
     </ol>
@@ -16,7 +17,11 @@ pub view Primer() {
     </p>
     if session.puzzle_id == :warm_up {
       <p class="muted">
-        "On this board, one way out brings up six different faces. Find it, and any six-letter word in the list will do."
+        "On this board, one way out brings up six different faces. Find it, and "
+        match session.mode {
+          :free_play => "any six-letter word in the list will do."
+          :challenge => "make one word of the tray’s letters."
+        }
       </p>
     } else {
       <button on.click={session.open(:warm_up)}>"New here? Try the warm-up"</button>
@@ -26,18 +31,34 @@ pub view Primer() {
 
 pub view Help(on.close) {
   <dialog.Dialog class="help" aria-label="How to play" on.close={on.close()}>
-    <h2>"How to play"</h2>
+    // Otherwise the first button would get the focus, and a short window would open at the end.
+    <h2 tabindex="-1" autofocus>"How to play"</h2>
     <p>
-      "Write six letters on the die, and roll it to the exit. Each roll records the letter that lands on top. The letter that’s on top at the start isn’t recorded. You’re out when you reach the exit with whole words, such as STAR TEA."
+      "{how_to_letter(session.mode)}, and roll it to the exit. Each roll records the letter that lands on top. The letter that’s on top at the start isn’t recorded. You’re out when you reach the exit with whole words, such as STAR TEA."
     </p>
     <dl>
+      <dt>"Modes"</dt>
+      <dd>
+        "Free play lets you choose the letters, and Challenge gives you the setter’s six. Each keeps its own work and stars, but they share a day’s hints."
+      </dd>
+      if session.mode == :challenge {
+        <dt>"The tray"</dt>
+        <dd>
+          "Type on a face or a tile, or pick a letter and then its place, by touch, mouse or Enter. Pick it again to put it down. If it’s on another face, the two faces trade."
+        </dd>
+      }
       <dt>"Spelling"</dt>
       <dd>
         "A roll is refused if the record couldn’t be read as words and then the beginning of another. Words have three to six letters, and come from a built-in list."
       </dd>
       <dt>"The die"</dt>
       <dd>
-        "Opposite faces, which share a color, never follow each other. You may use a letter twice. Changing a letter restarts the route."
+        "Opposite faces, which share a color, never follow each other. "
+        match session.mode {
+          :free_play => "You may use a letter twice."
+          :challenge => "Each of the tray’s letters goes on just one face."
+        }
+        " Changing a letter restarts the route."
       </dd>
       <dt>"Spinners"</dt>
       <dd>
@@ -57,7 +78,7 @@ pub view Help(on.close) {
       </dd>
       <dt>"Bring back"</dt>
       <dd>
-        "If Wipe, a restart, a new letter, a hint or rolling the sketch throws work away, this puts it all back as it was. Press it again to swap back. It lasts until you reload or open another board."
+        "If Wipe, a restart, a new letter, a hint or rolling the sketch throws work away, this puts it all back as it was. Press it again to swap back. It lasts until you reload, switch modes or open another board."
       </dd>
     </dl>
     <footer>

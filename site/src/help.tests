@@ -1,5 +1,5 @@
 import test_tabs { css, open_tab, role }
-import ./player { open_with_die, par_die, record_of, steer }
+import ./player { commentary_of, open_with_die, par_die, record_of, steer }
 
 with test_tabs
 
@@ -23,8 +23,36 @@ test "a newcomer can play the warm-up, and go on to the day's puzzle" {
   expect tab.texts(css(".scoreline h2")) == ["Monday, Mar 1, 2027"]
 }
 
-test "the help says that the first letter on top doesn't count" {
+test "the help opens at its top, which says that the first letter doesn't count" {
   tab = open_tab("/")
+  tab.resize(390, 600)
   tab.click("How to play")
+  expect tab.bounding_box(css(".help h2")).y > 0.0
   expect tab.has_text(role(:dialog), "The letter that’s on top at the start isn’t recorded.")
+}
+
+test "the advice, the primer and the help are those of the mode in use" {
+  tab = open_tab("/")
+  tab.click("New here? Try the warm-up")
+  for (mode, is_free) in [("Free play", true), ("Challenge", false)] {
+    tab.click(mode)
+    for (place, free, challenge) in [
+      (".commentary", "Write six letters", "Put the tray’s six letters"),
+      (".primer", "Write six letters", "Put the tray’s six letters"),
+      (".primer", "and any six-letter word", "and make one word of the tray’s letters"),
+    ] {
+      expect tab.has_text(css(place), free) == is_free
+      expect tab.has_text(css(place), challenge) != is_free
+    }
+
+    tab.click("How to play")
+    expect tab.has_text(role(:dialog), "other. You may use a letter twice. Changing") == is_free
+    expect tab.has_text(role(:dialog), "goes on just one face") != is_free
+    expect tab.has_text(role(:dialog), "the two faces trade") != is_free
+    expect tab.has_text(role(:dialog), "at the start isn’t recorded")
+    tab.click("Got it")
+  }
+
+  tab.click("Show a route")
+  expect commentary_of(tab).starts_with("Now put the tray’s letters on the tiles")
 }

@@ -1,5 +1,6 @@
 // The die unfolded, with a field for each face.
 import icons { Icon }
+import ./commentary { explain_foreign_letter }
 import ./letter_field { LetterField }
 import ./rules/die { Face }
 import ./rules/labels { Labels }
@@ -54,6 +55,10 @@ pub view Net() {
         </div>
       }
     </div>
+    // On a phone, the commentary is out of sight of someone who's typing here.
+    if session.refused_letter is some(letter) and session.tray is some(tray) {
+      <p class="danger net-refusal" aria-hidden="true">{explain_foreign_letter(letter, tray)}</p>
+    }
     <p class="muted">
       "Faces of one color are opposite, so they never follow each other. Changing a letter restarts the route."
     </p>

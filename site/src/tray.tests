@@ -120,3 +120,19 @@ test "a picked letter outlasts a move or a refusal, but not typing, another boar
     expect picked_in(tab) == ""
   }
 }
+
+test "on a phone, a refusal is repeated beside the net" {
+  tab = open_on_phone(390, 780)
+  tab.press_in("Face 1, top", "e")
+  expect tab.texts(css(".net-refusal")) == ["E isn’t in the tray. Your letters are G L O P U Y."]
+  tab.resize(1280, 800)
+  expect tab.texts(css(".net-refusal")) == []
+}
+
+test "clicking and typing at random in a Challenge breaks nothing" {
+  set_time_limit(120s)
+  tab = open_challenge()
+  write_die(tab, par_die)
+  tab.click("Show a route")
+  tab.run_random_steps(80)
+}
