@@ -2,11 +2,11 @@
 import ./challenge { Mode, NotInTray, Tray }
 import ./compass { Direction }
 import ./die { Face }
-import ./game { Game, Refusal }
+import ./game { Game, Refusal, may_follow }
 import ./journal { Draft }
 import ./labels { Labels, Letter }
 import ./replay { game_from, sketch_from }
-import ./route { Route }
+import ./route { Route, same_directions_same_steps }
 import ./setter { Puzzle }
 
 // What was on the desk at some moment.
@@ -259,4 +259,29 @@ pub fn Desk.return_to_sketch(edit self) {
   if shared < @game.rolls() { @lost = @work() }
   @has_picked_up_pencil = false
   @game.rewind(shared)
+}
+
+// Someone who starts from a blank die, and makes only moves that a player can, gets out in par.
+pub fn a_challenge_can_be_won(puzzle: Puzzle) -> ProofOnly<Bool> {
+  claim result
+
+  answer = puzzle.answer
+  var desk = Desk.restored(Draft {}, puzzle, :challenge)
+  for face in Face.all {
+    desk.write(face, answer.labels.on(face)) catch _ { return proof_only(false) }
+  }
+
+  var game = copy desk.game
+  game.roll_along(answer.route.directions())
+  proof same_directions_same_steps(game.route, answer.route, game.route.steps.size)
+  prove game.route.steps.size == answer.route.steps.size by {
+    if game.route.steps.size < answer.route.steps.size { may_follow(game, answer) }
+  }
+
+  prove game.labels == answer.labels
+  prove game.route.steps == answer.route.steps
+  prove game.record == answer.record
+  prove identical(game.lexicon, answer.lexicon)
+  prove game.route.end().square == answer.route.end().square
+  proof_only(game.is_won() and game.rolls() == puzzle.par())
 }
