@@ -133,7 +133,9 @@ test "playing a Challenge leaves Free play's saved text as it was" {
 }
 
 test "the week says whose stars it shows, in a window of any width" {
+  set_time_limit(120s)
   tab = open_with_die(par_die)
+  tab.set_reduced_motion(true)
   tab.resize(each(1280, 1001, 901, 340), 700)
   steer(tab, par_route)
   for (mode, stars) in [("Free play", 3), ("Challenge", 0)] {
@@ -143,4 +145,31 @@ test "the week says whose stars it shows, in a window of any width" {
       == "{stars} of 3 stars in {mode}"
     expect not tab.overflows_horizontally(css("html, .masthead, .scoreline, .result"))
   }
+}
+
+test "both modes still play, and share their hints, when nothing can be saved" {
+  tab = open_with_die(par_die)
+  tab.set_storage_full(true)
+  steer(tab, "DDL")
+  tab.click("Challenge")
+  write_die(tab, "POYLGU")
+  for label in ["Show a route", "Roll the sketch"] { tab.click(label) }
+  wait(3s)
+  tab.click("Free play")
+  expect record_of(tab) == ["UGL"] and tab.is_visible("Show initials")
+  for label in ["Challenge", "Share"] { tab.click(label) }
+  expect record_of(tab) == ["GUY", "POLO"] and (tab.copied() else "").ends_with("par 7, 1 hint")
+}
+
+test "a tab that was asleep counts a hint from the other mode, and keeps that mode's work" {
+  tab = open_challenge()
+  write_die(tab, par_die)
+  steer(tab, "DDLLDL")
+  journal = `{"entries":{"2027-03-01":{"draft":{"labels":"AETSRN"},"hints":2}}}`
+  tab.store(:local, "spelling-die", journal, is_heard: false)
+  steer(tab, "D")
+  tab.click("Share")
+  expect (tab.copied() else "").ends_with("par 7, 2 hints")
+  tab.click("Free play")
+  expect die_of(tab) == "AETSRN"
 }

@@ -363,3 +363,15 @@ test "a sketch that another tab draws shows on the board, while this one has the
   wait(1s)
   expect line.any(point => color_of(rolling, point) != "#fbf3e0")
 }
+
+test "a switch of mode puts the die in its place at once, as another board does" {
+  tab = open_with_die(par_die)
+  steer(tab, "DD")
+  wait(1s)
+  tab.click("Challenge")
+  wait(60ms)
+  expect top_color(tab, 3, 0) == face_color(:one)
+  tab.click("Free play")
+  wait(60ms)
+  expect top_color(tab, 3, 2) == face_color(:six)
+}
