@@ -5,9 +5,9 @@ import ./rules/die { Face }
 import ./rules/labels { Letter, letter_from, letter_text, retyped }
 import ./session
 
-// `on.write` sends the letter that the face should now have. `on.advance` asks for the focus to move
-// on, once a letter has been typed. `on.retreat` asks for it to go back, at a Backspace on a blank.
-// `on.enter` hears Enter, unless that places a letter from the tray.
+// `on.write` sends the letter that the face should now have. `on.advance` asks for the focus to
+// move on, once a letter has been typed. `on.retreat` asks for it to go back, at a Backspace on a
+// blank. `on.enter` hears Enter, unless that places a letter from the tray.
 pub view LetterField(face: Face, on.write: Letter?, on.advance, on.retreat, on.enter, ...input) {
   fn write(typed: Str) {
     on.write(retyped(session.game.labels.on(face), typed))
@@ -15,7 +15,9 @@ pub view LetterField(face: Face, on.write: Letter?, on.advance, on.retreat, on.e
     if typed.bytes.last() is some(byte) and letter_from(byte) is not none { on.advance() }
   }
 
-  fn place_picked() { if session.picked is some(letter) { on.write(letter) } }
+  fn place_picked() {
+    if session.picked is some(letter) { on.write(letter) }
+  }
 
   fn press_key(event: KeyEvent) {
     if event.key is "Enter" | " " and session.picked is not none {

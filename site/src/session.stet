@@ -163,7 +163,9 @@ pub fn write(face: Face, letter: Letter?, is_on_sketch: Bool = false) {
     if is_on_sketch { @desk.write_on_sketch(face, letter) } else { @desk.write(face, letter) }
     @picked = none
     save()
-  } catch refusal { @refused_letter = refusal.letter }
+  } catch refusal {
+    @refused_letter = refusal.letter
+  }
 }
 
 pub fn use_pencil(is_wanted: Bool) {

@@ -49,7 +49,10 @@ fn try_puzzle(edit rng: Rng, recipe: Recipe, phrase: Phrase) -> Puzzle? {
   answer.roll_along(trail.directions)
   if not answer.is_won() or answer.rolls() != recipe.par { return none }
   if shortest_way_out(answer.route.board) != recipe.par { return none }
-  if not phrase.labels.is_complete() or not Tray(phrase.labels).allows(phrase.labels) { return none }
+  if not phrase.labels.is_complete() or not Tray(phrase.labels).allows(phrase.labels) {
+    return none
+  }
+
   Puzzle { answer, words: phrase.words }
 }
 
