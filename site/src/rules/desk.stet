@@ -5,6 +5,7 @@ import ./die { Face }
 import ./game { Game, Refusal, may_follow }
 import ./journal { Draft }
 import ./labels { Labels, Letter }
+import ./paste { Placing, has_foreign_letter, is_pasted, pasted }
 import ./replay { game_from, sketch_from }
 import ./route { Route, same_directions_same_steps }
 import ./setter { Puzzle }
@@ -238,6 +239,43 @@ pub fn Desk.write_on_sketch(edit self, face: Face, letter: Letter?) fails NotInT
 
   @write(face, letter)
   @has_picked_up_pencil = true
+}
+
+// A paste is one change of letters: one loss at most, and none if the die ends up as it was.
+spec fn Desk.has_pasted(self, placings: [Placing], before: Desk) -> Bool {
+  (was, now) = (before.game.labels, @game.labels)
+  is_pasted(was, placings, now, before.tray is not none)
+    and @has_set_aside_just_if(now != was and before.game.rolls() > 0, before)
+    and if now == was { identical(@game, before.game) } else { @game.rolls() == 0 }
+}
+
+pub fn Desk.paste(edit self, placings: [Placing], is_on_sketch: Bool) fails NotInTray {
+  spec before = old self
+  claim fails == has_foreign_letter(placings, before.tray)
+  claim if fails { identical(self, before) } else { @has_pasted(placings, before) }
+
+  // The tiles stay in front of whoever is pasting on them, and none is added.
+  claim if is_on_sketch and before.is_sketching() and not before.sketch.steps.is_empty() {
+    @is_sketching() and identical(@sketch, before.sketch)
+  }
+
+  @relabel(pasted(@game.labels, placings, @tray))
+  if is_on_sketch { @has_picked_up_pencil = true }
+}
+
+// If a paste costs the player a roll, one "Bring back" returns all that they had.
+pub fn a_paste_can_be_taken_back(
+  desk: Desk,
+  placings: [Placing],
+  is_on_sketch: Bool,
+) -> ProofOnly<Bool> {
+  claim result
+
+  var after = copy desk
+  after.paste(placings, is_on_sketch) catch _ { return proof_only(identical(after, desk)) }
+  if after.game.rolls() == desk.game.rolls() { return proof_only(true) }
+  after.bring_back()
+  proof_only(after.holds(desk.work()))
 }
 
 pub fn Desk.sketch_along(edit self, directions: [Direction]) {

@@ -1,6 +1,7 @@
 import time { Date }
 import ./daily { puzzle_for }
 import ./labels { letter_from }
+import ./paste { placings_of }
 
 const monday = puzzle_for(:daily(Date { year: 2027, month: 3, day: 1 }))
 
@@ -58,6 +59,22 @@ test "Free play takes any letter, and takes it twice" {
   desk.write(:one, 'E')
   desk.write(:two, 'G')
   expect desk.game.labels.spelled() == "EGLOUG"
+}
+
+test "a paste restarts the route just if the die ends up different, and is undone at one go" {
+  (mode, is_on_sketch) = (each(Mode.free_play, Mode.challenge), each(false, true))
+  draft = Draft { labels: "YPLOUG", route: [:south, :south], sketch: [:west] }
+  before = Desk.restored(draft, monday, mode)
+  var desk = copy before
+  desk.paste(placings_of("gop", [:two, :four, :two]), is_on_sketch)
+  expect desk.game.rolls() == 2 and not desk.can_bring_back()
+
+  desk = copy before
+  desk.paste(placings_of("pyg", [:one, :two, :three]), is_on_sketch)
+  expect desk.game.labels.spelled() == if mode == :challenge { "PYGOUL" } else { "PYGOUG" }
+  expect desk.game.rolls() == 0 and desk.is_sketching() == is_on_sketch
+  desk.bring_back()
+  expect desk.work() == before.work()
 }
 
 test "a draft can't put a foreign or repeated letter on a Challenge die" {
