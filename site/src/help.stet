@@ -68,6 +68,11 @@ pub view Help(on.close) {
       <dd>
         "Sketch any route to see which faces would come up, and type words straight onto its tiles."
       </dd>
+      <dt>"Pasting"</dt>
+      <dd>
+        "Paste several letters on a face or a tile, and they fill it and the ones after it. Anything but A to Z is skipped."
+        if session.mode == :challenge { " A letter that isn’t in the tray stops the whole paste." }
+      </dd>
       <dt>"Stars"</dt>
       <dd>
         "Getting out earns one, within {near_par} rolls of par two, and in par three. Par is the shortest way to the exit, and can always be spelled."

@@ -50,6 +50,8 @@ test "the advice, the primer and the help are those of the mode in use" {
     expect tab.has_text(role(:dialog), "goes on just one face") != is_free
     expect tab.has_text(role(:dialog), "the two faces trade") != is_free
     expect tab.has_text(role(:dialog), "at the start isn’t recorded")
+    expect tab.has_text(role(:dialog), "Paste several letters on a face or a tile")
+    expect tab.has_text(role(:dialog), "skipped. A letter that isn’t in the tray stops") != is_free
     tab.click("Got it")
   }
 

@@ -7,8 +7,17 @@ import ./session
 
 // `on.write` sends the letter that the face should now have. `on.advance` asks for the focus to
 // move on, once a letter has been typed. `on.retreat` asks for it to go back, at a Backspace on a
-// blank. `on.enter` hears Enter, unless that places a letter from the tray.
-pub view LetterField(face: Face, on.write: Letter?, on.advance, on.retreat, on.enter, ...input) {
+// blank. `on.enter` hears Enter, unless that places a letter from the tray. `on.fill` sends text
+// that was pasted here, which never reaches the field itself.
+pub view LetterField(
+  face: Face,
+  on.write: Letter?,
+  on.fill: Text,
+  on.advance,
+  on.retreat,
+  on.enter,
+  ...input,
+) {
   fn write(typed: Str) {
     on.write(retyped(session.game.labels.on(face), typed))
     if session.refused_letter is not none { return }
@@ -40,6 +49,7 @@ pub view LetterField(face: Face, on.write: Letter?, on.advance, on.retreat, on.e
     spellcheck="false"
     value={letter_text(session.game.labels.on(face))}
     on.input={write(value)}
+    on.paste.prevent={on.fill(event.text)}
     on.keydown={press_key(event)}
     // A field that took the focus from a tap would raise a phone's keyboard.
     inputmode={if session.picked is none { "text" } else { "none" }}

@@ -26,6 +26,12 @@ fn focus_after(side: Side) {
   }
 }
 
+fn paste_from(first: Side, text: Str) {
+  sides = Side.all[Int(first)..]
+  filled = session.paste(text, sides.map(side => side.face))
+  if filled > 0 { focus_after(sides[filled - 1]) }
+}
+
 pub view Net() {
   <section class="panel">
     <header>
@@ -46,6 +52,7 @@ pub view Net() {
             face={side.face}
             aria-label="Face {side.face.number}, {side.name}"
             on.write={session.write(side.face, value)}
+            on.fill={paste_from(side, value)}
             on.advance={focus_after(side)}
             on.retreat={
               if Side.all.get(Int(side) - 1) is some(before) { Window.focus("face-{before.name}") }

@@ -61,6 +61,7 @@ pub view SketchTiles() {
           face={face}
           aria-label="Roll {roll + 1}, face {face.number}"
           on.write={session.write(face, value, is_on_sketch: true)}
+          on.fill={paste_from(roll, value)}
           on.advance={focus_after(roll)}
           on.retreat={if roll > 0 { Window.focus("sketch-{roll - 1}") }}
           on.enter={session.follow_sketch()}
@@ -75,6 +76,13 @@ pub view SketchTiles() {
 // word can be typed as it's spelled.
 fn focus_after(roll: Int) {
   if roll + 1 < session.sketch.steps.size { Window.focus("sketch-{roll + 1}") }
+}
+
+// Typing on the last tile leaves the focus there, so that's where a paste that reaches it ends.
+fn paste_from(roll: Int, text: Str) {
+  faces = session.sketch.steps[roll..].map(step => step.place.pose.top)
+  filled = session.paste(text, faces, is_on_sketch: true)
+  if filled > 0 { Window.focus("sketch-{roll + min(filled, faces.size - 1)}") }
 }
 
 // An empty slot for each roll that's left within par.

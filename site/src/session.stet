@@ -10,6 +10,7 @@ import ./rules/game { Refusal }
 import ./rules/labels { Letter }
 import ./rules/lexicon { built_in }
 import ./rules/maze { Square }
+import ./rules/paste { placings_of }
 import ./rules/replay { draft_of }
 import ./sound
 
@@ -166,6 +167,22 @@ pub fn write(face: Face, letter: Letter?, is_on_sketch: Bool = false) {
   } catch refusal {
     @refused_letter = refusal.letter
   }
+}
+
+// `fields` has the face of the field that was pasted on, and of each one after it. Returns how many
+// of them were filled.
+pub fn paste(text: Str, fields: [Face], is_on_sketch: Bool = false) -> Size {
+  placings = placings_of(text, fields)
+  if placings.is_empty() { return 0 }
+  interrupt()
+  @desk.paste(placings, is_on_sketch) catch refusal {
+    @refused_letter = refusal.letter
+    return 0
+  }
+
+  @picked = none
+  save()
+  placings.size
 }
 
 pub fn use_pencil(is_wanted: Bool) {

@@ -1,0 +1,161 @@
+import test_tabs { BrowserTab, css, open_tab, wait }
+import ./player {
+  commentary_of, die_of, dimmed_in_tray, open_challenge, open_with_die, par_die, par_route,
+  record_of, sketched_faces, steer, write_die,
+}
+
+with test_tabs
+
+const top = "Face 1, top"
+const right = "Face 3, right"
+
+fn tile(roll: Int) -> Text { css("#sketch-{roll}") }
+
+// Drawing every frame would take most of these tests' time.
+fn open_with_answer_penciled() -> BrowserTab {
+  tab = open_tab("/")
+  tab.set_reduced_motion(true)
+  steer(tab, par_route)
+  tab
+}
+
+fn tiles_of(tab: BrowserTab) -> Text {
+  List.filled_by(tab.count(css(".rack input")), roll => tab.value(tile(roll))).join("")
+}
+
+test "a paste fills the net in its typing order, and is saved" {
+  tab = open_tab("/")
+  tab.paste(top, "streak")
+  expect die_of(tab) == "SRETAK" and tab.is_focused("The board")
+  tab.reload()
+  expect die_of(tab) == "SRETAK"
+}
+
+test "a paste skips what isn't a letter, and doesn't wrap round" {
+  tab = open_tab("/")
+  tab.paste(right, "a-b 3é cd")
+  expect die_of(tab) == "..A.BC" and tab.is_focused(top)
+  for text in ["12?", ""] {
+    tab.paste(right, text)
+    expect die_of(tab) == "..A.BC" and tab.is_focused(right)
+  }
+}
+
+test "words that are pasted on the sketch letter the die, and Enter then rolls it" {
+  tab = open_with_answer_penciled()
+  tab.paste(tile(0), "Ugly pop\n")
+  wait(1s)
+  expect die_of(tab) == par_die and tab.texts(css(".scoreline p"))[0] == "Rolls 0"
+  expect commentary_of(tab) == "That works! Now roll it." and tab.is_focused(tile(6))
+  tab.press("enter")
+  wait(3s)
+  expect tab.is_visible("Out in 7!") and tab.count(css(`.result [aria-label="3 of 3 stars"]`)) == 1
+}
+
+test "a paste stops at the last tile, and the later of two tiles with one face wins" {
+  tab = open_with_answer_penciled()
+  tab.paste(tile(0), "guy")
+  expect die_of(tab) == "..Y.GU" and tab.is_focused(tile(3))
+  tab.paste(tile(3), "pole cat")
+  expect die_of(tab) == "PEYLGU" and tiles_of(tab) == "GUYPELE" and tab.is_focused(tile(6))
+  tab.paste(tile(6), "at")
+  expect tiles_of(tab) == "GUYPALA" and tab.is_focused(tile(6))
+}
+
+test "one Bring back undoes a paste that restarted the route" {
+  tab = open_with_die(par_die)
+  steer(tab, "DDLLD")
+  tab.paste(top, "sea")
+  expect die_of(tab) == "SALEUG" and record_of(tab) == [] and tab.is_focused(right)
+  tab.click("Pencil")
+  expect sketched_faces(tab) == "56312"
+  tab.click("Bring back")
+  expect die_of(tab) == par_die and record_of(tab) == ["UGLY", "P"]
+  tab.click("Pencil")
+  expect sketched_faces(tab) == ""
+}
+
+test "a paste that leaves the die as it was doesn't restart the route" {
+  tab = open_with_answer_penciled()
+  write_die(tab, par_die)
+  tab.click("Roll")
+  steer(tab, "DDLLD")
+  tab.click("Pencil")
+  tab.paste(tile(4), "xop")
+  expect die_of(tab) == par_die and tab.is_disabled("Bring back") and tab.is_focused(tile(6))
+  tab.click("Roll")
+  expect record_of(tab) == ["UGLY", "P"]
+}
+
+test "it makes no difference where the caret is" {
+  key = each("ctrl+a", "home", "end")
+  tab = open_with_die(par_die)
+  tab.press_in(top, key)
+  tab.paste(top, "ye")
+  expect die_of(tab) == "YPLEUG" and tab.is_focused("Face 2, front")
+  tab.press("t")
+  expect die_of(tab) == "YTLEUG" and tab.is_focused(right)
+}
+
+test "a paste on the route that a wiped die left in pencil keeps those tiles in hand" {
+  tab = open_with_die(par_die)
+  steer(tab, par_route)
+  tab.click("Wipe")
+  tab.paste(tile(0), "ugly pep")
+  expect tiles_of(tab) == "UGLYPEP" and tab.is_focused(tile(6))
+}
+
+test "a paste stops a die that's following the sketch, unless it has no letters" {
+  (text, rolls) = each(("y", 2), ("12?", 7))
+  tab = open_with_answer_penciled()
+  write_die(tab, par_die)
+  tab.click("Roll the sketch")
+  wait(700ms)
+  tab.paste(top, text)
+  wait(3s)
+  expect tab.texts(css(".scoreline p"))[0] == "Rolls {rolls}"
+}
+
+test "in Challenge, a foreign letter refuses the whole paste, and the tray's letters trade" {
+  tab = open_challenge()
+  write_die(tab, par_die)
+  steer(tab, "DDLLD")
+  tab.paste(top, "glue")
+  expect commentary_of(tab) == "E isn’t in the tray. Your letters are G L O P U Y."
+  expect die_of(tab) == par_die and record_of(tab) == ["UGLY", "P"]
+  expect tab.is_focused(top) and tab.is_disabled("Bring back")
+  tab.paste(top, "gu")
+  expect die_of(tab) == "GPLUOY" and record_of(tab) == [] and tab.is_focused("Face 2, front")
+  tab.click("Bring back")
+  expect die_of(tab) == par_die and record_of(tab) == ["UGLY", "P"]
+}
+
+test "a hint's words can be pasted in Challenge, which puts down a picked letter" {
+  tab = open_challenge()
+  tab.click("Show a route")
+  tab.click(css(".tray button", text: "G"))
+  for text in ["12?", "ugly cat", "UGLY POP"] {
+    expect die_of(tab) == "......" and tab.texts(css(`.tray [aria-pressed="true"]`)) == ["G"]
+    tab.paste(tile(0), text)
+  }
+
+  expect die_of(tab) == par_die and dimmed_in_tray(tab) == "GLOPUY"
+  tab.press("enter")
+  wait(3s)
+  expect record_of(tab) == ["UGLY", "POP"]
+  tab.click("Free play")
+  expect die_of(tab) == "......"
+}
+
+test "another tab shows a paste" {
+  (pasting, watching) = (open_tab("/"), open_tab("/"))
+  pasting.paste(top, "streak")
+  expect die_of(watching) == "SRETAK"
+}
+
+test "a paste in the word list's field only looks the word up" {
+  tab = open_with_die(par_die)
+  tab.paste("Look up a word", "streak")
+  expect tab.value("Look up a word") == "streak" and tab.is_visible("STREAK is in the list.")
+  expect die_of(tab) == par_die
+}
