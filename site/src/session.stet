@@ -35,6 +35,9 @@ pub var refused_letter: Letter? = none
 // The tray's letter that's waiting to be put on a face.
 pub var picked: Letter? = none
 
+// How many rolls have got a die out since the page loaded.
+pub var wins = 0
+
 pub live tray = @desk.tray
 pub live game = @desk.game
 pub live sketch = @desk.sketch
@@ -119,6 +122,7 @@ fn step(direction: Direction) {
   streak = (@refused?.streak else 0) + 1
   forget_refusal()
   @desk.move(direction) catch reason { @refused = Refused { direction, reason, streak } }
+  if @refused is none and @is_out { @wins += 1 }
   save()
   sound_move()
 }

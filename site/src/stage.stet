@@ -19,13 +19,21 @@ var motion = Motion.resting(session.active_route)
 // The other mode's route is on the same board, but the die never rolls from one to the other.
 var drawn_mode = session.mode
 
+// Each winning roll has its confetti once, so coming back to a win throws none.
+var celebrated = 0
+
 live camera = Camera.framing(session.active_route.board.maze)
 
-live is_celebrating = session.is_out and session.refused is none
-
 task animate {
-  restart on session.game, session.sketch, session.refused, session.is_sketching, session.mode
+  restart on session.game,
+    session.sketch,
+    session.refused,
+    session.is_sketching,
+    session.mode,
+    session.wins
 
+  is_celebrating = @celebrated != session.wins and session.is_out and session.refused is none
+  @celebrated = session.wins
   if @drawn_mode != session.mode { @motion = Motion.resting(session.active_route) }
   @drawn_mode = session.mode
   await next_draw()
@@ -41,7 +49,8 @@ task animate {
     @motion.advance(session.active_route, seconds)
     if @motion.is_resting(session.active_route) { rested += seconds }
     paint(brush, rested)
-    if rested >= if @is_celebrating { confetti_seconds } else { wobble_seconds } { return }
+    if is_celebrating { paint_confetti(brush, session.game, rested) }
+    if rested >= if is_celebrating { confetti_seconds } else { wobble_seconds } { return }
     now = await Window.next_frame()
 
     // A hidden tab gets no frames, so a long gap counts as a short one.
@@ -64,7 +73,6 @@ fn paint(brush: Brush, rested: F64) {
     paint_track(brush, game, landed)
     if @motion.is_resting(game.route) { paint_choices(brush, game) }
     paint_die(brush, solid, game.labels)
-    if @is_celebrating { paint_confetti(brush, game, rested) }
   } else if sketch.steps.is_empty() {
     paint_die(brush, solid, game.labels)
   } else {

@@ -4,7 +4,7 @@ import time { Date }
 import ./picture/camera { Vector, center_of }
 import ./picture/cube { face_color }
 import ./picture/solid { die_size }
-import ./player { open_with_die, par_die, record_of, steer, write_die }
+import ./player { open_with_die, par_die, par_route, record_of, steer, write_die }
 import ./rules/board { Board }
 import ./rules/compass { Spin }
 import ./rules/daily { puzzle_for }
@@ -208,6 +208,68 @@ test "the confetti clears away" {
   expect [at(0, 0), at(2, 0), at(4, 0), at(4, 2), at(2, 4), at(4, 4)].all(
     it => color_of(tab, center_of(it)) == "#fbf3e0"
   )
+}
+
+fn colors_across(tab: BrowserTab) -> List<TestColor> {
+  width = tab.bounding_box(css("#board")).width
+  List.filled_by(30, i => tab.color_at(css("#board"), width * F64(i + 5) / 40.0, width * 0.4))
+}
+
+// Once the die is at rest, confetti is all that changes in the picture.
+fn has_confetti(tab: BrowserTab) -> Bool {
+  expect tab.is_visible("Out in 7!")
+  wait(1.5s)
+  early = colors_across(tab)
+  wait(2.5s)
+  early != colors_across(tab)
+}
+
+fn open_lettered_at_ten_frames() -> BrowserTab {
+  tab = open_with_die(par_die)
+  tab.set_frame_rate(10)
+  tab
+}
+
+test "confetti falls after the roll that gets the die out, and not on coming back to the win" {
+  set_time_limit(120s)
+  tab = open_lettered_at_ten_frames()
+  steer(tab, par_route)
+  expect has_confetti(tab)
+  tab.reload()
+  expect not has_confetti(tab)
+  for (away, back) in [
+    ("Sunday, Feb 28, 2027", "Monday, Mar 1, 2027"),
+    ("Challenge", "Free play"),
+  ] {
+    for label in [away, back] { tab.click(label) }
+    expect not has_confetti(tab)
+  }
+
+  tab.click("Undo")
+  steer(tab, "D")
+  expect has_confetti(tab)
+}
+
+test "a sketch that's rolled out has confetti once, even if the player leaves while it falls" {
+  set_time_limit(120s)
+  tab = open_lettered_at_ten_frames()
+  for label in ["Show a route", "Roll the sketch"] { tab.click(label) }
+  wait(2.2s)
+  expect has_confetti(tab)
+  for (away, back) in [("Pencil", "Roll"), ("Restart", "Bring back"), ("Challenge", "Free play")] {
+    for label in ["Undo", "Roll down"] { tab.click(label) }
+    wait(500ms)
+    for label in [away, back] { tab.click(label) }
+    expect (away, has_confetti(tab)) == (away, false)
+  }
+}
+
+test "a win that arrives from another tab has no confetti" {
+  set_time_limit(120s)
+  (watching, rolling) = (open_lettered_at_ten_frames(), open_tab("/"))
+  rolling.set_frame_rate(10)
+  steer(rolling, par_route)
+  expect not has_confetti(watching)
 }
 
 test "a clockwise spinner's arrows point clockwise" {
