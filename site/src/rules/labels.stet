@@ -5,6 +5,10 @@ pub type Letter = u8 where 'A' <= it <= 'Z'
 
 // Reads a letter of the English alphabet, in either case.
 pub fn letter_from(byte: u8) -> Letter? {
+  claim every letter: Letter {
+    (result == letter) == (byte == letter or byte == letter + ('a' - 'A'))
+  }
+
   Letter.of(if byte is 'a'..='z' { byte - ('a' - 'A') } else { byte })
 }
 
