@@ -81,3 +81,76 @@ Each of these was seen, and is either a known limit or allowed by the rules as t
   a pasted é that's encoded as e and an accent counts as E.
 - **On a phone, Undo moves from under the finger** when the record shrinks from two rows to one, so
   the next taps miss it. None landed on another button.
+
+## 9 January 2027, a second review, of 701b1d1
+
+Four more bugs, two of them slight. None loses work. The code hasn't changed since the review above, so
+its three bugs still stand.
+
+### What was tried
+
+The released site was driven in Chromium, with real key, mouse and touch events. Phones were emulated,
+and no other browser was tried.
+
+- Every Challenge from 1 November 2026 to 31 December 2027, played in the page: three hints, a paste of
+  the words, and a click on each square. All 426 were won in par, with the same words and route that
+  the native tests give.
+- Saves by three earlier builds (7b459e5, b25c098 and 217e952), with each one's tab left open and in use
+  beside today's. Nothing was lost.
+- Eight locales and time zones, from UTC-11 to UTC+14, and a win that's finished after midnight.
+- Dragging out a Sunday's route at ten sizes from 360 to 3840 pixels wide, and phones on their sides.
+- Eight ways to interrupt "Roll the sketch", 240 wins and undos with a second tab following, keys while
+  the help is open, a sketch of 1,000 steps, and a restart of the browser's graphics process.
+- Odd text in "Look up a word", and the word list against some manuals. It has no duplicate, and no
+  word of the wrong length.
+
+### Bugs
+
+All are from a fresh start. They're on 1 March 2027, in Free play, unless they say otherwise.
+
+**1. On a large phone that's held sideways, the board is too small to play.**
+
+- Input: on a touch screen of 915 by 412, open 28 February and choose Challenge. Then press "Show a
+  route".
+- Right: a board that can be read and tapped. At 900 by 412, the same one is 330 by 247 pixels. The
+  ticket at 1cbe9f9 asks for the board, the tiles and the tray to be in view together on a phone.
+- Seen: the board is 103 by 77 pixels, and 82 by 61 after the hint. That's 11 pixels to a square, so the
+  whole board is about as wide as two of the tiles under it, and its numbers can't be read. The title
+  also overlaps the "Earlier days" arrow.
+- Other days and sizes: 1 March's Challenge is 135 by 117. At 932 by 430, 28 February's is 151 by 113
+  after the hint. With a mouse at 960 by 540, it's 196 by 147.
+
+**2. The board vanishes when the browser restarts its graphics, and stays blank until the next move.**
+
+- Input: letter YPLOUG and roll down, down, left, left, down. Let the die come to rest, and restart the
+  browser's graphics process, as a driver's reset or a phone that's short of memory can. Here that was
+  DevTools' `Browser.crashGpuProcess`, in a Chromium that was started with `--use-gl=angle
+  --use-angle=swiftshader --enable-unsafe-swiftshader --enable-gpu-rasterization --ignore-gpu-blocklist`.
+- Right: the board is drawn again once the browser gives the canvas back, which it did.
+- Seen: the rest of the page is there, with bare felt where the board and the die were. It was still so
+  18 seconds later, after opening the help and resizing the window. A roll, made blind, brought it back.
+
+**3. Backspace can fail to rub out a face's letter.** This one is slight.
+
+- Input: letter YPLOUG. Click or tap the top face. After a second, do so again, left of its middle.
+  Press Backspace three times.
+- Right: the Y is rubbed out, as it is after one click. The face shows no caret or selection, so the
+  player can't tell the two cases apart.
+- Seen: nothing happens. Pressing 1 there writes nothing, but moves the focus to the next face. After a
+  second click right of the middle, it's Delete that does nothing.
+
+**4. A player who spells the setter's words can be told that the setter had others.** This one is
+slight too.
+
+- Input: on 27 September 2027, in Challenge, press "Show a route", type TENDARE from the first tile, and
+  press Enter.
+- Right: "That's par, with the setter's own words." The die, the route and every letter are the
+  setter's, and the last hint gives them as TEND ARE.
+- Seen: the record is TEN DARE, and the result is "That's par. The setter had TEND ARE." It's the same
+  on 9 November and 1 December 2026, and on 5 January, 12 March and 9 December 2027.
+
+### For the owner to decide
+
+- **Should the arrows scroll the list of words?** Letter YPLOUG, roll five moves of the answer, look up
+  "s", and press Tab, which gives the long list the focus. Up then rolls the die and takes the focus
+  away, in place of scrolling. In the search field and in the help, the arrows leave the die alone.
