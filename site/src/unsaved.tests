@@ -1,5 +1,9 @@
+import random
 import test_tabs { BrowserTab, css, open_tab, role }
-import ./player { open_challenge, open_with_die, par_die, par_route, steer, write_die }
+import ./player {
+  die_of, mode_of, open_challenge, open_with_die, par_die, par_route, sketched_faces, steer,
+  write_die,
+}
 
 with test_tabs
 
@@ -53,4 +57,101 @@ test "the warning shows in either mode, and goes once the work is saved" {
   expect not warns(tab)
   tab.reload()
   expect tab.is_visible("Out in 7!") and tab.count(css(".tray")) == 1
+}
+
+type Play = move | undo | win | hint | switch_mode | switch_day
+type Upset = fill_storage | make_room | save_elsewhere | damage
+
+fn play(tab: BrowserTab, deed: Play) {
+  hint = css(".hints button.small")
+  match deed {
+    :move => steer(tab, "L")
+    :undo => tab.press_in(css("#board"), "backspace")
+    :win => {
+      tab.click(monday)
+      tab.paste("Face 1, top", "yoplug")
+      tab.click("Roll")
+      if tab.is_enabled("Restart") { tab.click("Restart") }
+      steer(tab, par_route)
+    }
+    :hint => if tab.is_visible(hint) { tab.click(hint) }
+    :switch_mode => tab.click(if mode_of(tab) == "Challenge" { "Free play" } else { "Challenge" })
+    :switch_day => tab.click(if tab.is_visible(css("h2", text: monday)) { sunday } else { monday })
+  }
+}
+
+fn play_at_random(tab: BrowserTab, edit rng: random.Rng, count: Int) {
+  for _ in 0..count { play(tab, Play.all[rng.below(Play.all.size)]) }
+}
+
+fn upset(tab: BrowserTab, kind: Upset) {
+  match kind {
+    :fill_storage => tab.set_storage_full(true)
+    :make_room => tab.set_storage_full(false)
+    :save_elsewhere => {
+      other = open_tab("/")
+      other.click(saturday)
+      steer(other, "RL")
+      other.close()
+    }
+    :damage => tab.store(:local, "spelling-die", `{"entr`)
+  }
+}
+
+// The letters, sketch, rolls, score and hints of both days, in both modes.
+fn all_work_in(tab: BrowserTab) -> List<Text> {
+  var work = List<Text>()
+  for mode in ["Free play", "Challenge"] {
+    tab.click(mode)
+    for day in [monday, sunday] {
+      for label in [day, "Pencil"] { tab.click(label) }
+      work.push("{mode}, {day}: {die_of(tab)} {sketched_faces(tab)}")
+      work.append(tab.texts(css(".scoreline p, .hints")))
+    }
+  }
+
+  work
+}
+
+// The play is drawn from a seed, since the 200 runs of a generated test take minutes in Chromium.
+test "whatever is played and whatever upsets saving, a tab warns unless a reload loses nothing" {
+  set_time_limit(120s)
+  (seed, upsets, may_stop_saving) = each<(Int, List<Upset>, Bool)>(
+    (1, [:fill_storage], false),
+    (2, [:fill_storage, :make_room], false),
+    (3, [:fill_storage, :save_elsewhere], false),
+    (4, [:fill_storage, :make_room, :save_elsewhere], true),
+    (5, [:fill_storage, :damage, :make_room], true),
+    (6, [:save_elsewhere, :fill_storage], false),
+    (7, [:damage], false),
+    (8, [:damage, :fill_storage], false),
+  )
+  var rng = random.new(seed + each(0, 100))
+  tab = open_tab("/")
+  tab.set_reduced_motion(true)
+  play_at_random(tab, edit rng, 4)
+  for kind in upsets {
+    upset(tab, kind)
+    play_at_random(tab, edit rng, if kind == :fill_storage { 5 } else { rng.below(3) })
+  }
+
+  if warns(tab) {
+    if may_stop_saving { return }
+    tab.set_storage_full(false)
+    play(tab, :move)
+
+    // A damaged text may stay until there's something new to put in it.
+    if upsets.has(:damage) {
+      tab.click("Free play")
+      tab.type("Face 1, top", "q")
+    }
+
+    expect not warns(tab)
+  }
+
+  // Opening a day that's won would save it.
+  tab.set_storage_full(true)
+  held = all_work_in(tab)
+  tab.reload()
+  expect all_work_in(tab) == held
 }
