@@ -103,6 +103,7 @@ aside { display: flex; flex-direction: column; gap: 12px; overflow-y: auto }
 .stage canvas { outline: none; cursor: pointer; touch-action: none }
 
 .damage { display: flex; align-items: center; justify-content: space-between; padding-block: 6px }
+.unsaved { align-self: center; padding: 2px 10px; font-size: 0.8rem; text-align: center }
 
 .commentary { min-height: 1.5em; text-align: center }
 .commentary.refused { color: #ffc4b4 }

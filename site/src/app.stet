@@ -58,6 +58,7 @@ view Page() {
       <section class="felt dark" aria-label="The table">
         <progress.DamageNotice/>
         <Scoreline/>
+        <progress.UnsavedNotice/>
         <div class="stage"><Stage/></div>
         <p id="surroundings" class="sr-only" aria-live="polite">
           {describe_surroundings(session.active_route)}

@@ -15,14 +15,17 @@ const challenge_key = "spelling-die-challenge"
 
 const mode_key = "spelling-die-mode"
 
-// Before a slot saves over a text that it can't read, it keeps a copy under another key.
-live free_play_slot = storage.slot(free_play_key, Journal(), from_text: read_intact(_, :free_play))
+// Before a slot saves over a text that it can't read, it keeps a copy under another key. Its own
+// notice of a failed save can be dismissed, so UnsavedNotice takes the place of that.
+live free_play_slot =
+  storage.slot(free_play_key, Journal(), from_text: read_intact(_, :free_play), shows_notice: false)
 
 live challenge_slot = storage.slot(
   challenge_key,
   Journal(),
   from_text: read_intact(_, :challenge),
   to_text: write_sealed,
+  shows_notice: false,
 )
 
 live free_play = saved_journal(@free_play_slot, free_play_key, :free_play)
@@ -59,6 +62,11 @@ helper saved_journal(saved: storage.slot<Journal>, key: Str, mode: Mode) {
     saved.value
   }
 
+  // Only after a failed save, or damage, can this tab have more than a reload would find.
+  live may_be_ahead = saved.has_failed or saved.is_unreadable
+  live on_reload = if @may_be_ahead { some(salvage(@saved_text.value, mode)) } else { none }
+  pub live has_unsaved = @on_reload is some(found) and not @readable.is_kept_in(found)
+
   // The damaged text that the player was last told of.
   var reported: Text? = none
 
@@ -81,6 +89,11 @@ helper saved_journal(saved: storage.slot<Journal>, key: Str, mode: Mode) {
     @saved_text.read_again()
     report_damage()
     if @needs_mending { saved.set(@readable) }
+
+    // Unlike `set`, this tries again without erasing what another tab has saved since.
+    if saved.has_failed {
+      saved.change(_ => {})
+    }
   }
 }
 
@@ -104,7 +117,15 @@ pub view DamageNotice() {
   }
 }
 
-// Any save mends both texts, or else the notice would come back at every visit.
+pub view UnsavedNotice() {
+  if @free_play.has_unsaved or @challenge.has_unsaved {
+    <p class="alert warning unsaved" role="alert">
+      "Some work isn’t saved. A reload would lose it."
+    </p>
+  }
+}
+
+// Any save mends both texts, or else a notice would stay until the other mode was played.
 fn mend_both() {
   @free_play.mend()
   @challenge.mend()

@@ -59,6 +59,49 @@ test "the warning shows in either mode, and goes once the work is saved" {
   expect tab.is_visible("Out in 7!") and tab.count(css(".tray")) == 1
 }
 
+test "a hint that couldn't be saved is saved by a later move in Challenge" {
+  tab = open_challenge()
+  tab.set_storage_full(true)
+  tab.click("Show a route")
+  tab.set_storage_full(false)
+  expect warns(tab)
+  tab.click("Undo")
+  expect not warns(tab)
+  tab.reload()
+  expect tab.is_visible("Show initials")
+}
+
+test "the warning goes if the move is undone, or another tab saves the same one" {
+  tab = open_with_die(par_die)
+  tab.set_storage_full(true)
+  steer(tab, "D")
+  expect warns(tab)
+  tab.set_storage_full(false)
+  if each(true, false) { tab.click("Undo") } else { steer(open_tab("/"), "D") }
+  expect not warns(tab)
+}
+
+test "a tab warns while it has the only copy of a damaged day" {
+  tab = open_with_die(par_die)
+  tab.store(:local, "spelling-die", `{"entr`)
+  expect warns(tab) and die_of(tab) == par_die
+  steer(tab, "D")
+  expect not warns(tab)
+}
+
+test "the warning is small, covers nothing, and is the only notice" {
+  (width, height) = each((1280, 800), (320, 568))
+  tab = open_challenge()
+  tab.resize(width, height)
+  tab.set_storage_full(true)
+  tab.click("Show a route")
+  expect tab.texts(role(:alert)) == ["Some work isn’t saved. A reload would lose it."]
+  warning = tab.bounding_box(role(:alert))
+  expect warning.height <= 48.0
+  expect not tab.bounding_boxes(css("button, input, canvas, h1, h2, .commentary"))
+    .any(box => box.overlaps(warning))
+}
+
 type Play = move | undo | win | hint | switch_mode | switch_day
 type Upset = fill_storage | make_room | save_elsewhere | damage
 

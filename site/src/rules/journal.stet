@@ -77,6 +77,21 @@ pub proof fn puzzles_never_share_a_key(a: PuzzleId, b: PuzzleId) {
 
 pub fn Journal.entry(self, id: PuzzleId) -> Entry { @entries.get(key_of(id)) else Entry {} }
 
+// Whether `saved` has all of this journal's work, hints and scores. It may have other days too.
+pub fn Journal.is_kept_in(self, saved: Journal) -> Bool {
+  claim if result {
+    every id: PuzzleId {
+      @entry(id) == Entry {} or @entry(id).has_same_play(saved.entry(id))
+    }
+  }
+
+  @entries.all((key, entry) => entry.has_same_play(saved.entries.get(key) else Entry {}))
+}
+
+fn Entry.has_same_play(self, other: Entry) -> Bool {
+  @draft == other.draft and @hints == other.hints and @best == other.best
+}
+
 // `seen` is the draft that the caller last read or wrote. `winning_rolls` is the length of the new
 // draft's route, if that gets out.
 pub fn Journal.keep(edit self, id: PuzzleId, seen: Draft, draft: Draft, winning_rolls: Int?) {
