@@ -159,3 +159,47 @@ test "a paste in the word list's field only looks the word up" {
   expect tab.value("Look up a word") == "streak" and tab.is_visible("STREAK is in the list.")
   expect die_of(tab) == par_die
 }
+
+const lookup = "Look up a word"
+
+fn type_die(tab: BrowserTab) {
+  tab.click(top)
+  for key in "YOPLUG".chars { tab.press("{key}") }
+}
+
+fn has_rolled_five(tab: BrowserTab) -> Bool {
+  die_of(tab) == par_die and record_of(tab) == ["UGLY", "P"] and tab.is_disabled("Bring back")
+}
+
+test "the browser's undo and redo leave the game alone, and work on a word that's looked up" {
+  tab = open_tab("/")
+  tab.set_reduced_motion(true)
+  type_die(tab)
+  steer(tab, "DDLLD")
+  for key in ["ctrl+z", "ctrl+z", "ctrl+z", "ctrl+shift+z"] {
+    tab.press(key)
+    expect has_rolled_five(tab) and tab.is_focused("The board")
+  }
+
+  tab.type(lookup, "pop")
+  for _ in 0..6 { tab.press("ctrl+z") }
+  expect tab.value(lookup) == "" and has_rolled_five(tab)
+  for _ in 0..6 { tab.press("ctrl+shift+z") }
+  expect tab.value(lookup) == "pop" and has_rolled_five(tab)
+  tab.paste(top, "sea")
+  tab.press("ctrl+z")
+  expect die_of(tab) == "SALEUG"
+}
+
+test "the browser's undo doesn't reach from one mode into the other" {
+  tab = open_challenge()
+  tab.paste(top, "yoplug")
+  steer(tab, "DDLLD")
+  tab.click("Free play")
+  type_die(tab)
+  tab.click("Challenge")
+  tab.press("ctrl+z")
+  expect has_rolled_five(tab)
+  tab.click("Free play")
+  expect die_of(tab) == par_die
+}
