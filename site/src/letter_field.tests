@@ -1,3 +1,4 @@
+import random
 import test_tabs { BrowserTab, css, open_tab, wait }
 import ./player {
   commentary_of, die_of, dimmed_in_tray, open_challenge, open_with_die, par_die, par_route,
@@ -202,4 +203,35 @@ test "the browser's undo doesn't reach from one mode into the other" {
   expect has_rolled_five(tab)
   tab.click("Free play")
   expect die_of(tab) == par_die
+}
+
+fn saved_texts(tab: BrowserTab) -> List<Text?> {
+  ["spelling-die", "spelling-die-challenge"].map(key => tab.stored(:local, key))
+}
+
+test "whatever was typed and wherever the focus is, undo and redo only change a looked-up word" {
+  set_time_limit(120s)
+  var rng = random.new(each(0..4))
+  keys = ["G", "L", "O", "P", "U", "Y", "y", "E", "1", "backspace", "delete", "ctrl+x"]
+  fields = [top, right, "Face 6, bottom", tile(0), tile(3), tile(6)]
+  tab = open_with_answer_penciled()
+  tab.click("Challenge")
+  steer(tab, par_route)
+  tab.type(lookup, "a")
+  for focus in [css("#board"), top, tile(6), "Sound", lookup] {
+    tab.click(["Free play", "Challenge"][rng.below(2)])
+    for _ in 0..4 {
+      tab.press_in(fields[rng.below(fields.size)], keys[rng.below(keys.size)])
+    }
+
+    tab.click(["Free play", "Challenge"][rng.below(2)])
+    tab.focus(focus)
+    before = (die_of(tab), tiles_of(tab), saved_texts(tab))
+    for key in ["ctrl+z", "ctrl+z", "ctrl+shift+z", "ctrl+z", "ctrl+y", "ctrl+z"] {
+      tab.press(key)
+      expect (die_of(tab), tiles_of(tab), saved_texts(tab)) == before
+    }
+
+    expect tab.value(lookup) == ""
+  }
 }
