@@ -2,7 +2,7 @@ import random
 import test_tabs { BrowserTab, css, open_tab, wait }
 import ./player {
   commentary_of, die_of, dimmed_in_tray, open_challenge, open_with_die, par_die, par_route,
-  record_of, sketched_faces, steer, write_die,
+  record_of, sketched_faces, steer, type_on_sketch, write_die,
 }
 
 with test_tabs
@@ -234,4 +234,41 @@ test "whatever was typed and wherever the focus is, undo and redo only change a 
 
     expect tab.value(lookup) == ""
   }
+}
+
+// `across` is 0.0 at the field's left edge, and 1.0 at its right.
+fn click_at(tab: BrowserTab, field: Str, across: F64) {
+  box = tab.bounding_box(field)
+  tab.point_at(field, box.width * across, box.height / 2.0)
+  tab.pointer_down()
+  tab.pointer_up()
+}
+
+fn click_twice(tab: BrowserTab, field: Str, across: F64) {
+  tab.click(field)
+  wait(1s)
+  click_at(tab, field, across)
+}
+
+test "after a second click on a face, a digit does nothing, and Backspace or Delete rubs it out" {
+  tab = open_with_die(par_die)
+  click_twice(tab, top, 0.2)
+  tab.press("1")
+  expect die_of(tab) == par_die and tab.is_focused(top)
+  tab.press("backspace")
+  expect die_of(tab) == ".PLOUG"
+  write_die(tab, par_die)
+  click_twice(tab, top, 0.8)
+  tab.press("delete")
+  expect die_of(tab) == ".PLOUG"
+}
+
+test "after a second click on a tile, Backspace rubs it out and then goes back" {
+  tab = open_with_answer_penciled()
+  type_on_sketch(tab, "UGLYPOP")
+  click_twice(tab, tile(2), 0.2)
+  tab.press("backspace")
+  expect die_of(tab) == "YP.OUG" and tab.is_focused(tile(2))
+  tab.press("backspace")
+  expect die_of(tab) == "YP.OUG" and tab.is_focused(tile(1))
 }
