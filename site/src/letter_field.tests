@@ -272,3 +272,52 @@ test "after a second click on a tile, Backspace rubs it out and then goes back" 
   tab.press("backspace")
   expect die_of(tab) == "YP.OUG" and tab.is_focused(tile(1))
 }
+
+// Whatever can move a caret, or change what's selected.
+type Fidget = click_left | click_right | double_click | tap_left | drag_out | home | end | digit
+
+fn fidget(tab: BrowserTab, field: Str, kind: Fidget) {
+  box = tab.bounding_box(field)
+  match kind {
+    :click_left => click_at(tab, field, 0.2)
+    :click_right => click_at(tab, field, 0.8)
+    :double_click => tab.double_click(field)
+    :tap_left => {
+      tab.finger_down(field, box.width * 0.2, box.height / 2.0)
+      tab.finger_up()
+    }
+    :drag_out => {
+      tab.point_at(field, box.width * 0.1, box.height / 2.0)
+      tab.pointer_down()
+      tab.point_at(field, -2.0, box.height / 2.0)
+      tab.pointer_up()
+    }
+    :home => tab.press("home")
+    :end => tab.press("end")
+    :digit => tab.press("1")
+  }
+}
+
+test "a key does the same to a face or a tile, wherever its caret has been put" {
+  set_time_limit(120s)
+
+  // Both fields show face 3.
+  (field, next) = each((right, Text("Face 5, back")), (tile(2), tile(3)))
+  (key, die, moves_on) = each(
+    ("backspace", "YP.OUG", false),
+    ("delete", "YP.OUG", false),
+    ("E", "YPEOUG", true),
+    ("l", par_die, true),
+    ("1", par_die, false),
+  )
+  var rng = random.new(1)
+  tab = open_with_answer_penciled()
+  for last in Fidget.all {
+    tab.paste(tile(0), "uglypop")
+    tab.click(field)
+    for kind in [Fidget.all[rng.below(Fidget.all.size)], last] { fidget(tab, field, kind) }
+    tab.press(key)
+    expect (last, die_of(tab)) == (last, Text(die))
+    expect tab.is_focused(if moves_on { next } else { field })
+  }
+}
