@@ -24,6 +24,24 @@ pub view LetterField(
     if typed.bytes.last() is some(byte) and letter_from(byte) is not none { on.advance() }
   }
 
+  // An edit goes straight to the die, and not into the field. So it doesn't matter where the caret
+  // is, and the browser is left with nothing to undo.
+  fn intercept(handle: EventHandle) {
+    request = input_event_of(handle) else return
+    if not request.cancelable { return }
+    request.prevent_default()
+    if request.data is some(typed) { return write(typed) }
+    is_lettered = session.game.labels.on(face) is not none
+    if request.input_type.starts_with("delete") and is_lettered { write("") }
+  }
+
+  // An input method's edits can't be intercepted, and nor can every undo or redo of one. What it
+  // wrote counts here, and not the old letter that its caret may have left beside that.
+  fn take_edit(text: Str, handle: EventHandle) {
+    change = input_event_of(handle) else return write(text)
+    if not change.input_type.starts_with("history") { write(change.data else text) }
+  }
+
   fn place_picked() {
     if session.picked is some(letter) { on.write(letter) }
   }
@@ -48,7 +66,8 @@ pub view LetterField(
     autocapitalize="characters"
     spellcheck="false"
     value={letter_text(session.game.labels.on(face))}
-    on.input={write(value)}
+    on.beforeinput={intercept(event.handle)}
+    on.input={take_edit(value, event.handle)}
     on.paste.prevent={on.fill(event.text)}
     on.keydown={press_key(event)}
     // A field that took the focus from a tap would raise a phone's keyboard.
@@ -63,6 +82,8 @@ pub view LetterField(
     <span class="face-number" aria-hidden="true">"{face.number}"</span>
   }
 }
+
+fn input_event_of(handle: EventHandle) -> InputEvent? { browser.event_of(handle)?.as<InputEvent>() }
 
 fn select_text(event: EventHandle) {
   if browser.event_of(event)?.target?.as<HTMLInputElement>() is some(field) { field.select() }

@@ -281,7 +281,10 @@ fn fidget(tab: BrowserTab, field: Str, kind: Fidget) {
   match kind {
     :click_left => click_at(tab, field, 0.2)
     :click_right => click_at(tab, field, 0.8)
-    :double_click => tab.double_click(field)
+    :double_click => {
+      tab.point_at(field, box.width * 0.2, box.height / 2.0)
+      tab.double_click(field)
+    }
     :tap_left => {
       tab.finger_down(field, box.width * 0.2, box.height / 2.0)
       tab.finger_up()
