@@ -9,6 +9,9 @@
   --paper: light-dark(#f7f1e3, #151a19);
   --panel: light-dark(#fffdf7, #1f2625);
   --gold: #f7c231;
+
+  /* At this height, the squares of the largest board are just over 32 pixels wide. */
+  --least-board: 180px;
 }
 
 body { background: var(--paper) }
@@ -18,10 +21,9 @@ h1, h2, h3, p { margin: 0 }
 
 .app {
   display: grid;
-  grid-template: auto minmax(0, 1fr) / minmax(0, 1fr);
+  grid-template: auto 1fr / minmax(0, 1fr);
   gap: 12px;
-  height: 100dvh;
-  min-height: 640px;
+  min-height: max(100dvh, 640px);
   max-width: 1320px;
   margin: auto;
   padding: 12px 20px 20px;
@@ -29,16 +31,17 @@ h1, h2, h3, p { margin: 0 }
 
 .masthead { display: flex; align-items: center; gap: 4px }
 .masthead > button[aria-pressed] { color: var(--muted-foreground); background: none }
-.masthead h1 { display: flex; align-items: center; gap: 10px; font-size: 1.6rem; white-space: nowrap }
+.masthead h1 { display: flex; flex: none; align-items: center; gap: 10px; font-size: 1.6rem; white-space: nowrap }
 .masthead img { width: 1.35em; height: 1.35em }
 
 main {
   display: grid;
-  grid-template: minmax(0, 1fr) / minmax(0, 1fr) 340px;
+  grid-template: 1fr / minmax(0, 1fr) 340px;
   gap: 16px;
 }
 
-aside { display: flex; flex-direction: column; gap: 12px; overflow-y: auto }
+/* The table may make the page taller than the window, but the panels scroll by themselves. */
+aside { display: flex; flex-direction: column; gap: 12px; overflow-y: auto; contain: size }
 
 .panel {
   display: flex;
@@ -56,12 +59,13 @@ aside { display: flex; flex-direction: column; gap: 12px; overflow-y: auto }
 
 /* Days and scores */
 
-.week { display: flex; align-items: center; gap: 2px; margin-inline: auto }
-.week-mode { width: 5.5em; color: var(--muted-foreground); font-size: 0.75rem; line-height: 1.2; text-align: end }
+.week { display: flex; align-items: center; gap: 2px; min-width: 0; margin-inline: auto }
+.week-mode { flex: none; width: 5.5em; color: var(--muted-foreground); font-size: 0.75rem; line-height: 1.2; text-align: end }
 .week-mode b { color: var(--foreground); white-space: nowrap }
 
 .day {
   display: grid;
+  flex: 0 1 auto;
   justify-items: center;
   gap: 2px;
   width: 62px;
@@ -98,7 +102,7 @@ aside { display: flex; flex-direction: column; gap: 12px; overflow-y: auto }
 }
 
 /* The canvas keeps its shape and fills its element, which the pointer's arithmetic relies on. */
-.stage { position: relative; flex: 1; min-height: 0 }
+.stage { position: relative; flex: 1; min-height: var(--least-board) }
 .stage canvas { position: absolute; inset: 0; margin: auto; max-width: 100%; max-height: 100% }
 .stage canvas { outline: none; cursor: pointer; touch-action: none }
 
@@ -254,7 +258,7 @@ input.tile:focus { outline: 3px solid var(--foreground); outline-offset: 1px }
 
 /* A short window */
 
-@media (max-height: 780px) and (min-width: 901px) {
+@media (min-height: 501px) and (max-height: 780px) and (min-width: 901px) {
   .panel { gap: 6px; padding-block: 8px }
   .net { --tile: 48px }
   .net .tile { font-size: 22px }
@@ -262,10 +266,10 @@ input.tile:focus { outline: 3px solid var(--foreground); outline-offset: 1px }
   .primer ol { font-size: 0.85rem }
 }
 
-/* A phone */
+/* A phone, upright or sideways */
 
-@media (max-width: 900px) {
-  .app { height: auto; padding: 8px 8px 20px }
+@media (max-width: 900px), (max-height: 500px) {
+  .app { min-height: 0; padding: 8px 8px 20px }
   .masthead { flex-wrap: wrap; gap: 4px }
   .masthead h1 { margin: 0 auto 0 6px; font-size: 1.25rem }
   .week { order: 1; width: 100%; gap: 0 }
@@ -274,14 +278,30 @@ input.tile:focus { outline: 3px solid var(--foreground); outline-offset: 1px }
   .scoreline { gap: 4px 10px; font-size: 0.8rem }
   .scoreline h2 { font-size: 0.85rem }
   main { grid-template: none / minmax(0, 1fr); gap: 12px }
+  aside { contain: none }
   .felt { padding: 8px 8px 12px }
   .stage { flex: none }
   .scroller { max-height: 220px }
   .word-list { min-height: 0 }
-  .stage canvas { position: static; display: block; max-height: 60dvh }
+
+  /* Two rows of tiles and the tray take 152 pixels, and have to be in view with the board. */
+  .stage canvas { position: static; display: block; max-height: clamp(var(--least-board), 100dvh - 152px, 60dvh) }
   .rack { --tile: 30px; gap: 3px }
   .group { gap: 3px }
   .tray { --tile: 40px }
   .net-refusal { display: block }
   .commentary { font-size: 0.9rem }
+}
+
+/* A day's number goes under its name, so that the week fits even beside a scroll bar. */
+@media (max-width: 359px) {
+  .masthead h1 { font-size: 1rem }
+  .day { align-self: stretch; align-content: space-between; white-space: normal; word-spacing: 100vw; text-align: center }
+  .day .stars { font-size: 0.6rem }
+}
+
+/* The board can't be any smaller here, so what's under it closes up. */
+@media (max-height: 332px) {
+  .felt { gap: 4px }
+  .tray { --tile: 36px }
 }

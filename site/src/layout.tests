@@ -65,11 +65,11 @@ fn has_clear_header(tab: BrowserTab) -> Bool {
   not tab.overflows_horizontally(css("h1, .masthead, .week, .day, .scoreline"))
 }
 
-// The smallest window, both sides of each change of layout, and a few that are drawn.
+// The smallest window, those at which the layout changes, and a few that are drawn.
 fn window_sizes(seed: Int) -> List<(Int, Int)> {
   var rng = random.new(seed)
-  widths = [320, 900, 901, 1000, 1001, 1101, 1201]
-  heights = [320, 500, 501, 781]
+  widths = [320, 360, 900, 901, 1000, 1001, 1101, 1201]
+  heights = [320, 333, 500, 501, 781]
   widths.flat_map(width => heights.map(height => (width, height)))
     + List.filled_by(12, _ => (320 + rng.below(1100), 320 + rng.below(500)))
 }
