@@ -1,0 +1,50 @@
+#!/usr/bin/env python3
+"""The board comes back as it was, by itself, when the browser restarts its graphics."""
+from support.chromium import open_site
+
+# Only a canvas that the graphics process draws is lost with it.
+FLAGS = [
+    "--use-gl=angle", "--use-angle=swiftshader", "--enable-unsafe-swiftshader",
+    "--enable-gpu-rasterization", "--ignore-gpu-blocklist", "--disable-gpu-process-crash-limit",
+]
+
+WATCH = """{
+  const clear = CanvasRenderingContext2D.prototype.clearRect
+  CanvasRenderingContext2D.prototype.clearRect = function (...area) {
+    window.paintedAt = performance.now()
+    clear.apply(this, area)
+  }
+  board.addEventListener("contextrestored", () => window.isRestored = true)
+}"""
+
+
+def picture(tab):
+    tab.next_frame()
+    return tab.run("board.toDataURL()")
+
+
+def come_to_rest(tab):
+    tab.run("window.paintedAt = performance.now()")
+    tab.wait_for("""new Promise(done => requestAnimationFrame(() => done(performance.now() - paintedAt > 500)))""")
+
+
+def expect_to_come_back(tab, scene):
+    come_to_rest(tab)
+    before = picture(tab)
+    tab.run("window.isRestored = false")
+    tab.call("Browser.crashGpuProcess")
+    tab.wait_for("isRestored")
+
+    # Confetti or a wobble would show in one of these frames.
+    for _ in range(5):
+        assert picture(tab) == before, f"the board isn't as it was: {scene}"
+
+
+with open_site(*FLAGS) as tab:
+    tab.run(WATCH)
+    tab.type_die("YOPLUG")
+    tab.steer("DDLLD")
+    expect_to_come_back(tab, "five rolls")
+    tab.steer("LD")
+    tab.wait_for('document.querySelector(".result")')
+    expect_to_come_back(tab, "a win")
