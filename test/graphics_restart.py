@@ -17,6 +17,8 @@ WATCH = """{
   board.addEventListener("contextrestored", () => window.isRestored = true)
 }"""
 
+failures = []
+
 
 def picture(tab):
     tab.next_frame()
@@ -36,8 +38,8 @@ def expect_to_come_back(tab, scene):
     tab.wait_for("isRestored")
 
     # Confetti or a wobble would show in one of these frames.
-    for _ in range(5):
-        assert picture(tab) == before, f"the board isn't as it was: {scene}"
+    if any(picture(tab) != before for _ in range(5)):
+        failures.append(scene)
 
 
 with open_site(*FLAGS) as tab:
@@ -48,3 +50,16 @@ with open_site(*FLAGS) as tab:
     tab.steer("LD")
     tab.wait_for('document.querySelector(".result")')
     expect_to_come_back(tab, "a win")
+
+    # Whatever is on show comes back, however it was reached.
+    for label in ["Sunday, Feb 28, 2027", "Challenge", "Show a route", "Undo", "Monday, Mar 1, 2027"]:
+        tab.click(label)
+        expect_to_come_back(tab, label)
+    tab.type_die("YOPLUG")
+    tab.steer("DDR")
+    expect_to_come_back(tab, "a refused roll")
+    tab.call("Emulation.setEmulatedMedia", features=[{"name": "prefers-reduced-motion", "value": "reduce"}])
+    tab.steer("L")
+    expect_to_come_back(tab, "reduced motion")
+
+assert not failures, f"the board isn't as it was after: {failures}"
