@@ -11,7 +11,7 @@ FLAGS = [
 WATCH = """{
   const clear = CanvasRenderingContext2D.prototype.clearRect
   CanvasRenderingContext2D.prototype.clearRect = function (...area) {
-    window.paintedAt = performance.now()
+    window.isPainted = true
     clear.apply(this, area)
   }
   board.addEventListener("contextrestored", () => window.isRestored = true)
@@ -26,8 +26,11 @@ def picture(tab):
 
 
 def come_to_rest(tab):
-    tab.run("window.paintedAt = performance.now()")
-    tab.wait_for("""new Promise(done => requestAnimationFrame(() => done(performance.now() - paintedAt > 500)))""")
+    tab.wait_for("""(async () => {
+      window.isPainted = false
+      for (let frame = 0; frame < 5; frame++) await new Promise(requestAnimationFrame)
+      return !isPainted
+    })()""")
 
 
 def expect_to_come_back(tab, scene):

@@ -37,8 +37,7 @@ task animate {
   if @drawn_mode != session.mode { @motion = Motion.resting(session.active_route) }
   @drawn_mode = session.mode
   await next_draw()
-  pen = document.element("canvas#board").get_context("2d") else return
-  brush = Brush { pen, camera: @camera }
+  brush = board_brush() else return
   if Window.matches_media("(prefers-reduced-motion: reduce)") {
     @motion = Motion.resting(session.active_route)
     return paint(brush, 0.0)
@@ -57,6 +56,16 @@ task animate {
     seconds = min(now - last_frame, 100.0) / 1000.0
     last_frame = now
   }
+}
+
+fn board_brush() -> Brush? {
+  Brush { pen: try document.element("canvas#board").get_context("2d"), camera: @camera }
+}
+
+// A browser that restarts its graphics gives back an empty canvas. Starting `animate` again would
+// repeat a wobble, or cut confetti short.
+fn repaint() {
+  if board_brush() is some(brush) { paint(brush, 0.0) }
 }
 
 // `rested` is how many seconds ago the drawn die caught up with the game.
@@ -97,6 +106,7 @@ pub view Stage() {
     role="img"
     aria-label="The board"
     aria-describedby="surroundings"
+    on.mount={element.on_contextrestored(_ => repaint())}
     on.pointerdown={pointer.press(event, @camera)}
     on.pointermove={pointer.follow(event, @camera)}
     on.pointerup={pointer.release()}
