@@ -81,15 +81,14 @@ pub fn Journal.entry(self, id: PuzzleId) -> Entry { @entries.get(key_of(id)) els
 pub fn Journal.is_kept_in(self, saved: Journal) -> Bool {
   claim if result {
     every id: PuzzleId {
-      @entry(id) == Entry {} or @entry(id).has_same_play(saved.entry(id))
+      @entry(id) == Entry {} or @entry(id) == Entry { ..saved.entry(id), seal: @entry(id).seal }
     }
   }
 
-  @entries.all((key, entry) => entry.has_same_play(saved.entries.get(key) else Entry {}))
-}
-
-fn Entry.has_same_play(self, other: Entry) -> Bool {
-  @draft == other.draft and @hints == other.hints and @best == other.best
+  @entries.all((key, entry) => {
+    kept = saved.entries.get(key) else Entry {}
+    entry.draft == kept.draft and entry.hints == kept.hints and entry.best == kept.best
+  })
 }
 
 // `seen` is the draft that the caller last read or wrote. `winning_rolls` is the length of the new

@@ -50,3 +50,13 @@ test "a score keeps the count of hints that its journal was last told of" {
 
   expect journal.entry(:warm_up).best == Score { rolls: 9, hints: 1 }
 }
+
+test "a journal is kept in one that has more days or seals, but not in one that lacks a score" {
+  var journal = Journal {}
+  journal.keep(:warm_up, Draft {}, Draft { labels: "LISTEN" }, none)
+  var ahead = copy journal
+  ahead.count_hint(id_of("2027-03-01") else panic("that's a date"))
+  expect journal.is_kept_in(ahead.sealed()) and not ahead.is_kept_in(journal)
+  journal.keep(:warm_up, Draft {}, Draft {}, 9)
+  expect not journal.is_kept_in(ahead)
+}
