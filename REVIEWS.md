@@ -1,5 +1,8 @@
 # Reviews
 
+These are as they were written. The owner has since had five of the bugs fixed, and decided that the
+other findings stay as they are. README.md says what holds today.
+
 ## 9 January 2027, of 9c3a85a
 
 Three bugs, one of them slight. The rules of the die and the board held up.
