@@ -28,7 +28,7 @@ pub fn Tray.letters(self) -> List<Letter> {
   Face.all.filter_map(face => @answer.on(face)).sorted()
 }
 
-// Rule 14 of the README.
+// Rule 4 of the README.
 pub fn Tray.allows(self, labels: Labels) -> Bool {
   claim result == every face: Face {
     if labels.on(face) is some(letter) {

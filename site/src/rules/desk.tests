@@ -10,7 +10,7 @@ type Key = g | l | o | p | u | y | e | delete
 
 type Deed = write(Face, Key) | write_on_sketch(Face, Key) | wipe | move(Direction)
 
-// Rule 14 as the ticket words it, on a die that's written as in "..Y...".
+// A plain model of rule 15, on a die that's written as in "..Y...".
 fn after_typing(die: Str, face: Face, key: Key) -> Text {
   if key == :e { return die }
   typed = if key == :delete { '.' } else { key.name.upper_ascii()[0] }

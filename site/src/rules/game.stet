@@ -70,7 +70,7 @@ spec fn Game.keeps_record_readable(self, direction: Direction) -> Bool {
   @record.size < Size.max_items() and can_be_read(@lexicon, @record + [letter])
 }
 
-// Rule 3 of the README.
+// Rule 2 of the README.
 pub spec fn Game.allows(self, direction: Direction) -> Bool {
   @labels.is_complete()
     and not (@route.end().square == @route.board.exit and divides(@lexicon, @record))

@@ -1,4 +1,4 @@
-// What pasted text does to the die: rules 19 and 20 of the README.
+// What pasted text does to the die: rule 17 of the README.
 import ./challenge { NotInTray, Tray }
 import ./die { Face }
 import ./labels { Labels, Letter, letter_from }

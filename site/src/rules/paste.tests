@@ -45,7 +45,7 @@ fn text_of(keys: [Key]) -> Text {
   keys.map(key => Text(if key == :dash { "-" } else { key.name })).join("")
 }
 
-// Rule 19 as the ticket words it, on a die that's written as in "..Y...".
+// A plain model of rule 17, on a die that's written as in "..Y...".
 fn after_pasting(die: Str, text: Str, fields: [Face]) -> Text {
   var faces = die.bytes.map(byte => byte), field = 0
   for byte in text.upper_ascii().bytes {
