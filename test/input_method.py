@@ -43,3 +43,11 @@ with open_site() as tab:
         tab.call("Input.insertText", text="1")
         tab.next_frame()
         assert (game(tab), focused(tab)) == (["YOPLUG", 5], "face-top"), f"a digit at {caret}"
+
+    # Text that's put in whole, with no paste, writes one letter. The net is read from the top face.
+    for text, net, focus in [("sea", "SOPLUG", "face-left"), ("ye", "EOPLUG", "face-left"), ("e7", "EOPLUG", "face-top")]:
+        tab.type_die("YOPLUG")
+        tab.run('window["face-top"].focus()')
+        tab.call("Input.insertText", text=text)
+        tab.next_frame()
+        assert (game(tab)[0], focused(tab)) == (net, focus), f"{text}, put in whole"

@@ -135,3 +135,23 @@ test "clicking and typing at random breaks nothing" {
   set_time_limit(120s)
   open_with_die(each(par_die, "AETSRN")).run_random_steps(80)
 }
+
+test "a lettered die is told what to do next, with either tool in hand" {
+  tab = open_with_die(par_die)
+  expect commentary_of(tab)
+    == "Now roll to the exit. The letters that land on top have to spell words."
+  tab.click("Pencil")
+  expect commentary_of(tab) == "Pencil a route to see what it would spell."
+  tab.click("Roll")
+  steer(tab, "DDLL")
+  expect commentary_of(tab) == "All whole words so far. Roll on."
+}
+
+test "an arrow or Backspace does nothing while Alt, Ctrl or Meta is held" {
+  tab = open_with_die(par_die)
+  steer(tab, "DDLL")
+  for key in ["alt+down", "ctrl+down", "meta+down", "ctrl+backspace"] {
+    tab.press(key)
+    expect (key, record_of(tab)) == (key, ["UGLY"])
+  }
+}

@@ -1,5 +1,5 @@
 import test_tabs { css, open_tab, role }
-import ./player { commentary_of, open_with_die, par_die, record_of, steer }
+import ./player { commentary_of, die_of, open_with_die, par_die, record_of, steer }
 
 with test_tabs
 
@@ -57,4 +57,13 @@ test "the advice, the primer and the help are those of the mode in use" {
 
   tab.click("Show a route")
   expect commentary_of(tab).starts_with("Now put the tray’s letters on the tiles")
+}
+
+test "the warm-up is won by the steps that README.md gives" {
+  tab = open_tab("/")
+  for label in ["New here? Try the warm-up", "Face 1, top"] { tab.click(label) }
+  for key in "NILETS".chars { tab.press("{key}") }
+  steer(tab, "URURUR")
+  expect die_of(tab) == "NLEITS" and record_of(tab) == ["LISTEN"]
+  expect tab.is_visible("Out in 6!") and tab.count(css(".result .earned")) == 3
 }

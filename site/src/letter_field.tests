@@ -76,6 +76,22 @@ test "one Bring back undoes a paste that restarted the route" {
   expect sketched_faces(tab) == ""
 }
 
+test "Enter doesn't roll a die with blanks, and a paste over one that hasn't rolled isn't a loss" {
+  tab = open_with_answer_penciled()
+  type_on_sketch(tab, "UGLY")
+  tab.press("enter")
+  wait(3s)
+  expect die_of(tab) == "Y.L.UG" and tab.texts(css(".scoreline p"))[0] == "Rolls 0"
+  for key in "POP".chars { tab.press("{key}") }
+  expect die_of(tab) == par_die
+  tab.paste(top, "streak")
+  expect die_of(tab) == "SRETAK" and tab.is_disabled("Bring back")
+
+  // An accent that follows its e is skipped, and the e isn't.
+  tab.paste(top, "e\u{301}a")
+  expect die_of(tab) == "EREAAK"
+}
+
 test "a paste that leaves the die as it was doesn't restart the route" {
   tab = open_with_answer_penciled()
   write_die(tab, par_die)

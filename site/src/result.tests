@@ -1,7 +1,8 @@
+import clock { FakeClock }
 import test_tabs { BrowserTab, css, open_tab, wait }
 import ./player {
   die_of, mode_of, open_challenge, open_with_die, par_die, par_route, record_of, sketched_faces,
-  steer, write_die,
+  steer, type_on_sketch, write_die,
 }
 
 with test_tabs
@@ -155,6 +156,29 @@ test "nor does it say that they were found, and another board's Challenge doesn'
   expect record_of(tab) == ["LISTEN"] and verdict_of(tab) == ["That’s par."]
   tab.click("Try the challenge")
   expect mode_of(tab) == "Challenge" and tab.texts(css(".scoreline h2")) == ["Warm-up"]
+}
+
+test "the setter's letters aren't credited as their words, if the record groups them another way" {
+  var september_27 = FakeClock()
+  september_27.ms += 210 * 24h.ms()
+  with Clock = edit september_27 {
+    tab = open_challenge()
+    expect tab.texts(css(".scoreline h2")) == ["Monday, Sep 27, 2027"]
+    tab.click("Show a route")
+    type_on_sketch(tab, "TENDARE")
+    tab.press("enter")
+    wait(3s)
+    expect tab.is_visible("Out in 7!") and record_of(tab) == ["TEN", "DARE"]
+    expect verdict_of(tab) == ["That’s par. The setter had TEND ARE."]
+  }
+}
+
+test "a tab that missed two hints gives the third, whatever its button offered" {
+  tab = open_tab("/")
+  tab.store(:local, "spelling-die", `{"entries":{"2027-03-01":{"hints":2}}}`, is_heard: false)
+  tab.click("Show a route")
+  expect sketched_faces(tab) == "5631242"
+  expect tab.texts(css(".hints p")) == ["This route spells UGLY POP"]
 }
 
 test "the challenge is offered after a longer way out too" {

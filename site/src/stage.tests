@@ -101,6 +101,16 @@ test "a click rolls the die in a straight line, as far as it can spell" {
   expect record_of(tab) == ["UG"]
 }
 
+test "a right click doesn't roll the die" {
+  tab = open_with_die(par_die)
+  steer(tab, "DDLL")
+  point_to(tab, center_of(at(1, 3)))
+  tab.right_click(css("#board"))
+  expect record_of(tab) == ["UGLY"]
+  click_square(tab, 1, 3)
+  expect record_of(tab) == ["UGLY", "P"]
+}
+
 // Clicks a point of the board with a hand that shakes by a pixel, and says whether the board moved
 // under it.
 fn click_shakily(tab: BrowserTab, point: Vector) -> Bool {
@@ -200,6 +210,19 @@ test "with reduced motion, the die is in its place at once" {
   expect top_color(tab, 3, 2) == face_color(:six)
 }
 
+test "after a refused roll, the die leans and falls back" {
+  tab = open_with_die(par_die)
+  wait(1s)
+  upright = look_of(tab, at(3, 0), :top)
+  for _ in 0..2 {
+    steer(tab, "U")
+    wait(150ms)
+    expect look_of(tab, at(3, 0), :top) != upright
+    wait(300ms)
+    expect look_of(tab, at(3, 0), :top) == upright
+  }
+}
+
 test "the confetti clears away" {
   tab = open_with_die(par_die)
   steer(tab, "DDLLDLD")
@@ -262,6 +285,17 @@ test "a sketch that's rolled out has confetti once, even if the player leaves wh
     for label in [away, back] { tab.click(label) }
     expect (away, has_confetti(tab)) == (away, false)
   }
+}
+
+test "a letter that's refused doesn't cut the confetti short" {
+  set_time_limit(120s)
+  tab = open_lettered_at_ten_frames()
+  tab.click("Challenge")
+  write_die(tab, par_die)
+  steer(tab, par_route)
+  wait(200ms)
+  tab.press_in("Face 1, top", "e")
+  expect tab.count(css(".refused")) == 1 and has_confetti(tab)
 }
 
 test "a win that arrives from another tab has no confetti" {
@@ -426,7 +460,19 @@ test "a sketch that another tab draws shows on the board, while this one has the
   expect line.any(point => color_of(rolling, point) != "#fbf3e0")
 }
 
-test "a switch of mode puts the die in its place at once, as another board does" {
+test "a die that comes back from another day is in its place at once" {
+  tab = open_with_die(par_die)
+  steer(tab, "DD")
+  for day in ["Sunday, Feb 28, 2027", "Monday, Mar 1, 2027"] {
+    wait(1s)
+    tab.click(day)
+  }
+
+  wait(60ms)
+  expect top_color(tab, 3, 2) == face_color(:six)
+}
+
+test "a switch of mode puts the die in its place at once" {
   tab = open_with_die(par_die)
   steer(tab, "DD")
   wait(1s)

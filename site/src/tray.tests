@@ -121,6 +121,21 @@ test "a picked letter outlasts a move or a refusal, but not typing, another boar
   }
 }
 
+test "a digit or a rubbing out puts a picked letter down, but a key on a blank face doesn't" {
+  tab = open_challenge()
+  write_die(tab, par_die)
+  steer(tab, "DD")
+  tab.click(in_tray("G"))
+  tab.press_in("Face 2, front", "1")
+  expect picked_in(tab) == "" and record_of(tab) == ["UG"]
+  tab.click(in_tray("G"))
+  tab.press_in("Face 2, front", "backspace")
+  expect die_of(tab) == "Y.LOUG" and picked_in(tab) == "" and tab.is_enabled("Bring back")
+  tab.click(in_tray("G"))
+  for key in ["delete", "backspace"] { tab.press_in("Face 2, front", key) }
+  expect picked_in(tab) == "G" and tab.is_focused("Face 4, left")
+}
+
 test "on a phone, a refusal is repeated beside the net" {
   tab = open_on_phone(390, 780)
   tab.press_in("Face 1, top", "e")

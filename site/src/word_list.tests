@@ -40,3 +40,16 @@ test "the newest words are found, and so is a doubtful old one" {
     expect tab.is_visible("{word} is in the list.")
   }
 }
+
+test "a long list is cut short, and an arrow rolls the die from there but not from the search" {
+  tab = open_with_die(par_die)
+  steer(tab, "DDLLD")
+  tab.type("Look up a word", "s")
+  expect tab.is_visible("S isn’t in the list. These are the first 120 words that begin that way.")
+  matches = tab.texts(css(".matches li"))
+  expect matches.size == 120 and matches.first() == "SABER" and matches.last() == "SATING"
+  tab.press("left")
+  expect record_of(tab) == ["UGLY", "P"]
+  tab.press_in(css(".scroller"), "left")
+  expect record_of(tab) == ["UGLY", "PO"] and tab.is_focused("The board")
+}
