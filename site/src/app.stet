@@ -11,6 +11,7 @@ import ./progress
 import ./rack { Record, SketchTiles }
 import ./result { Result }
 import ./rules/labels { Labels }
+import ./saving/saved_mode
 import ./score { Scoreline }
 import ./session
 import ./sound { SoundSwitch, Speaker, WebAudio }
@@ -25,8 +26,8 @@ with Speaker = WebAudio {}
 claim never uses Storage.set except [
   progress.keep,
   progress.count_hint,
-  progress.hold_mode,
-  progress.keep_choice,
+  saved_mode.save_for_this_tab,
+  saved_mode.save_for_new_tabs,
   SoundSwitch,
 ]
 

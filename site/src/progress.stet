@@ -1,8 +1,6 @@
-// The date, and the player's journals and choice of mode as the browser keeps them.
+// The player's journals, as the browser keeps them.
 import icons { Icon }
-import locale
 import storage
-import time { Date }
 import ./rules/challenge { Mode }
 import ./rules/daily { PuzzleId }
 import ./rules/journal { Draft, Entry, Journal, Score }
@@ -12,8 +10,6 @@ import ./rules/salvage { read_intact, salvage, write_sealed }
 // tab that has been open since before there were modes.
 const free_play_key = "spelling-die"
 const challenge_key = "spelling-die-challenge"
-
-const mode_key = "spelling-die-mode"
 
 // Before a slot saves over a text that it can't read, it keeps a copy under another key. Its own
 // notice of a failed save can be dismissed, so UnsavedNotice takes the place of that.
@@ -34,19 +30,7 @@ live challenge = saved_journal(@challenge_slot, challenge_key, :challenge)
 // What the player was told of a damaged text, until they dismiss it.
 var notice: Text? = none
 
-pub var today = local_today()
-
 fn as_it_stands(text: Str) -> Text? { text }
-
-fn local_today() -> Date { locale.local_date(Clock.now()) else time.date(Clock.now()) }
-
-// A page that's left open overnight offers the new puzzle, without taking away the old one.
-task watch_date {
-  loop {
-    await sleep(1m)
-    @today = local_today()
-  }
-}
 
 // One mode's journal, or as much of it as can be read.
 helper saved_journal(saved: storage.slot<Journal>, key: Str, mode: Mode) {
@@ -161,14 +145,3 @@ pub fn count_hint(id: PuzzleId) {
   mend_both()
   @free_play_slot.change(it => it.count_hint(id))
 }
-
-// The mode that this tab had before a reload, or else the one that was last chosen in any tab.
-pub fn opening_mode() -> Mode {
-  name = Storage.get(:session, mode_key) else Storage.get(:local, mode_key) else ""
-  Mode.from_name(name) else :free_play
-}
-
-// If there's no room for these, the next move says that nothing can be saved.
-pub fn hold_mode(mode: Mode) { _ = Storage.set(:session, mode_key, mode.name) }
-
-pub fn keep_choice(mode: Mode) { _ = Storage.set(:local, mode_key, mode.name) }

@@ -1,6 +1,7 @@
 // What the player sees once the die is out.
 import icons { Icon }
 import widgets/toasts
+import ./calendar
 import ./progress
 import ./rules/journal { Score, near_par }
 import ./rules/reading { reading_of }
@@ -53,7 +54,7 @@ pub view Result() {
     <p>{verdict(@stars, @par, @words)}</p>
     <div class="button-set">
       if session.puzzle_id == :warm_up {
-        <button class="primary" on.click={session.open(:daily(progress.today))}>
+        <button class="primary" on.click={session.open(:daily(calendar.today))}>
           "Play today’s puzzle"
         </button>
       } else {

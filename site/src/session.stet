@@ -1,4 +1,5 @@
 // The puzzle on the table, and all that the player has done with it.
+import ./calendar
 import ./progress
 import ./rules/challenge { Mode }
 import ./rules/compass { Direction }
@@ -12,14 +13,15 @@ import ./rules/lexicon { built_in }
 import ./rules/maze { Square }
 import ./rules/paste { placings_of }
 import ./rules/replay { draft_of }
+import ./saving/saved_mode
 import ./sound
 
 // `streak` counts refusals in a row, so that the same one twice can be told apart.
 pub data Refused { direction: Direction, reason: Refusal, streak: Int }
 
-pub var puzzle_id = PuzzleId.daily(progress.today)
+pub var puzzle_id = PuzzleId.daily(calendar.today)
 pub var puzzle = puzzle_for(@puzzle_id)
-pub var mode = progress.opening_mode()
+pub var mode = saved_mode.opening_mode()
 var desk = Desk.restored(progress.draft(@puzzle_id, @mode), @puzzle, @mode)
 
 // The journal's draft for this puzzle and mode, as it is now and as this tab last read or wrote it.
@@ -79,7 +81,7 @@ pub fn open(id: PuzzleId) {
 }
 
 pub fn choose(mode: Mode) {
-  progress.keep_choice(mode)
+  saved_mode.save_for_new_tabs(mode)
   if mode == @mode { return }
   @mode = mode
   @picked = none
@@ -87,10 +89,10 @@ pub fn choose(mode: Mode) {
 }
 
 // Even a tab in which nobody has chosen keeps its mode over a reload, whatever another has chosen.
-task hold_mode {
+task save_mode {
   restart on @mode
 
-  progress.hold_mode(@mode)
+  saved_mode.save_for_this_tab(@mode)
 }
 
 // Whatever the player does takes over from a die that's following the sketch.

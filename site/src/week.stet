@@ -2,6 +2,7 @@
 import icons { Icon }
 import locale
 import time { Date }
+import ./calendar
 import ./progress
 import ./rules/daily { PuzzleId, recipe_for }
 import ./score { Stars, star_count, title_of }
@@ -10,7 +11,7 @@ import ./session
 pub view Week() {
   var weeks_back = 0
   live days =
-    List.filled_by(7, i => progress.today.plus_days(i - 6 - 7 * @weeks_back)).filter_map(day => day)
+    List.filled_by(7, i => calendar.today.plus_days(i - 6 - 7 * @weeks_back)).filter_map(day => day)
 
   <nav class="week" aria-label="Puzzles">
     <p class="week-mode"><b>{session.mode.title}</b>" stars"</p>
@@ -40,7 +41,7 @@ view Day(day: Date) {
     aria-pressed={session.puzzle_id == @id}
     on.click={session.open(@id)}
   >
-    if day == progress.today {
+    if day == calendar.today {
       "Today"
     } else {
       "{locale.weekday_name(day.weekday(), short: true)} {day.day}"
