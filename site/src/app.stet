@@ -7,10 +7,11 @@ import ./controls { Controls, press_key }
 import ./help { Help, Primer }
 import ./hints { Hints }
 import ./net { Net }
-import ./progress
 import ./rack { Record, SketchTiles }
 import ./result { Result }
 import ./rules/labels { Labels }
+import ./saving/notices { DamageNotice, UnsavedNotice }
+import ./saving/progress
 import ./saving/saved_mode
 import ./score { Scoreline }
 import ./session
@@ -24,7 +25,7 @@ with Speaker = WebAudio {}
 
 // No handler can go around the journal's claims, by writing to the browser's storage itself.
 claim never uses Storage.set except [
-  progress.keep,
+  progress.save_work,
   progress.count_hint,
   saved_mode.save_for_this_tab,
   saved_mode.save_for_new_tabs,
@@ -57,9 +58,9 @@ view Page() {
     </header>
     <main>
       <section class="felt dark" aria-label="The table">
-        <progress.DamageNotice/>
+        <DamageNotice/>
         <Scoreline/>
-        <progress.UnsavedNotice/>
+        <UnsavedNotice/>
         <div class="stage"><Stage/></div>
         <p id="surroundings" class="sr-only" aria-live="polite">
           {describe_surroundings(session.active_route)}

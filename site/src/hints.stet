@@ -1,6 +1,6 @@
 // Three hints, which give away the setter's solution a little at a time.
 import icons { Icon }
-import ./progress
+import ./saving/progress
 import ./session
 
 const offers = ["Show a route", "Show initials", "Show the words"]

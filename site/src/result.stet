@@ -2,9 +2,9 @@
 import icons { Icon }
 import widgets/toasts
 import ./calendar
-import ./progress
 import ./rules/journal { Score, near_par }
 import ./rules/reading { reading_of }
+import ./saving/progress
 import ./score { Stars, star_count, title_of }
 import ./session
 

@@ -2,9 +2,9 @@
 import icons { Icon }
 import locale
 import ./modes { ModeSwitch }
-import ./progress
 import ./rules/daily { PuzzleId }
 import ./rules/journal { Score }
+import ./saving/progress
 import ./session
 
 live best = progress.best(session.puzzle_id, session.mode)

@@ -1,6 +1,5 @@
 // The puzzle on the table, and all that the player has done with it.
 import ./calendar
-import ./progress
 import ./rules/challenge { Mode }
 import ./rules/compass { Direction }
 import ./rules/daily { PuzzleId, puzzle_for }
@@ -13,6 +12,7 @@ import ./rules/lexicon { built_in }
 import ./rules/maze { Square }
 import ./rules/paste { placings_of }
 import ./rules/replay { draft_of }
+import ./saving/progress
 import ./saving/saved_mode
 import ./sound
 
@@ -51,7 +51,13 @@ pub live forecast = forecast_of(built_in, @game.labels, @sketch)
 
 fn save() {
   draft = draft_of(@game, @sketch)
-  progress.keep(@puzzle_id, @mode, @seen, draft, if @game.is_won() { @game.rolls() } else { none })
+  progress.save_work(
+    @puzzle_id,
+    @mode,
+    @seen,
+    draft,
+    if @game.is_won() { @game.rolls() } else { none },
+  )
   @seen = draft
 }
 

@@ -3,8 +3,8 @@ import icons { Icon }
 import locale
 import time { Date }
 import ./calendar
-import ./progress
 import ./rules/daily { PuzzleId, recipe_for }
+import ./saving/progress
 import ./score { Stars, star_count, title_of }
 import ./session
 

@@ -1,5 +1,5 @@
 import test_tabs { BrowserTab, css, open_blank_tab, open_tab, wait }
-import ./player {
+import ../player {
   die_of, mode_of, open_challenge, open_with_die, par_die, par_route, record_of, steer, write_die,
 }
 
