@@ -2,25 +2,28 @@
 import browser
 import ./picture/cube { face_color }
 import ./rules/die { Face }
-import ./rules/labels { Letter, letter_from, letter_text, retyped }
+import ./rules/labels { Letter, letter_from, letter_text }
+import ./rules/lettering { Placing, retyped }
 import ./session
 
-// `on.write` sends the letter that the face should now have. `on.advance` asks for the focus to
-// move on, once a letter has been typed. `on.retreat` asks for it to go back, at a Backspace on a
-// blank. `on.enter` hears Enter, unless that places a letter from the tray. `on.fill` sends text
-// that was pasted here, which never reaches the field itself.
+// `on.advance` asks for the focus to move on, once a letter has been typed. `on.retreat` asks for
+// it to go back, at a Backspace on a blank. `on.enter` hears Enter, unless that places a letter
+// from the tray. `on.fill` sends text that was pasted here, since that's for the later fields too.
 pub view LetterField(
   face: Face,
-  on.write: Letter?,
+  is_on_sketch: Bool = false,
   on.fill: Text,
   on.advance,
   on.retreat,
   on.enter,
   ...input,
 ) {
-  fn write(typed: Str) {
-    on.write(retyped(session.game.labels.on(face), typed))
-    if session.refused_letter is not none { return }
+  fn write(letter: Letter?) -> ignorable Bool {
+    session.write([Placing { face, letter }], is_on_sketch: is_on_sketch)
+  }
+
+  fn type_in(typed: Str) {
+    if not write(retyped(session.game.labels.on(face), typed)) { return }
     if typed.bytes.last() is some(byte) and letter_from(byte) is not none { on.advance() }
   }
 
@@ -30,20 +33,20 @@ pub view LetterField(
     request = input_event_of(handle) else return
     if not request.cancelable { return }
     request.prevent_default()
-    if request.data is some(typed) { return write(typed) }
+    if request.data is some(typed) { return type_in(typed) }
     is_lettered = session.game.labels.on(face) is not none
-    if request.input_type.starts_with("delete") and is_lettered { write("") }
+    if request.input_type.starts_with("delete") and is_lettered { write(none) }
   }
 
   // An input method's edits can't be intercepted, and nor can every undo or redo of one. What it
   // wrote counts here, and not the old letter that its caret may have left beside that.
   fn take_edit(text: Str, handle: EventHandle) {
-    change = input_event_of(handle) else return write(text)
-    if not change.input_type.starts_with("history") { write(change.data else text) }
+    change = input_event_of(handle) else return type_in(text)
+    if not change.input_type.starts_with("history") { type_in(change.data else text) }
   }
 
   fn place_picked() {
-    if session.picked is some(letter) { on.write(letter) }
+    if session.picked is some(letter) { write(letter) }
   }
 
   fn press_key(event: KeyEvent) {

@@ -4,6 +4,7 @@ import ./commentary { explain_foreign_letter }
 import ./letter_field { LetterField }
 import ./rules/die { Face }
 import ./rules/labels { Labels }
+import ./rules/lettering { placings_of }
 import ./session
 
 // Where each face is while the die is on the start, in the order that the net is read.
@@ -28,8 +29,8 @@ fn focus_after(side: Side) {
 
 fn paste_from(first: Side, text: Str) {
   sides = Side.all[Int(first)..]
-  filled = session.paste(text, sides.map(side => side.face))
-  if filled > 0 { focus_after(sides[filled - 1]) }
+  placings = placings_of(text, sides.map(side => side.face))
+  if session.write(placings) { focus_after(sides[placings.size - 1]) }
 }
 
 pub view Net() {
@@ -51,7 +52,6 @@ pub view Net() {
             id="face-{side.name}"
             face={side.face}
             aria-label="Face {side.face.number}, {side.name}"
-            on.write={session.write(side.face, value)}
             on.fill={paste_from(side, value)}
             on.advance={focus_after(side)}
             on.retreat={

@@ -2,6 +2,7 @@
 import ./letter_field { LetterField }
 import ./picture/cube { face_color }
 import ./rules/labels { letter_text }
+import ./rules/lettering { placings_of }
 import ./rules/reading { Reading, reading_of }
 import ./session
 
@@ -59,8 +60,8 @@ pub view SketchTiles() {
         <LetterField
           id="sketch-{roll}"
           face={face}
+          is_on_sketch={true}
           aria-label="Roll {roll + 1}, face {face.number}"
-          on.write={session.write(face, value, is_on_sketch: true)}
           on.fill={paste_from(roll, value)}
           on.advance={focus_after(roll)}
           on.retreat={if roll > 0 { Window.focus("sketch-{roll - 1}") }}
@@ -81,8 +82,10 @@ fn focus_after(roll: Int) {
 // Typing on the last tile leaves the focus there, so that's where a paste that reaches it ends.
 fn paste_from(roll: Int, text: Str) {
   faces = session.sketch.steps[roll..].map(step => step.place.pose.top)
-  filled = session.paste(text, faces, is_on_sketch: true)
-  if filled > 0 { Window.focus("sketch-{roll + min(filled, faces.size - 1)}") }
+  placings = placings_of(text, faces)
+  if session.write(placings, is_on_sketch: true) {
+    Window.focus("sketch-{roll + min(placings.size, faces.size - 1)}")
+  }
 }
 
 // An empty slot for each roll that's left within par.

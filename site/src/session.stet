@@ -4,13 +4,12 @@ import ./rules/challenge { Mode }
 import ./rules/compass { Direction }
 import ./rules/daily { PuzzleId, puzzle_for }
 import ./rules/desk { Desk }
-import ./rules/die { Face }
 import ./rules/forecast { forecast_of }
 import ./rules/game { Refusal }
 import ./rules/labels { Letter }
+import ./rules/lettering { Placing }
 import ./rules/lexicon { built_in }
 import ./rules/maze { Square }
-import ./rules/paste { placings_of }
 import ./rules/replay { draft_of }
 import ./saving/progress
 import ./saving/saved_mode
@@ -170,31 +169,18 @@ pub fn pick(letter: Letter) {
   @picked = if @picked == letter { none } else { letter }
 }
 
-pub fn write(face: Face, letter: Letter?, is_on_sketch: Bool = false) {
+// Returns whether the placings were made. If there are none, nothing is even interrupted.
+pub fn write(placings: [Placing], is_on_sketch: Bool = false) -> ignorable Bool {
+  if placings.is_empty() { return false }
   interrupt()
-  {
-    if is_on_sketch { @desk.write_on_sketch(face, letter) } else { @desk.write(face, letter) }
-    @picked = none
-    save()
-  } catch refusal {
+  @desk.write(placings, is_on_sketch: is_on_sketch) catch refusal {
     @refused_letter = refusal.letter
-  }
-}
-
-// `fields` has the face of the field that was pasted on, and of each one after it. Returns how many
-// of them were filled.
-pub fn paste(text: Str, fields: [Face], is_on_sketch: Bool = false) -> Size {
-  placings = placings_of(text, fields)
-  if placings.is_empty() { return 0 }
-  interrupt()
-  @desk.paste(placings, is_on_sketch) catch refusal {
-    @refused_letter = refusal.letter
-    return 0
+    return false
   }
 
   @picked = none
   save()
-  placings.size
+  true
 }
 
 pub fn use_pencil(is_wanted: Bool) {

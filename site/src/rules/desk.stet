@@ -4,8 +4,8 @@ import ./compass { Direction }
 import ./die { Face }
 import ./game { Game, Refusal, may_follow }
 import ./journal { Draft }
-import ./labels { Labels, Letter }
-import ./paste { Placing, has_foreign_letter, is_pasted, pasted }
+import ./labels { Labels }
+import ./lettering { Placing, has_foreign_letter, is_lettered, is_placed, lettered }
 import ./replay { game_from, sketch_from }
 import ./route { Route, same_directions_same_steps }
 import ./setter { Puzzle }
@@ -194,77 +194,40 @@ pub fn Desk.wipe(edit self) {
   @relabel(Labels.blank())
 }
 
-// The die as it would be with `letter` written on `face`.
-fn Desk.lettered(self, face: Face, letter: Letter?) -> Labels fails NotInTray {
-  tray = @tray else return @game.labels.with_letter(face, letter)
-  tray.place(@game.labels, face, letter)
-}
-
-spec fn Desk.refuses(self, letter: Letter?) -> Bool {
-  @tray is some(tray) and letter is some(wanted) and not tray.has(wanted)
-}
-
-// In a Challenge, a face that had the letter has traded it. However many faces changed, that's one
-// loss at most.
-spec fn Desk.has_written(self, face: Face, letter: Letter?, before: Desk) -> Bool {
-  (was, now) = (before.game.labels, @game.labels)
-  trades = before.tray is not none and letter is not none
-  now.on(face) == letter
-    and @has_set_aside_just_if(now != was and before.game.rolls() > 0, before)
-    and @game.rolls() == (if now == was { before.game.rolls() } else { 0 })
-    and every other: Face {
-      other == face
-        or now.on(other) == was.on(if trades and was.on(other) == letter { face } else { other })
-    }
-}
-
-pub fn Desk.write(edit self, face: Face, letter: Letter?) fails NotInTray {
-  spec before = old self
-  claim fails == before.refuses(letter)
-  claim if fails or before.game.labels.on(face) == letter { identical(self, before) }
-  claim if succeeds { @has_written(face, letter, before) }
-
-  @relabel(@lettered(face, letter))
-}
-
-// Letters the die by way of the sketch's tiles, which may be on show only because a face is blank.
-pub fn Desk.write_on_sketch(edit self, face: Face, letter: Letter?) fails NotInTray {
-  // The tiles stay in front of whoever is typing on them.
-  claim if (old self).is_sketching() and not (old @sketch).steps.is_empty() {
-    @is_sketching() and identical(@sketch, old @sketch)
-  }
-
-  claim fails == (old self).refuses(letter)
-  claim if fails { identical(self, old self) } else { @has_written(face, letter, old self) }
-
-  @write(face, letter)
-  @has_picked_up_pencil = true
-}
-
-// A paste is one change of letters: one loss at most, and none if the die ends up as it was.
-spec fn Desk.has_pasted(self, placings: [Placing], before: Desk) -> Bool {
-  (was, now) = (before.game.labels, @game.labels)
-  is_pasted(was, placings, now, before.tray is not none)
+// However many faces changed, that's one loss at most, and none if the die ends up as it was.
+spec fn Desk.has_written(self, placings: [Placing], before: Desk) -> Bool {
+  (was, now, trades) = (before.game.labels, @game.labels, before.tray is not none)
+  is_lettered(was, placings, now, trades)
+    and (if placings is [only] { is_placed(was, only, now, trades) })
     and @has_set_aside_just_if(now != was and before.game.rolls() > 0, before)
     and if now == was { identical(@game, before.game) } else { @game.rolls() == 0 }
 }
 
-pub fn Desk.paste(edit self, placings: [Placing], is_on_sketch: Bool) fails NotInTray {
+// Letters the die, by typing, pasting or placing from the tray. `is_on_sketch` says that this is
+// done on the sketch's tiles, which may be on show only because a face is blank.
+pub fn Desk.write(edit self, placings: [Placing], is_on_sketch: Bool = false) fails NotInTray {
   spec before = old self
   claim fails == has_foreign_letter(placings, before.tray)
-  claim if fails { identical(self, before) } else { @has_pasted(placings, before) }
+  claim if fails { identical(self, before) } else { @has_written(placings, before) }
 
-  // The tiles stay in front of whoever is pasting on them, and none is added.
+  // Writing the letter that a face already has changes nothing.
+  claim if not is_on_sketch
+      and placings is [only]
+      and before.game.labels.on(only.face) == only.letter {
+    identical(self, before)
+  }
+
+  // The tiles stay in front of whoever is writing on them, and none is added.
   claim if is_on_sketch and before.is_sketching() and not before.sketch.steps.is_empty() {
     @is_sketching() and identical(@sketch, before.sketch)
   }
 
-  @relabel(pasted(@game.labels, placings, @tray))
+  @relabel(lettered(@game.labels, placings, @tray))
   if is_on_sketch { @has_picked_up_pencil = true }
 }
 
-// If a paste costs the player a roll, one "Bring back" returns all that they had.
-pub fn a_paste_can_be_taken_back(
+// If typing or pasting costs the player a roll, one "Bring back" returns all that they had.
+pub fn writing_can_be_taken_back(
   desk: Desk,
   placings: [Placing],
   is_on_sketch: Bool,
@@ -272,7 +235,10 @@ pub fn a_paste_can_be_taken_back(
   claim result
 
   var after = copy desk
-  after.paste(placings, is_on_sketch) catch _ { return proof_only(identical(after, desk)) }
+  after.write(placings, is_on_sketch: is_on_sketch) catch _ {
+    return proof_only(identical(after, desk))
+  }
+
   if after.game.rolls() == desk.game.rolls() { return proof_only(true) }
   after.bring_back()
   proof_only(after.holds(desk.work()))
@@ -306,7 +272,9 @@ pub fn a_challenge_can_be_won(puzzle: Puzzle) -> ProofOnly<Bool> {
   answer = puzzle.answer
   var desk = Desk.restored(Draft {}, puzzle, :challenge)
   for face in Face.all {
-    desk.write(face, answer.labels.on(face)) catch _ { return proof_only(false) }
+    desk.write([Placing { face, letter: answer.labels.on(face) }]) catch _ {
+      return proof_only(false)
+    }
   }
 
   var game = copy desk.game

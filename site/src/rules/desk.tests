@@ -1,14 +1,14 @@
 import time { Date }
 import ./daily { puzzle_for }
-import ./labels { letter_from }
-import ./paste { placings_of }
+import ./labels { Letter, letter_from }
+import ./lettering { placings_of }
 
 const monday = puzzle_for(:daily(Date { year: 2027, month: 3, day: 1 }))
 
 // Monday's six letters, one that isn't among them, and a blank.
 type Key = g | l | o | p | u | y | e | delete
 
-type Deed = write(Face, Key) | write_on_sketch(Face, Key) | wipe | move(Direction)
+type Deed = write(face: Face, key: Key, is_on_sketch: Bool) | wipe | move(Direction)
 
 // A plain model of rule 15, on a die that's written as in "..Y...".
 fn after_typing(die: Str, face: Face, key: Key) -> Text {
@@ -30,12 +30,9 @@ test "a Challenge die follows a plain model, and a trade is undone at one go" (d
   for deed in deeds {
     before = copy desk
     match deed {
-      :write(face, key) => {
-        desk.write(face, letter_of(key)) catch _ { expect key == :e }
-        die = after_typing(die, face, key)
-      }
-      :write_on_sketch(face, key) => {
-        desk.write_on_sketch(face, letter_of(key)) catch _ { expect key == :e }
+      :write(face, key, is_on_sketch) => {
+        placing = Placing { face, letter: letter_of(key) }
+        desk.write([placing], is_on_sketch: is_on_sketch) catch _ { expect key == :e }
         die = after_typing(die, face, key)
       }
       :wipe => {
@@ -56,8 +53,8 @@ test "a Challenge die follows a plain model, and a trade is undone at one go" (d
 
 test "Free play takes any letter, and takes it twice" {
   var desk = Desk.restored(Draft { labels: "YPLOUG" }, monday, :free_play)
-  desk.write(:one, 'E')
-  desk.write(:two, 'G')
+  desk.write([Placing { face: :one, letter: 'E' }])
+  desk.write([Placing { face: :two, letter: 'G' }])
   expect desk.game.labels.spelled() == "EGLOUG"
 }
 
@@ -66,11 +63,11 @@ test "a paste restarts the route just if the die ends up different, and is undon
   draft = Draft { labels: "YPLOUG", route: [:south, :south], sketch: [:west] }
   before = Desk.restored(draft, monday, mode)
   var desk = copy before
-  desk.paste(placings_of("gop", [:two, :four, :two]), is_on_sketch)
+  desk.write(placings_of("gop", [:two, :four, :two]), is_on_sketch: is_on_sketch)
   expect desk.game.rolls() == 2 and not desk.can_bring_back()
 
   desk = copy before
-  desk.paste(placings_of("pyg", [:one, :two, :three]), is_on_sketch)
+  desk.write(placings_of("pyg", [:one, :two, :three]), is_on_sketch: is_on_sketch)
   expect desk.game.labels.spelled() == if mode == :challenge { "PYGOUL" } else { "PYGOUG" }
   expect desk.game.rolls() == 0 and desk.is_sketching() == is_on_sketch
   desk.bring_back()
@@ -89,7 +86,10 @@ test "a year's Challenges, and the warm-up's, are won in par from a blank die" {
   for id in year.map(day => daily.PuzzleId.daily(day)) + [:warm_up] {
     puzzle = puzzle_for(id)
     var desk = Desk.restored(Draft {}, puzzle, :challenge)
-    for face in Face.all { desk.write(face, puzzle.answer.labels.on(face)) }
+    for face in Face.all {
+      desk.write([Placing { face, letter: puzzle.answer.labels.on(face) }])
+    }
+
     for direction in puzzle.answer.route.directions() { desk.move(direction) }
     expect desk.game.is_won() and desk.game.rolls() == puzzle.par()
   }

@@ -83,11 +83,3 @@ pub fn Labels.can_go_on(self, top: Face, letters: [u8]) -> Bool {
   next = letters.first() else return true
   Face.all.any(face => @on(face) == next and face.touches(top) and @can_go_on(face, letters[1..]))
 }
-
-// What a face should hold once its field reads `typed`. The field may still have the old letter on
-// either side of the new one, and anything that isn't a letter is turned down.
-pub fn retyped(current: Letter?, typed: Str) -> Letter? {
-  if typed.is_empty() { return none }
-  typed.bytes.filter_map(byte => letter_from(byte)).first_where(letter => current != letter)
-    else return current
-}

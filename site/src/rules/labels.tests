@@ -16,8 +16,3 @@ test "a double letter takes two faces that touch" {
   expect not Labels.from_spelled("TREEBC").can_spell("TREE")
   expect Labels.from_spelled("TREABE").can_spell("TREE")
 }
-
-test "typing replaces a letter, wherever the caret is" {
-  expect retyped('A', "Ab") == 'B' and retyped('A', "bA") == 'B' and retyped('A', "Aa") == 'A'
-  expect retyped('A', "7") == 'A' and retyped(none, "é") is none and retyped('A', "") is none
-}

@@ -6,13 +6,23 @@ const tiles: [Face] = [:five, :six, :three, :one, :two, :four, :two]
 fn monday() -> Tray { Tray(Labels.from_spelled("YPLOUG")) }
 
 fn in_free_play(die: Str, text: Str, fields: [Face]) -> Text {
-  pasted(Labels.from_spelled(die), placings_of(text, fields), none).spelled()
+  lettered(Labels.from_spelled(die), placings_of(text, fields), none).spelled()
 }
 
 fn in_challenge(die: Str, text: Str, fields: [Face]) -> Text {
   labels = Labels.from_spelled(die)
   if not monday().allows(labels) { panic("that isn't a Challenge die") }
-  pasted(labels, placings_of(text, fields), monday()).spelled()
+  lettered(labels, placings_of(text, fields), monday()).spelled()
+}
+
+test "a letter replaces a face's, a deletion rubs it out, and any other key leaves it alone" {
+  expect retyped('A', "b") == 'B' and retyped('A', "a") == 'A' and retyped('A', "") is none
+  expect retyped('A', "7") == 'A' and retyped(none, "é") is none
+}
+
+test "text that's put in whole writes its first letter that the face doesn't have" {
+  expect retyped('A', "Ab") == 'B' and retyped('A', "bA") == 'B' and retyped('A', "Aa") == 'A'
+  expect retyped('Y', "sea") == 'S' and retyped('Y', "e7") == 'E'
 }
 
 test "only A to Z take up a field, and letters past the last one are dropped" {
