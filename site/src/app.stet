@@ -33,15 +33,13 @@ claim never uses Storage.set except [
 ]
 
 live commentary = match session.refused {
-  some(refused) => explain_refusal(session.game, refused.reason)
-  none if session.refused_letter is some(letter) and session.tray is some(tray) =>
-    explain_foreign_letter(letter, tray)
+  some(:move(refused)) => explain_refusal(session.game, refused.reason)
+  some(:letter(refusal)) => explain_foreign_letter(refusal)
   none if session.is_sketching =>
     describe_sketch(session.sketch, session.game.labels, session.forecast, session.mode)
   none => describe_game(session.game)
 }
 
-live is_refusal = session.refused is not none or session.refused_letter is not none
 live is_untouched = session.game.labels == Labels.blank() and session.sketch.steps.is_empty()
 
 view Page() {
@@ -67,7 +65,9 @@ view Page() {
         </p>
         if session.is_sketching { <SketchTiles/> } else { <Record/> }
         if session.tray is some(tray) { <LetterTray tray={tray}/> }
-        <p class="commentary" class.refused={@is_refusal} role="status">{@commentary}</p>
+        <p class="commentary" class.refused={session.refused is not none} role="status">
+          {@commentary}
+        </p>
         <Controls/>
       </section>
       <aside>

@@ -1,9 +1,9 @@
 // The sentence under the board, which says what's happening or what to try.
-import ./rules/challenge { Mode, Tray }
+import ./rules/challenge { Mode, NotInTray }
 import ./rules/compass { Direction }
 import ./rules/forecast { Forecast }
 import ./rules/game { Game, Refusal }
-import ./rules/labels { Labels, Letter, letter_text }
+import ./rules/labels { Labels, letter_text }
 import ./rules/maze { Square }
 import ./rules/reading { reading_of }
 import ./rules/route { Route }
@@ -21,9 +21,9 @@ pub fn explain_refusal(game: Game, refusal: Refusal) -> Text {
   }
 }
 
-pub fn explain_foreign_letter(letter: Letter, tray: Tray) -> Text {
-  letters = tray.letters().map(it => letter_text(it)).join(" ")
-  "{letter_text(letter)} isn’t in the tray. Your letters are {letters}."
+pub fn explain_foreign_letter(refusal: NotInTray) -> Text {
+  letters = refusal.tray.letters().map(it => letter_text(it)).join(" ")
+  "{letter_text(refusal.letter)} isn’t in the tray. Your letters are {letters}."
 }
 
 pub fn describe_game(game: Game) -> Text {

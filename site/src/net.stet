@@ -63,8 +63,8 @@ pub view Net() {
       }
     </div>
     // On a phone, the commentary is out of sight of someone who's typing here.
-    if session.refused_letter is some(letter) and session.tray is some(tray) {
-      <p class="danger net-refusal" aria-hidden="true">{explain_foreign_letter(letter, tray)}</p>
+    if session.refused is some(:letter(refusal)) {
+      <p class="danger net-refusal" aria-hidden="true">{explain_foreign_letter(refusal)}</p>
     }
     <p class="muted">
       "Faces of one color are opposite, so they never follow each other. Changing a letter restarts the route."

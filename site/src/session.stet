@@ -1,6 +1,6 @@
 // The puzzle on the table, and all that the player has done with it.
 import ./calendar
-import ./rules/challenge { Mode }
+import ./rules/challenge { Mode, NotInTray }
 import ./rules/compass { Direction }
 import ./rules/daily { PuzzleId, puzzle_for }
 import ./rules/desk { Desk }
@@ -16,7 +16,9 @@ import ./saving/saved_mode
 import ./sound
 
 // `streak` counts refusals in a row, so that the same one twice can be told apart.
-pub data Refused { direction: Direction, reason: Refusal, streak: Int }
+pub data RefusedMove { direction: Direction, reason: Refusal, streak: Int }
+
+pub type Refused = move(RefusedMove) | letter(NotInTray)
 
 pub var puzzle_id = PuzzleId.daily(calendar.today)
 pub var puzzle = puzzle_for(@puzzle_id)
@@ -27,11 +29,9 @@ var desk = Desk.restored(progress.draft(@puzzle_id, @mode), @puzzle, @mode)
 live saved_draft = progress.draft(@puzzle_id, @mode)
 var seen = progress.draft(@puzzle_id, @mode)
 
-// The last move, if it was refused and the player has done nothing since.
+// The last move or letter, if it was refused and the player has done nothing since.
 pub var refused: Refused? = none
-
-// The same for a letter that isn't in the tray.
-pub var refused_letter: Letter? = none
+pub live refused_move = if @refused is some(:move(refused)) { some(refused) } else { none }
 
 // The tray's letter that's waiting to be put on a face.
 pub var picked: Letter? = none
@@ -103,12 +103,7 @@ task save_mode {
 // Whatever the player does takes over from a die that's following the sketch.
 fn interrupt() {
   follow_sketch.stop()
-  forget_refusal()
-}
-
-fn forget_refusal() {
   @refused = none
-  @refused_letter = none
 }
 
 pub fn move(direction: Direction) {
@@ -126,9 +121,9 @@ pub fn head_for(target: Square) {
 }
 
 fn step(direction: Direction) {
-  streak = (@refused?.streak else 0) + 1
-  forget_refusal()
-  @desk.move(direction) catch reason { @refused = Refused { direction, reason, streak } }
+  streak = (@refused_move?.streak else 0) + 1
+  @refused = none
+  @desk.move(direction) catch reason { @refused = :move(RefusedMove { direction, reason, streak }) }
   if @refused is none and @is_out { @wins += 1 }
   save()
   sound_move()
@@ -174,7 +169,7 @@ pub fn write(placings: [Placing], is_on_sketch: Bool = false) -> ignorable Bool 
   if placings.is_empty() { return false }
   interrupt()
   @desk.write(placings, is_on_sketch: is_on_sketch) catch refusal {
-    @refused_letter = refusal.letter
+    @refused = :letter(refusal)
     return false
   }
 
@@ -200,7 +195,7 @@ pub action follow_sketch() {
   restart if running
 
   if not @game.labels.is_complete() { return }
-  forget_refusal()
+  @refused = none
   @desk.return_to_sketch()
   save()
   for next in copy @sketch.steps[@game.rolls()..] {

@@ -27,12 +27,12 @@ live camera = Camera.framing(session.active_route.board.maze)
 task animate {
   restart on session.game,
     session.sketch,
-    session.refused,
+    session.refused_move,
     session.is_sketching,
     session.mode,
     session.wins
 
-  is_celebrating = @celebrated != session.wins and session.is_out and session.refused is none
+  is_celebrating = @celebrated != session.wins and session.is_out and session.refused_move is none
   @celebrated = session.wins
   if @drawn_mode != session.mode { @motion = Motion.resting(session.active_route) }
   @drawn_mode = session.mode
@@ -93,7 +93,7 @@ fn paint(brush: Brush, rested: F64) {
 
 // After a refused roll, the die leans that way and falls back.
 fn wobbled(solid: Solid, rested: F64) -> Solid {
-  refused = session.refused else return solid
+  refused = session.refused_move else return solid
   solid.tipped(refused.direction, 0.12 * (pi * min(1.0, rested / wobble_seconds)).sin())
 }
 

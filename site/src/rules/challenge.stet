@@ -10,7 +10,7 @@ pub table Mode | title: Str {
 // The setter's letters. Which face had each is the answer, so that's private.
 pub type Tray { answer: Labels }
 
-pub data NotInTray { letter: Letter }
+pub data NotInTray { letter: Letter, tray: Tray }
 
 pub fn Tray.new(answer: Labels) -> Tray { Tray { answer } }
 
@@ -63,7 +63,7 @@ pub fn Tray.place(self, labels: Labels, face: Face, letter: Letter?) -> Labels f
   }
 
   wanted = letter else return labels.with_letter(face, none)
-  if not @has(wanted) { fail NotInTray { letter: wanted } }
+  if not @has(wanted) { fail NotInTray { letter: wanted, tray: self } }
   holder = labels.face_with(wanted) else return labels.with_letter(face, wanted)
   labels.with_letter(holder, labels.on(face)).with_letter(face, wanted)
 }

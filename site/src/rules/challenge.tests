@@ -24,4 +24,4 @@ test "a letter goes back to the tray when it's deleted or written over" {
   expect placed("YP....", :one, none) == ".P...." and placed("YP....", :one, 'G') == "GP...."
 }
 
-expect placed("YPLOUG", :one, 'E') fails NotInTray { letter: 'E' }
+expect placed("YPLOUG", :one, 'E') fails NotInTray { letter: 'E', .. }

@@ -36,7 +36,7 @@ test "where two tiles show one face, the later letter wins" {
 }
 
 test "a Challenge refuses a foreign letter, unless that's dropped or loses to a later tile" {
-  expect in_challenge("......", "ugly tap", tiles) fails NotInTray { letter: 'A' }
+  expect in_challenge("......", "ugly tap", tiles) fails NotInTray { letter: 'A', .. }
   expect in_challenge("......", "ugly xop star", tiles) == "YPLOUG"
 }
 
@@ -75,7 +75,7 @@ test "a paste follows a plain model, in Challenge too if that leaves a fair die"
   expected = after_pasting(die, text, fields)
   expect in_free_play(die, text, fields) == expected
   if expected.has('E') {
-    expect in_challenge(die, text, fields) fails NotInTray { letter: 'E' }
+    expect in_challenge(die, text, fields) fails NotInTray { letter: 'E', .. }
   } else if monday().allows(Labels.from_spelled(expected)) {
     expect in_challenge(die, text, fields) == expected
   } else {
