@@ -1,5 +1,7 @@
 import test_tabs { css, open_tab }
-import ./player { commentary_of, die_of, open_with_die, par_die, record_of, steer }
+import ./player {
+  commentary_of, die_of, open_with_die, par_die, record_of, steer, sunday, wednesday,
+}
 
 with test_tabs
 
@@ -99,7 +101,7 @@ test "the page fits a phone, and a laptop's short window" {
   hints = tab.bounding_box(css(".hints"))
   expect hints.y + hints.height <= 660.0
   tab.resize(340, 700)
-  tab.click("Sunday, Feb 28, 2027")
+  tab.click(sunday)
   tab.click("Show a route")
   expect not tab.overflows_horizontally(css("html"))
 }
@@ -124,7 +126,7 @@ test "a screen reader is told where the die is" {
     "The die is at column 1, row 4, on a clockwise spinner. Open ways: right, down. The exit is at column 1, row 5.",
   ]
 
-  tab.click("Wednesday, Feb 24, 2027")
+  tab.click(wednesday)
   steer(tab, "UULDL")
   expect tab.texts(css("#surroundings")) == [
     "The die is at column 2, row 3, on a counterclockwise spinner. Open ways: right, down. The exit is at column 1, row 5.",

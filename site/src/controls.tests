@@ -1,7 +1,8 @@
 import json
 import test_tabs { BrowserTab, css, open_tab, wait }
 import ./player {
-  die_of, open_with_die, par_die, par_route, record_of, sketched_faces, steer, write_die,
+  die_of, figures, monday, open_still_with_die, open_with_die, par_die, par_route, record_of,
+  sketched_faces, steer, sunday, write_die,
 }
 
 with test_tabs
@@ -9,7 +10,7 @@ with test_tabs
 // The die, how far it has rolled, which tool is in hand, and that tool's tiles. A tile of the
 // sketch is given as its face's number.
 fn on_show(tab: BrowserTab) -> Text {
-  rolls = tab.texts(css(".scoreline p"))[0]
+  rolls = figures(tab)[0]
   tool = tab.texts(css(`.tools [aria-pressed="true"]`)).join("")
   tiles = if tool == "Pencil" { sketched_faces(tab) } else { record_of(tab).join("") }
   "{die_of(tab)}, {rolls}, {tool}: {tiles}"
@@ -77,11 +78,8 @@ fn play(tab: BrowserTab, steps: Str) {
   }
 }
 
-// Drawing every frame would take most of these tests' time.
 fn open_and_play(steps: Str) -> BrowserTab {
-  tab = open_tab("/")
-  tab.set_reduced_motion(true)
-  write_die(tab, par_die)
+  tab = open_still_with_die(par_die)
   play(tab, steps)
   tab
 }
@@ -129,9 +127,9 @@ test "there's nothing to bring back after deeds that throw nothing away" {
 
 test "lost work is let go when another board is opened" {
   tab = open_and_play("DD, Restart")
-  tab.click("Monday, Mar 1, 2027")
+  tab.click(monday)
   expect tab.is_enabled("Bring back")
-  for day in ["Sunday, Feb 28, 2027", "Monday, Mar 1, 2027"] {
+  for day in [sunday, monday] {
     tab.click(day)
     expect tab.is_disabled("Bring back")
   }
@@ -139,9 +137,9 @@ test "lost work is let go when another board is opened" {
 
 test "and when another tab works on this board, but not on another" {
   (tab, other) = (open_and_play("DD, Restart"), open_tab("/"))
-  other.click("Sunday, Feb 28, 2027")
+  other.click(sunday)
   other.type("Face 1, top", "a")
-  other.click("Monday, Mar 1, 2027")
+  other.click(monday)
   expect tab.is_enabled("Bring back") and other.is_disabled("Bring back")
   steer(other, "L")
   expect record_of(tab) == ["L"] and tab.is_disabled("Bring back")
@@ -160,7 +158,7 @@ test "a longer way out that's brought back leaves the best score alone" {
   steer(tab, "LRDDLDLLDUD")
   write_die(tab, par_die)
   play(tab, "{par_route}, Bring back")
-  expect tab.texts(css(".scoreline p")) == ["Rolls 11", "Par 7", "Best 7"]
+  expect figures(tab) == ["Rolls 11", "Par 7", "Best 7"]
 }
 
 test "work comes back even when nothing can be saved" {

@@ -1,5 +1,5 @@
 import test_tabs { css, open_tab, role }
-import ./player { commentary_of, die_of, open_with_die, par_die, record_of, steer }
+import ./player { commentary_of, day_of, die_of, monday, open_with_die, par_die, record_of, steer }
 
 with test_tabs
 
@@ -14,13 +14,13 @@ test "the die stays put while the rules are open" {
 test "a newcomer can play the warm-up, and go on to the day's puzzle" {
   tab = open_tab("/")
   tab.click("New here? Try the warm-up")
-  expect tab.texts(css(".scoreline h2")) == ["Warm-up"]
+  expect day_of(tab) == "Warm-up"
   tab.click("Show a route")
   for roll, letter in ["m", "a", "r", "b", "l", "e"] { tab.type(css("#sketch-{roll}"), letter) }
   tab.click("Roll the sketch")
   expect test_tabs.becomes_true(5s, () => tab.is_visible("Out in 6!"))
   tab.click("Play today’s puzzle")
-  expect tab.texts(css(".scoreline h2")) == ["Monday, Mar 1, 2027"]
+  expect day_of(tab) == monday
 }
 
 test "the help opens at its top, which says that the first letter doesn't count" {

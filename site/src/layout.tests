@@ -1,34 +1,16 @@
 import random
-import test_tabs { BrowserTab, css, open_blank_tab }
+import test_tabs { BrowserTab, css }
 import ./picture/camera { Camera }
-import ./player { steer }
+import ./player { Pointer, friday, height_in_play, monday, open_window, steer, sunday, wednesday }
 import ./rules/maze { Maze }
 
 with test_tabs
 
-type Pointer = finger | mouse
-
-const sunday = Maze { columns: 7, rows: 6 }
-
-fn open_window(pointer: Pointer, width: Int, height: Int) -> BrowserTab {
-  tab = open_blank_tab()
-  if pointer == :finger { tab.add_touch_screen() }
-  tab.resize(width, height)
-  tab.set_reduced_motion(true)
-  tab.visit("/")
-  tab
-}
+const sunday_maze = Maze { columns: 7, rows: 6 }
 
 fn square_width(tab: BrowserTab, maze: Maze) -> F64 {
   framing = Camera.framing(maze)
   framing.unit * tab.bounding_box(css("#board")).width / framing.size.x
-}
-
-// How tall a window has to be to show the board, the tiles and the tray together.
-fn height_in_play(tab: BrowserTab) -> F64 {
-  boxes = tab.bounding_boxes(css("#board, .rack, .tray"))
-  top = boxes.map(box => box.y).min() else panic("there's always a board")
-  (boxes.map(box => box.y + box.height).max() else panic("there's always a board")) - top
 }
 
 test "a Sunday's Challenge can be played on a sideways phone, before and after the hint" {
@@ -42,10 +24,10 @@ test "a Sunday's Challenge can be played on a sideways phone, before and after t
     (Pointer.mouse, 960, 540),
   )
   tab = open_window(pointer, width, height)
-  tab.click("Sunday, Feb 28, 2027")
+  tab.click(sunday)
   for label in ["Challenge", "Show a route"] {
     tab.click(label)
-    expect square_width(tab, sunday) >= 32.0 and not tab.overflows_horizontally(css("html"))
+    expect square_width(tab, sunday_maze) >= 32.0 and not tab.overflows_horizontally(css("html"))
     expect not tab.overflows_horizontally(css("h1"))
     expect not tab.bounding_box(css("h1")).overlaps(tab.bounding_box("Earlier days"))
     expect pointer == :mouse or height_in_play(tab) <= F64(height)
@@ -77,11 +59,11 @@ fn window_sizes(seed: Int) -> List<(Int, Int)> {
 test "in any window, even a crowded board can be played, and nothing overlaps or spills" {
   set_time_limit(120s)
   (pointer, mode, day, columns, rows) = each(
-    (Pointer.finger, "Challenge", "Sunday, Feb 28, 2027", 7, 6),
-    (Pointer.mouse, "Challenge", "Sunday, Feb 28, 2027", 7, 6),
-    (Pointer.mouse, "Free play", "Friday, Feb 26, 2027", 6, 6),
-    (Pointer.finger, "Free play", "Wednesday, Feb 24, 2027", 6, 5),
-    (Pointer.finger, "Challenge", "Monday, Mar 1, 2027", 5, 5),
+    (Pointer.finger, "Challenge", sunday, 7, 6),
+    (Pointer.mouse, "Challenge", sunday, 7, 6),
+    (Pointer.mouse, "Free play", friday, 6, 6),
+    (Pointer.finger, "Free play", wednesday, 6, 5),
+    (Pointer.finger, "Challenge", monday, 5, 5),
   )
   tab = open_window(pointer, 1280, 800)
 

@@ -1,8 +1,9 @@
 import random
 import test_tabs { BrowserTab, css, open_tab, wait }
 import ./player {
-  commentary_of, die_of, dimmed_in_tray, open_challenge, open_with_die, par_die, par_route,
-  record_of, sketched_faces, steer, type_on_sketch, write_die,
+  commentary_of, die_of, dimmed_in_tray, figures, in_tray, open_challenge, open_still,
+  open_with_die, par_die, par_route, picked_in, record_of, sketched_faces, steer, type_on_sketch,
+  write_die,
 }
 
 with test_tabs
@@ -12,10 +13,8 @@ const right = "Face 3, right"
 
 fn tile(roll: Int) -> Text { css("#sketch-{roll}") }
 
-// Drawing every frame would take most of these tests' time.
 fn open_with_answer_penciled() -> BrowserTab {
-  tab = open_tab("/")
-  tab.set_reduced_motion(true)
+  tab = open_still()
   steer(tab, par_route)
   tab
 }
@@ -46,7 +45,7 @@ test "words that are pasted on the sketch letter the die, and Enter then rolls i
   tab = open_with_answer_penciled()
   tab.paste(tile(0), "Ugly pop\n")
   wait(1s)
-  expect die_of(tab) == par_die and tab.texts(css(".scoreline p"))[0] == "Rolls 0"
+  expect die_of(tab) == par_die and figures(tab)[0] == "Rolls 0"
   expect commentary_of(tab) == "That works! Now roll it." and tab.is_focused(tile(6))
   tab.press("enter")
   wait(3s)
@@ -81,7 +80,7 @@ test "Enter doesn't roll a die with blanks, and a paste over one that hasn't rol
   type_on_sketch(tab, "UGLY")
   tab.press("enter")
   wait(3s)
-  expect die_of(tab) == "Y.L.UG" and tab.texts(css(".scoreline p"))[0] == "Rolls 0"
+  expect die_of(tab) == "Y.L.UG" and figures(tab)[0] == "Rolls 0"
   for key in "POP".chars { tab.press("{key}") }
   expect die_of(tab) == par_die
   tab.paste(top, "streak")
@@ -130,7 +129,7 @@ test "a paste stops a die that's following the sketch, unless it has no letters"
   wait(700ms)
   tab.paste(top, text)
   wait(3s)
-  expect tab.texts(css(".scoreline p"))[0] == "Rolls {rolls}"
+  expect figures(tab)[0] == "Rolls {rolls}"
 }
 
 test "in Challenge, a foreign letter refuses the whole paste, and the tray's letters trade" {
@@ -150,9 +149,9 @@ test "in Challenge, a foreign letter refuses the whole paste, and the tray's let
 test "a hint's words can be pasted in Challenge, which puts down a picked letter" {
   tab = open_challenge()
   tab.click("Show a route")
-  tab.click(css(".tray button", text: "G"))
+  tab.click(in_tray("G"))
   for text in ["12?", "ugly cat", "UGLY POP"] {
-    expect die_of(tab) == "......" and tab.texts(css(`.tray [aria-pressed="true"]`)) == ["G"]
+    expect die_of(tab) == "......" and picked_in(tab) == "G"
     tab.paste(tile(0), text)
   }
 
@@ -189,8 +188,7 @@ fn has_rolled_five(tab: BrowserTab) -> Bool {
 }
 
 test "the browser's undo and redo leave the game alone, and work on a word that's looked up" {
-  tab = open_tab("/")
-  tab.set_reduced_motion(true)
+  tab = open_still()
   type_die(tab)
   steer(tab, "DDLLD")
   for key in ["ctrl+z", "ctrl+z", "ctrl+z", "ctrl+shift+z"] {

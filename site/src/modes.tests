@@ -1,12 +1,11 @@
-import test_tabs { BrowserTab, css, open_tab, wait }
+import test_tabs { css, open_tab, wait }
 import ./player {
-  commentary_of, die_of, dimmed_in_tray, mode_of, open_challenge, open_with_die, par_die, par_route,
-  record_of, sketched_faces, steer, tray_of, type_on_sketch, write_die,
+  commentary_of, day_of, die_of, dimmed_in_tray, figures, mode_of, monday, open_challenge,
+  open_still_with_die, open_with_die, par_die, par_route, record_of, sketched_faces, steer, tray_of,
+  type_on_sketch, write_die,
 }
 
 with test_tabs
-
-fn figures(tab: BrowserTab) -> List<Text> { tab.texts(css(".scoreline p")) }
 
 test "the page opens in Free play, and a choice of Challenge lasts across boards and reloads" {
   tab = open_tab("/")
@@ -18,7 +17,7 @@ test "the page opens in Free play, and a choice of Challenge lasts across boards
   for label in ["How to play", "Try the warm-up"] { tab.click(label) }
   expect mode_of(tab) == "Challenge" and tray_of(tab) == "EILNST"
   tab.reload()
-  expect tab.texts(css(".scoreline h2")) == ["Monday, Mar 1, 2027"]
+  expect day_of(tab) == monday
   expect mode_of(tab) == "Challenge" and die_of(tab) == "..Y..."
 }
 
@@ -134,15 +133,13 @@ test "playing a Challenge leaves Free play's saved text as it was" {
 
 test "the week says whose stars it shows, in a window of any width" {
   set_time_limit(120s)
-  tab = open_with_die(par_die)
-  tab.set_reduced_motion(true)
+  tab = open_still_with_die(par_die)
   tab.resize(each(1280, 1001, 901, 340), 700)
   steer(tab, par_route)
   for (mode, stars) in [("Free play", 3), ("Challenge", 0)] {
     tab.click(mode)
     expect tab.texts(css(".week-mode")) == ["{mode} stars"]
-    expect tab.attribute("Monday, Mar 1, 2027", "aria-description")
-      == "{stars} of 3 stars in {mode}"
+    expect tab.attribute(monday, "aria-description") == "{stars} of 3 stars in {mode}"
     expect not tab.overflows_horizontally(css("html, .masthead, .scoreline, .result"))
   }
 }

@@ -13,7 +13,14 @@
 //     +   +---+---+   +---+
 //     | X         |       |
 //     +---+---+---+---+---+
-import test_tabs { BrowserTab, css, open_tab, role }
+import test_tabs { BrowserTab, css, open_blank_tab, open_tab }
+
+// How the page names the days of that week.
+pub const monday = "Monday, Mar 1, 2027"
+pub const sunday = "Sunday, Feb 28, 2027"
+pub const saturday = "Saturday, Feb 27, 2027"
+pub const friday = "Friday, Feb 26, 2027"
+pub const wednesday = "Wednesday, Feb 24, 2027"
 
 // Faces 1 to 6. Along `par_route`, faces 5, 6, 3, 1, 2, 4 and 2 come up, which spells UGLY POP.
 pub const par_die = "YPLOUG"
@@ -29,23 +36,51 @@ pub fn open_with_die(letters: Str) -> BrowserTab {
   tab
 }
 
+pub type Pointer = finger | mouse
+
+// This and the openers below turn motion off, since drawing every frame would take most of a long
+// test's time.
+pub fn open_window(pointer: Pointer, width: Int, height: Int) -> BrowserTab {
+  tab = open_blank_tab()
+  if pointer == :finger { tab.add_touch_screen() }
+  tab.resize(width, height)
+  tab.set_reduced_motion(true)
+  tab.visit("/")
+  tab
+}
+
+pub fn open_still() -> BrowserTab { open_window(:mouse, 1280, 800) }
+
+pub fn open_still_with_die(letters: Str) -> BrowserTab {
+  tab = open_still()
+  write_die(tab, letters)
+  tab
+}
+
+pub fn open_challenge() -> BrowserTab {
+  tab = open_still()
+  tab.click("Challenge")
+  tab
+}
+
 pub fn write_die(tab: BrowserTab, letters: Str) {
   for i, field in fields { tab.type(field, letters[i..i + 1]) }
 }
 
-// Drawing every frame would take most of a long test's time.
-pub fn open_challenge() -> BrowserTab {
-  tab = open_tab("/")
-  tab.set_reduced_motion(true)
-  tab.click("Challenge")
-  tab
-}
+pub fn day_of(tab: BrowserTab) -> Text { tab.texts(css(".scoreline h2")).join("") }
+
+// The numbers above the board, such as ["Rolls 1", "Par 7", "Best 7"].
+pub fn figures(tab: BrowserTab) -> List<Text> { tab.texts(css(".scoreline p")) }
 
 pub fn mode_of(tab: BrowserTab) -> Text { tab.texts(css(`.modes [aria-pressed="true"]`)).join("") }
 
 pub fn tray_of(tab: BrowserTab) -> Text { tab.texts(css(".tray .tile")).join("") }
 
 pub fn dimmed_in_tray(tab: BrowserTab) -> Text { tab.texts(css(".tray .placed")).join("") }
+
+pub fn picked_in(tab: BrowserTab) -> Text { tab.texts(css(`.tray [aria-pressed="true"]`)).join("") }
+
+pub fn in_tray(letter: Str) -> Text { css(".tray button", text: letter) }
 
 pub fn type_on_sketch(tab: BrowserTab, letters: Str) {
   tab.click(css("#sketch-0"))
@@ -85,3 +120,11 @@ pub fn sketched_faces(tab: BrowserTab) -> Text {
 }
 
 pub fn commentary_of(tab: BrowserTab) -> Text { tab.texts(css(".commentary")).join("") }
+
+// How tall a window has to be to show the board, the tiles and any tray, which come in that order.
+pub fn height_in_play(tab: BrowserTab) -> F64 {
+  boxes = tab.bounding_boxes(css("#board, .rack, .tray"))
+  bottoms = boxes.map(box => box.y + box.height)
+  for i in 1..boxes.size { expect bottoms[i - 1] <= boxes[i].y }
+  bottoms[boxes.size - 1] - boxes[0].y
+}

@@ -1,8 +1,8 @@
 import clock { FakeClock }
 import test_tabs { BrowserTab, css, open_tab, wait }
 import ./player {
-  die_of, mode_of, open_challenge, open_with_die, par_die, par_route, record_of, sketched_faces,
-  steer, type_on_sketch, write_die,
+  day_of, die_of, mode_of, open_challenge, open_still, open_still_with_die, open_with_die, par_die,
+  par_route, record_of, sketched_faces, steer, type_on_sketch, write_die,
 }
 
 with test_tabs
@@ -54,8 +54,7 @@ test "a double click on the initials doesn't give the words away" {
 test "each hint takes a press of its own, in a wide window or a narrow one" {
   set_time_limit(120s)
   (width, is_by_key) = each((1280, false), (390, false), (1280, true))
-  tab = open_tab("/")
-  tab.set_reduced_motion(true)
+  tab = open_still()
   tab.resize(width, 800)
   for (offer, hint) in [
     ("Show a route", "This route can be spelled in par."),
@@ -115,8 +114,7 @@ fn verdict_of(tab: BrowserTab) -> List<Text> { tab.texts(css(".result p")) }
 
 test "Free play doesn't name the setter's words until the Challenge has three stars" {
   set_time_limit(120s)
-  tab = open_with_die("POYLGU")
-  tab.set_reduced_motion(true)
+  tab = open_still_with_die("POYLGU")
   steer(tab, par_route)
   expect tab.count(css(".result .earned")) == 3 and verdict_of(tab) == ["That’s par."]
   tab.click("Try the challenge")
@@ -155,7 +153,7 @@ test "nor does it say that they were found, and another board's Challenge doesn'
   steer(tab, "URURUR")
   expect record_of(tab) == ["LISTEN"] and verdict_of(tab) == ["That’s par."]
   tab.click("Try the challenge")
-  expect mode_of(tab) == "Challenge" and tab.texts(css(".scoreline h2")) == ["Warm-up"]
+  expect mode_of(tab) == "Challenge" and day_of(tab) == "Warm-up"
 }
 
 test "the setter's letters aren't credited as their words, if the record groups them another way" {
@@ -163,7 +161,7 @@ test "the setter's letters aren't credited as their words, if the record groups 
   september_27.ms += 210 * 24h.ms()
   with Clock = edit september_27 {
     tab = open_challenge()
-    expect tab.texts(css(".scoreline h2")) == ["Monday, Sep 27, 2027"]
+    expect day_of(tab) == "Monday, Sep 27, 2027"
     tab.click("Show a route")
     type_on_sketch(tab, "TENDARE")
     tab.press("enter")

@@ -1,23 +1,16 @@
-import test_tabs { BrowserTab, css, open_tab, wait }
+import test_tabs { BrowserTab, css, wait }
 import ./player {
-  commentary_of, die_of, open_with_die, par_die, par_route, record_of, steer, write_die,
+  commentary_of, die_of, figures, monday, open_still, open_still_with_die, open_with_die, par_die,
+  par_route, record_of, steer, sunday, write_die,
 }
 
 with test_tabs
 
 type Deed = roll | undo | restart | retype | wipe | pencil | hint | follow
 
-// Drawing every frame would take most of these tests' time.
-fn open_still() -> BrowserTab {
-  tab = open_tab("/")
-  tab.set_reduced_motion(true)
-  tab
-}
-
 // The die has rolled UGL, and the sketch is par's route.
 fn open_partway() -> BrowserTab {
-  tab = open_still()
-  write_die(tab, par_die)
+  tab = open_still_with_die(par_die)
   tab.click("Pencil")
   steer(tab, par_route)
   tab.click("Roll")
@@ -28,7 +21,7 @@ fn open_partway() -> BrowserTab {
 // The die, how far it has rolled, and how long the sketch is.
 fn work_in(tab: BrowserTab) -> (Text, Text, Int) {
   tab.click("Pencil")
-  (die_of(tab), tab.texts(css(".scoreline p"))[0], tab.count(css(".rack input")))
+  (die_of(tab), figures(tab)[0], tab.count(css(".rack input")))
 }
 
 test "whatever the player did last is saved" {
@@ -69,8 +62,8 @@ test "someone who had only sketched gets the pencil back, and someone who had ro
   tab.click("Restart")
   tab.reload()
   expect tab.attribute("Pencil", "aria-pressed") == "true"
-  tab.click("Sunday, Feb 28, 2027")
-  tab.click("Monday, Mar 1, 2027")
+  tab.click(sunday)
+  tab.click(monday)
   expect tab.attribute("Pencil", "aria-pressed") == "true"
 }
 
@@ -113,20 +106,20 @@ test "a new letter, an arrow or the pencil stops a die that's following the sket
 
 test "two tabs that take turns on different days keep each other's work, hints and scores" {
   set_time_limit(120s)
-  (monday, sunday) = (open_still(), open_still())
-  write_die(monday, par_die)
-  sunday.click("Sunday, Feb 28, 2027")
-  steer(monday, "DDL")
-  sunday.click("Show a route")
-  steer(monday, "LDL")
-  sunday.click("Show initials")
-  steer(monday, "D")
-  sunday.type("Face 1, top", "a")
+  (on_monday, on_sunday) = (open_still(), open_still())
+  write_die(on_monday, par_die)
+  on_sunday.click(sunday)
+  steer(on_monday, "DDL")
+  on_sunday.click("Show a route")
+  steer(on_monday, "LDL")
+  on_sunday.click("Show initials")
+  steer(on_monday, "D")
+  on_sunday.type("Face 1, top", "a")
 
   third = open_still()
   third.click("Share")
   expect third.copied() == "The Spelling Die 🎲 Monday, Mar 1, 2027\n★★★ 7 rolls, par 7, no hints"
-  third.click("Sunday, Feb 28, 2027")
+  third.click(sunday)
   expect work_in(third) == ("A.....", "Rolls 0", 12)
   expect third.texts(css(".hints b")) == ["S···· D·· H···"]
 }
@@ -160,5 +153,5 @@ test "two tabs that take turns on the same day play one game" {
     expect tabs.all(tab => record_of(tab).join("") == "UGLYPOP"[..roll + 1])
   }
 
-  expect tabs.all(tab => tab.texts(css(".scoreline p")) == ["Rolls 7", "Par 7", "Best 7"])
+  expect tabs.all(tab => figures(tab) == ["Rolls 7", "Par 7", "Best 7"])
 }

@@ -4,7 +4,10 @@ import time { Date }
 import ./picture/camera { Vector, center_of }
 import ./picture/cube { face_color }
 import ./picture/solid { die_size }
-import ./player { open_with_die, par_die, par_route, record_of, steer, write_die }
+import ./player {
+  monday, open_still, open_still_with_die, open_with_die, par_die, par_route, record_of, steer,
+  sunday, wednesday, write_die,
+}
 import ./rules/board { Board }
 import ./rules/compass { Spin }
 import ./rules/daily { puzzle_for }
@@ -14,16 +17,16 @@ import ./rules/maze { Maze, Square }
 
 with test_tabs
 
-const monday = Maze { columns: 5, rows: 5 }
+const monday_maze = Maze { columns: 5, rows: 5 }
 
 // Where a point of a board is in the canvas's element.
-fn on_screen(tab: BrowserTab, point: Vector, maze: Maze = monday) -> (F64, F64) {
+fn on_screen(tab: BrowserTab, point: Vector, maze: Maze = monday_maze) -> (F64, F64) {
   framing = Camera.framing(maze)
   scale = tab.bounding_box(css("#board")).width / framing.size.x
   (framing.pixel(point).x * scale, framing.pixel(point).y * scale)
 }
 
-fn color_of(tab: BrowserTab, point: Vector, maze: Maze = monday) -> Text {
+fn color_of(tab: BrowserTab, point: Vector, maze: Maze = monday_maze) -> Text {
   (x, y) = on_screen(tab, point, maze: maze)
   color = tab.color_at(css("#board"), x, y)
   "#{color.r.hex(2)}{color.g.hex(2)}{color.b.hex(2)}"
@@ -57,8 +60,7 @@ test "the picture shows the face on top, the track, and which rolls are allowed"
 }
 
 test "a disc takes a spin into account, and there's none behind a wall or once the die is out" {
-  tab = open_with_die(par_die)
-  tab.set_reduced_motion(true)
+  tab = open_still_with_die(par_die)
   steer(tab, "DDLLDL")
   wait(100ms)
 
@@ -126,8 +128,7 @@ fn click_shakily(tab: BrowserTab, point: Vector) -> Bool {
 
 // In this window the rack has room for eleven tiles, and a second row makes the board smaller.
 fn open_with_full_rack(route: Str) -> BrowserTab {
-  tab = open_tab("/")
-  tab.set_reduced_motion(true)
+  tab = open_still()
   tab.resize(920, 640)
   steer(tab, route)
   tab
@@ -170,7 +171,7 @@ test "a drag goes on by the board as it's now drawn, once that has shrunk" {
 
 test "a click finds its square on a board of another size" {
   tab = open_tab("/")
-  tab.click("Sunday, Feb 28, 2027")
+  tab.click(sunday)
   (x, y) = on_screen(tab, center_of(at(4, 5)), maze: board_of_february(28).maze)
   tab.point_at(css("#board"), x, y)
   tab.pointer_down()
@@ -203,8 +204,7 @@ test "a finger draws in pencil until the touch is canceled" {
 }
 
 test "with reduced motion, the die is in its place at once" {
-  tab = open_with_die(par_die)
-  tab.set_reduced_motion(true)
+  tab = open_still_with_die(par_die)
   steer(tab, "DD")
   wait(40ms)
   expect top_color(tab, 3, 2) == face_color(:six)
@@ -260,10 +260,7 @@ test "confetti falls after the roll that gets the die out, and not on coming bac
   expect has_confetti(tab)
   tab.reload()
   expect not has_confetti(tab)
-  for (away, back) in [
-    ("Sunday, Feb 28, 2027", "Monday, Mar 1, 2027"),
-    ("Challenge", "Free play"),
-  ] {
+  for (away, back) in [(sunday, monday), ("Challenge", "Free play")] {
     for label in [away, back] { tab.click(label) }
     expect not has_confetti(tab)
   }
@@ -334,7 +331,7 @@ fn drawn_spin(tab: BrowserTab, center: Vector, maze: Maze) -> Spin? {
 // The page sets its own puzzle, so this also shows that a browser gets the board that's pinned.
 test "every wall, spinner and exit is drawn as the rules have it, and nothing else looks like one" {
   set_time_limit(120s)
-  (label, day) = each(("Wednesday, Feb 24, 2027", 24), ("Sunday, Feb 28, 2027", 28))
+  (label, day) = each((wednesday, 24), (sunday, 28))
   board = board_of_february(day)
   expect board.spinners.values().has(:clockwise) and board.spinners.values().has(:counterclockwise)
   tab = open_tab("/")
@@ -431,8 +428,7 @@ test "the drawn die has the right letter and color on each side, rolled or sketc
     ("Roll", "L", at(2, 0), "LPG", [Face.three, :two, :six]),
     ("Pencil", "DLLL", at(0, 1), "OUG", [Face.four, :five, :six]),
   )
-  tab = open_tab("/")
-  tab.set_reduced_motion(true)
+  tab = open_still()
   samples = par_die.bytes.map(letter => {
     draw_die(tab, "{Char(letter)}".repeat(6), tool, route)
     (letter, Side.all.map(side => look_of(tab, square, side)))
@@ -463,7 +459,7 @@ test "a sketch that another tab draws shows on the board, while this one has the
 test "a die that comes back from another day is in its place at once" {
   tab = open_with_die(par_die)
   steer(tab, "DD")
-  for day in ["Sunday, Feb 28, 2027", "Monday, Mar 1, 2027"] {
+  for day in [sunday, monday] {
     wait(1s)
     tab.click(day)
   }

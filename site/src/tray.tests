@@ -1,35 +1,14 @@
-import test_tabs { BrowserTab, css, open_blank_tab, wait }
+import test_tabs { css, wait }
 import ./player {
-  commentary_of, die_of, dimmed_in_tray, open_challenge, par_die, par_route, record_of, steer,
-  write_die,
+  commentary_of, die_of, dimmed_in_tray, height_in_play, in_tray, monday, open_challenge,
+  open_window, par_die, par_route, picked_in, record_of, steer, sunday, write_die,
 }
 
 with test_tabs
 
-fn in_tray(letter: Str) -> Text { css(".tray button", text: letter) }
-
-fn picked_in(tab: BrowserTab) -> Text { tab.texts(css(`.tray [aria-pressed="true"]`)).join("") }
-
-fn open_on_phone(width: Int, height: Int) -> BrowserTab {
-  tab = open_blank_tab()
-  tab.add_touch_screen()
-  tab.resize(width, height)
-  tab.set_reduced_motion(true)
-  tab.visit("/")
-  tab.tap("Challenge")
-  tab
-}
-
-// Where the board begins and the tray ends, with the tiles between them.
-fn top_and_bottom(tab: BrowserTab) -> (F64, F64) {
-  (board, rack) = (tab.bounding_box(css("#board")), tab.bounding_box(css(".rack")))
-  tray = tab.bounding_box(css(".tray"))
-  expect board.y + board.height <= rack.y and rack.y + rack.height <= tray.y
-  (board.y, tray.y + tray.height)
-}
-
 test "on a phone, taps letter the die, with no scrolling and no keyboard" {
-  tab = open_on_phone(390, 780)
+  tab = open_window(:finger, 390, 780)
+  tab.tap("Challenge")
   steer(tab, par_route)
   for roll in 0..6 {
     tab.tap(in_tray("UGLYPO"[roll..roll + 1]))
@@ -39,7 +18,8 @@ test "on a phone, taps letter the die, with no scrolling and no keyboard" {
 
   expect die_of(tab) == par_die and dimmed_in_tray(tab) == "GLOPUY" and picked_in(tab) == ""
   expect commentary_of(tab) == "That works! Now roll it."
-  expect tab.bounding_box(css(".app")).y == 0.0 and top_and_bottom(tab).1 <= 780.0
+  expect tab.bounding_box(css(".app")).y == 0.0
+  expect tab.bounding_box(css("#board")).y + height_in_play(tab) <= 780.0
 
   // With no letter in hand, a tap is for typing.
   tab.tap(css("#sketch-0"))
@@ -52,10 +32,11 @@ test "on a phone, taps letter the die, with no scrolling and no keyboard" {
 test "the board, two rows of tiles and the tray fit together on any phone" {
   set_time_limit(120s)
   (width, height) = each((390, 780), (360, 640), (320, 568), (780, 390))
-  tab = open_on_phone(width, height)
+  tab = open_window(:finger, width, height)
+  tab.tap("Challenge")
   steer(tab, "DU".repeat(12))
-  (top, bottom) = top_and_bottom(tab)
-  expect bottom - top <= F64(height) and not tab.overflows_horizontally(css("html"))
+  expect tab.is_visible(css(".tray"))
+  expect height_in_play(tab) <= F64(height) and not tab.overflows_horizontally(css("html"))
 }
 
 test "a picked letter goes on the face that's clicked, and picking it again puts it down" {
@@ -110,10 +91,7 @@ test "a picked letter outlasts a move or a refusal, but not typing, another boar
   expect picked_in(tab) == "G"
   tab.press("y")
   expect die_of(tab) == "Y....." and picked_in(tab) == ""
-  for (away, back) in [
-    ("Sunday, Feb 28, 2027", "Monday, Mar 1, 2027"),
-    ("Free play", "Challenge"),
-  ] {
+  for (away, back) in [(sunday, monday), ("Free play", "Challenge")] {
     for target in [in_tray("G"), away, "Face 2, front"] { tab.click(target) }
     expect die_of(tab) == "......"
     tab.click(back)
@@ -137,7 +115,8 @@ test "a digit or a rubbing out puts a picked letter down, but a key on a blank f
 }
 
 test "on a phone, a refusal is repeated beside the net" {
-  tab = open_on_phone(390, 780)
+  tab = open_window(:finger, 390, 780)
+  tab.tap("Challenge")
   tab.press_in("Face 1, top", "e")
   expect tab.texts(css(".net-refusal")) == ["E isn’t in the tray. Your letters are G L O P U Y."]
   tab.resize(1280, 800)

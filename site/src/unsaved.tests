@@ -1,15 +1,11 @@
 import random
 import test_tabs { BrowserTab, css, open_tab, role }
 import ./player {
-  die_of, mode_of, open_challenge, open_with_die, par_die, par_route, sketched_faces, steer,
-  write_die,
+  die_of, mode_of, monday, open_challenge, open_still, open_still_with_die, open_with_die, par_die,
+  par_route, saturday, sketched_faces, steer, sunday, write_die,
 }
 
 with test_tabs
-
-const monday = "Monday, Mar 1, 2027"
-const sunday = "Sunday, Feb 28, 2027"
-const saturday = "Saturday, Feb 27, 2027"
 
 // A warning counts only if it outlasts a player who dismisses whatever they can.
 fn warns(tab: BrowserTab) -> Bool {
@@ -23,8 +19,7 @@ fn has_three_stars(tab: BrowserTab, day: Str) -> Bool {
 
 test "a tab that has stopped saving says so after each win" {
   set_time_limit(120s)
-  tab = open_with_die(par_die)
-  tab.set_reduced_motion(true)
+  tab = open_still_with_die(par_die)
   tab.set_storage_full(true)
   steer(tab, "D")
   _ = warns(tab)
@@ -170,8 +165,7 @@ test "whatever is played and whatever upsets saving, a tab warns unless a reload
     (8, [:damage, :fill_storage], false),
   )
   var rng = random.new(seed + each(0, 100))
-  tab = open_tab("/")
-  tab.set_reduced_motion(true)
+  tab = open_still()
   play_at_random(tab, edit rng, 4)
   for kind in upsets {
     upset(tab, kind)

@@ -3,7 +3,7 @@ import ./daily { puzzle_for }
 import ./labels { Letter, letter_from }
 import ./lettering { placings_of }
 
-const monday = puzzle_for(:daily(Date { year: 2027, month: 3, day: 1 }))
+const monday_puzzle = puzzle_for(:daily(Date { year: 2027, month: 3, day: 1 }))
 
 // Monday's six letters, one that isn't among them, and a blank.
 type Key = g | l | o | p | u | y | e | delete
@@ -26,7 +26,7 @@ fn letter_of(key: Key) -> Letter? {
 
 test "a Challenge die follows a plain model, and a trade is undone at one go" (deeds: List<Deed>) {
   var die = Text(each("......", "YPLOUG"))
-  var desk = Desk.restored(Draft { labels: die }, monday, :challenge)
+  var desk = Desk.restored(Draft { labels: die }, monday_puzzle, :challenge)
   for deed in deeds {
     before = copy desk
     match deed {
@@ -52,7 +52,7 @@ test "a Challenge die follows a plain model, and a trade is undone at one go" (d
 }
 
 test "Free play takes any letter, and takes it twice" {
-  var desk = Desk.restored(Draft { labels: "YPLOUG" }, monday, :free_play)
+  var desk = Desk.restored(Draft { labels: "YPLOUG" }, monday_puzzle, :free_play)
   desk.write([Placing { face: :one, letter: 'E' }])
   desk.write([Placing { face: :two, letter: 'G' }])
   expect desk.game.labels.spelled() == "EGLOUG"
@@ -61,7 +61,7 @@ test "Free play takes any letter, and takes it twice" {
 test "a paste restarts the route just if the die ends up different, and is undone at one go" {
   (mode, is_on_sketch) = (each(Mode.free_play, Mode.challenge), each(false, true))
   draft = Draft { labels: "YPLOUG", route: [:south, :south], sketch: [:west] }
-  before = Desk.restored(draft, monday, mode)
+  before = Desk.restored(draft, monday_puzzle, mode)
   var desk = copy before
   desk.write(placings_of("gop", [:two, :four, :two]), is_on_sketch: is_on_sketch)
   expect desk.game.rolls() == 2 and not desk.can_bring_back()
@@ -76,7 +76,7 @@ test "a paste restarts the route just if the die ends up different, and is undon
 
 test "a draft can't put a foreign or repeated letter on a Challenge die" {
   draft = Draft { labels: each("YYLOUG", "YPLEUG"), route: [:south] }
-  desk = Desk.restored(draft, monday, :challenge)
+  desk = Desk.restored(draft, monday_puzzle, :challenge)
   expect desk.game.labels == Labels.blank() and desk.game.rolls() == 0
 }
 

@@ -1,9 +1,9 @@
 const net: [Face] = [:one, :four, :two, :three, :five, :six]
 
-// The faces that come up along the answer to March 1, 2027, whose Challenge has `monday`'s letters.
+// The faces that come up along the answer to March 1, 2027.
 const tiles: [Face] = [:five, :six, :three, :one, :two, :four, :two]
 
-fn monday() -> Tray { Tray(Labels.from_spelled("YPLOUG")) }
+fn monday_tray() -> Tray { Tray(Labels.from_spelled("YPLOUG")) }
 
 fn in_free_play(die: Str, text: Str, fields: [Face]) -> Text {
   lettered(Labels.from_spelled(die), placings_of(text, fields), none).spelled()
@@ -11,8 +11,8 @@ fn in_free_play(die: Str, text: Str, fields: [Face]) -> Text {
 
 fn in_challenge(die: Str, text: Str, fields: [Face]) -> Text {
   labels = Labels.from_spelled(die)
-  if not monday().allows(labels) { panic("that isn't a Challenge die") }
-  lettered(labels, placings_of(text, fields), monday()).spelled()
+  if not monday_tray().allows(labels) { panic("that isn't a Challenge die") }
+  lettered(labels, placings_of(text, fields), monday_tray()).spelled()
 }
 
 test "a letter replaces a face's, a deletion rubs it out, and any other key leaves it alone" {
@@ -76,9 +76,9 @@ test "a paste follows a plain model, in Challenge too if that leaves a fair die"
   expect in_free_play(die, text, fields) == expected
   if expected.has('E') {
     expect in_challenge(die, text, fields) fails NotInTray { letter: 'E', .. }
-  } else if monday().allows(Labels.from_spelled(expected)) {
+  } else if monday_tray().allows(Labels.from_spelled(expected)) {
     expect in_challenge(die, text, fields) == expected
   } else {
-    expect monday().allows(Labels.from_spelled(in_challenge(die, text, fields)))
+    expect monday_tray().allows(Labels.from_spelled(in_challenge(die, text, fields)))
   }
 }

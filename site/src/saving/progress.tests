@@ -1,11 +1,10 @@
 import test_tabs { BrowserTab, css, open_blank_tab, open_tab, wait }
 import ../player {
-  die_of, mode_of, open_challenge, open_with_die, par_die, par_route, record_of, steer, write_die,
+  day_of, die_of, figures, mode_of, monday, open_challenge, open_with_die, par_die, par_route,
+  record_of, steer, sunday, write_die,
 }
 
 with test_tabs
-
-fn figures(tab: BrowserTab) -> List<Text> { tab.texts(css(".scoreline p")) }
 
 fn stars(tab: BrowserTab, place: Str) -> Text? {
   tab.attribute(css("{place} .stars"), "aria-label")
@@ -49,11 +48,11 @@ test "each day has its own puzzle and its own work" {
   steer(tab, par_route)
   tab.click("Roll the sketch")
   wait(700ms)
-  tab.click("Sunday, Feb 28, 2027")
+  tab.click(sunday)
   wait(3s)
   expect die_of(tab) == "......" and figures(tab) == ["Rolls 0", "Par 12"]
   expect tab.count(css(".rack input")) == 0
-  tab.click("Monday, Mar 1, 2027")
+  tab.click(monday)
   expect die_of(tab) == par_die and record_of(tab) == ["UG"]
 }
 
@@ -69,11 +68,11 @@ test "the day is the player's own, and midnight doesn't take the open puzzle awa
   tab = open_blank_tab()
   tab.set_time_zone("Pacific/Honolulu")
   tab.visit("/")
-  expect tab.texts(css(".scoreline h2")) == ["Sunday, Feb 28, 2027"]
+  expect day_of(tab) == sunday
   wait(62m)
-  expect tab.texts(css(".scoreline h2")) == ["Sunday, Feb 28, 2027"]
+  expect day_of(tab) == sunday
   tab.click(css(".day", text: "Today"))
-  expect tab.texts(css(".scoreline h2")) == ["Monday, Mar 1, 2027"]
+  expect day_of(tab) == monday
 }
 
 test "a second tab doesn't erase the first one's score" {
@@ -123,7 +122,7 @@ test "a very long game is restored, and goes on" {
 test "a day's stars go by its own par, whichever puzzle is open" {
   tab = open_with_die("AETSRN")
   steer(tab, "LRDDLDLLDUD")
-  tab.click("Sunday, Feb 28, 2027")
+  tab.click(sunday)
   expect tab.count(css(".week .earned")) == 2 and stars(tab, ".scoreline") == "0 of 3 stars"
 }
 
@@ -136,8 +135,8 @@ test "a saved route that comes back as a win is scored" {
   if each(true, false) {
     tab.reload()
   } else {
-    tab.click("Sunday, Feb 28, 2027")
-    tab.click("Monday, Mar 1, 2027")
+    tab.click(sunday)
+    tab.click(monday)
   }
 
   expect tab.is_visible("Out in 7!")
@@ -168,13 +167,13 @@ test "a damaged day costs only that day, and the page says so" {
   expect tab.is_visible("Out in 7!") and stars(tab, ".scoreline") == "3 of 3 stars"
   wait(1m)
   expect says(tab, some_is_lost)
-  tab.click("Sunday, Feb 28, 2027")
+  tab.click(sunday)
   expect die_of(tab) == "......"
   tab.type("Face 1, top", "a")
 
   tab.reload()
   expect stars(tab, ".scoreline") == "3 of 3 stars" and not says(tab, some_is_lost)
-  tab.click("Sunday, Feb 28, 2027")
+  tab.click(sunday)
   expect die_of(tab) == "A....." and has_copy_of(tab, damaged)
 }
 
@@ -291,13 +290,13 @@ test "what was saved before is Free play, and a Challenge die with two Ys is dam
   expect die_of(tab) == "......" and tab.count(css(".earned")) == 0
   expect tab.is_visible("Show the words")
   write_die(tab, par_die)
-  tab.click("Sunday, Feb 28, 2027")
+  tab.click(sunday)
   tab.type("Face 1, top", "a")
 
   damaged = damage_challenge(tab, par_die, "YYLOUG")
   tab.reload()
   expect says(tab, some_is_lost) and mode_of(tab) == "Challenge" and die_of(tab) == "......"
-  tab.click("Sunday, Feb 28, 2027")
+  tab.click(sunday)
   expect die_of(tab) == "A....."
   tab.type("Face 2, front", "a")
   tab.reload()
@@ -308,7 +307,7 @@ test "what was saved before is Free play, and a Challenge die with two Ys is dam
 test "a foreign letter is reported whichever board and mode are open, until any save" {
   tab = open_challenge()
   tab.type("Face 1, top", "y")
-  tab.click("Sunday, Feb 28, 2027")
+  tab.click(sunday)
   tab.type("Face 1, top", "a")
   tab.click("Free play")
   damaged = damage_challenge(tab, "A.....", "Z.....")
