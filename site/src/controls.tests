@@ -1,20 +1,11 @@
 import json
 import test_tabs { BrowserTab, css, open_tab, wait }
 import ./player {
-  die_of, figures, monday, open_still_with_die, open_with_die, par_die, par_route, record_of,
-  sketched_faces, steer, sunday, write_die,
+  figures, monday, on_show, open_still_with_die, open_with_die, par_die, par_route, record_of,
+  steer, store_monday, sunday, write_die,
 }
 
 with test_tabs
-
-// The die, how far it has rolled, which tool is in hand, and that tool's tiles. A tile of the
-// sketch is given as its face's number.
-fn on_show(tab: BrowserTab) -> Text {
-  rolls = figures(tab)[0]
-  tool = tab.texts(css(`.tools [aria-pressed="true"]`)).join("")
-  tiles = if tool == "Pencil" { sketched_faces(tab) } else { record_of(tab).join("") }
-  "{die_of(tab)}, {rolls}, {tool}: {tiles}"
-}
 
 test "a wiped die comes back with its route, and a second press brings back what that replaced" {
   tab = open_with_die(par_die)
@@ -59,8 +50,7 @@ test "rolls that were taken back to follow the sketch come back, and are saved" 
   expect record_of(tab) == ["UGLY", "P"] and tab.is_disabled("Bring back")
 }
 
-// What's on show, and what's saved.
-fn work_in(tab: BrowserTab) -> (Text, Text) {
+fn shown_and_saved(tab: BrowserTab) -> (Text, Text) {
   journal = json.parse(tab.stored(:local, "spelling-die") else "")
   (on_show(tab), journal.at("entries").at("2027-03-01").at("draft").json())
 }
@@ -99,15 +89,15 @@ test "the latest loss comes back exactly, whatever has been done since" {
     ("DDL, Restart, D", "Wipe", "L"),
   )
   tab = open_and_play(before)
-  had = work_in(tab)
+  had = shown_and_saved(tab)
   play(tab, "{slip}, {since}")
-  replaced = work_in(tab)
+  replaced = shown_and_saved(tab)
   tab.click("Bring back")
   wait(1s)
-  expect work_in(tab) == had and had != replaced
+  expect shown_and_saved(tab) == had and had != replaced
   tab.click("Bring back")
   wait(1s)
-  expect work_in(tab) == replaced
+  expect shown_and_saved(tab) == replaced
 }
 
 test "bringing work back stops a die that's rolling the sketch" {
@@ -147,8 +137,7 @@ test "and when another tab works on this board, but not on another" {
 
 test "a tab that was asleep doesn't bring its work back over another's" {
   tab = open_and_play("DD, Restart")
-  journal = `{"entries":{"2027-03-01":{"draft":{"labels":"AETSRN","route":["west"]}}}}`
-  tab.store(:local, "spelling-die", journal, is_heard: false)
+  store_monday(tab, `{"draft":{"labels":"AETSRN","route":["west"]}}`, is_heard: false)
   tab.click("Bring back")
   expect on_show(tab) == "AETSRN, Rolls 1, Roll: T" and tab.is_disabled("Bring back")
 }

@@ -1,8 +1,8 @@
 import test_tabs { css, open_tab, wait }
 import ./player {
   commentary_of, day_of, die_of, dimmed_in_tray, figures, mode_of, monday, open_challenge,
-  open_still_with_die, open_with_die, par_die, par_route, record_of, sketched_faces, steer, tray_of,
-  type_on_sketch, write_die,
+  open_still_with_die, open_with_die, par_die, par_route, record_of, sketched_faces, steer,
+  store_monday, tray_of, type_on_sketch, write_die,
 }
 
 with test_tabs
@@ -162,8 +162,7 @@ test "a tab that was asleep counts a hint from the other mode, and keeps that mo
   tab = open_challenge()
   write_die(tab, par_die)
   steer(tab, "DDLLDL")
-  journal = `{"entries":{"2027-03-01":{"draft":{"labels":"AETSRN"},"hints":2}}}`
-  tab.store(:local, "spelling-die", journal, is_heard: false)
+  store_monday(tab, `{"draft":{"labels":"AETSRN"},"hints":2}`, is_heard: false)
   steer(tab, "D")
   tab.click("Share")
   expect (tab.copied() else "").ends_with("par 7, 2 hints")

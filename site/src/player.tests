@@ -14,6 +14,7 @@
 //     | X         |       |
 //     +---+---+---+---+---+
 import test_tabs { BrowserTab, css, open_blank_tab, open_tab }
+import ./rules/fixtures { journal_text }
 
 // How the page names the days of that week.
 pub const monday = "Monday, Mar 1, 2027"
@@ -119,6 +120,21 @@ pub fn sketched_faces(tab: BrowserTab) -> Text {
     .join("")
 }
 
+// The die, how far it has rolled, which tool is in hand, and that tool's tiles. A tile of the
+// sketch is given as its face's number.
+pub fn on_show(tab: BrowserTab) -> Text {
+  rolls = figures(tab)[0]
+  tool = tab.texts(css(`.tools [aria-pressed="true"]`)).join("")
+  tiles = if tool == "Pencil" { sketched_faces(tab) } else { record_of(tab).join("") }
+  "{die_of(tab)}, {rolls}, {tool}: {tiles}"
+}
+
+// Picks up the pencil first, so that it's the sketch that shows.
+pub fn on_show_in_pencil(tab: BrowserTab) -> Text {
+  tab.click("Pencil")
+  on_show(tab)
+}
+
 pub fn commentary_of(tab: BrowserTab) -> Text { tab.texts(css(".commentary")).join("") }
 
 // How tall a window has to be to show the board, the tiles and any tray, which come in that order.
@@ -127,4 +143,9 @@ pub fn height_in_play(tab: BrowserTab) -> F64 {
   bottoms = boxes.map(box => box.y + box.height)
   for i in 1..boxes.size { expect bottoms[i - 1] <= boxes[i].y }
   bottoms[boxes.size - 1] - boxes[0].y
+}
+
+// Replaces Free play's saved text with one entry, for Monday, as another tab might.
+pub fn store_monday(tab: BrowserTab, entry: Str, is_heard: Bool = true) {
+  tab.store(:local, "spelling-die", journal_text([`"2027-03-01":` + entry]), is_heard: is_heard)
 }

@@ -2,7 +2,7 @@ import clock { FakeClock }
 import test_tabs { BrowserTab, css, open_tab, wait }
 import ./player {
   day_of, die_of, mode_of, open_challenge, open_still, open_still_with_die, open_with_die, par_die,
-  par_route, record_of, sketched_faces, steer, type_on_sketch, write_die,
+  par_route, record_of, sketched_faces, steer, store_monday, type_on_sketch, write_die,
 }
 
 with test_tabs
@@ -173,7 +173,7 @@ test "the setter's letters aren't credited as their words, if the record groups 
 
 test "a tab that missed two hints gives the third, whatever its button offered" {
   tab = open_tab("/")
-  tab.store(:local, "spelling-die", `{"entries":{"2027-03-01":{"hints":2}}}`, is_heard: false)
+  store_monday(tab, `{"hints":2}`, is_heard: false)
   tab.click("Show a route")
   expect sketched_faces(tab) == "5631242"
   expect tab.texts(css(".hints p")) == ["This route spells UGLY POP"]

@@ -1,7 +1,7 @@
 import test_tabs { BrowserTab, css, wait }
 import ./player {
-  commentary_of, die_of, figures, monday, open_still, open_still_with_die, open_with_die, par_die,
-  par_route, record_of, steer, sunday, write_die,
+  commentary_of, figures, monday, on_show_in_pencil, open_still, open_still_with_die, open_with_die,
+  par_die, par_route, record_of, steer, store_monday, sunday, write_die,
 }
 
 with test_tabs
@@ -18,23 +18,17 @@ fn open_partway() -> BrowserTab {
   tab
 }
 
-// The die, how far it has rolled, and how long the sketch is.
-fn work_in(tab: BrowserTab) -> (Text, Text, Int) {
-  tab.click("Pencil")
-  (die_of(tab), figures(tab)[0], tab.count(css(".rack input")))
-}
-
 test "whatever the player did last is saved" {
   set_time_limit(120s)
   (deed, die, rolls, sketched) = each(
-    (Deed.roll, par_die, 4, 7),
-    (Deed.undo, par_die, 2, 7),
-    (Deed.restart, par_die, 0, 7),
-    (Deed.retype, "YPLEUG", 0, 7),
-    (Deed.wipe, "......", 0, 7),
-    (Deed.pencil, par_die, 3, 6),
-    (Deed.hint, par_die, 3, 7),
-    (Deed.follow, par_die, 7, 7),
+    (Deed.roll, par_die, 4, "5631242"),
+    (Deed.undo, par_die, 2, "5631242"),
+    (Deed.restart, par_die, 0, "5631242"),
+    (Deed.retype, "YPLEUG", 0, "5631242"),
+    (Deed.wipe, "......", 0, "5631242"),
+    (Deed.pencil, par_die, 3, "563124"),
+    (Deed.hint, par_die, 3, "5631242"),
+    (Deed.follow, par_die, 7, "5631242"),
   )
   tab = open_partway()
   match deed {
@@ -52,7 +46,7 @@ test "whatever the player did last is saved" {
   }
 
   tab.reload()
-  expect work_in(tab) == (die, "Rolls {rolls}", sketched)
+  expect on_show_in_pencil(tab) == "{die}, Rolls {rolls}, Pencil: {sketched}"
 }
 
 test "someone who had only sketched gets the pencil back, and someone who had rolled doesn't" {
@@ -100,7 +94,7 @@ test "a new letter, an arrow or the pencil stops a die that's following the sket
     else => 2
   }
 
-  expect work_in(tab).1 == "Rolls {rolls}" and work_in(tab).2 == 7
+  expect on_show_in_pencil(tab).ends_with(", Rolls {rolls}, Pencil: 5631242")
   expect commentary_of(tab) == "That works! Now roll it."
 }
 
@@ -120,7 +114,7 @@ test "two tabs that take turns on different days keep each other's work, hints a
   third.click("Share")
   expect third.copied() == "The Spelling Die 🎲 Monday, Mar 1, 2027\n★★★ 7 rolls, par 7, no hints"
   third.click(sunday)
-  expect work_in(third) == ("A.....", "Rolls 0", 12)
+  expect on_show_in_pencil(third) == "A....., Rolls 0, Pencil: 321464562154"
   expect third.texts(css(".hints b")) == ["S···· D·· H···"]
 }
 
@@ -129,19 +123,18 @@ test "a tab that was left open on the same day doesn't erase the work that's don
   other.close()
   left_open.press("backspace")
   left_open.reload()
-  expect work_in(left_open) == (par_die, "Rolls 2", 7)
+  expect on_show_in_pencil(left_open) == "YPLOUG, Rolls 2, Pencil: 5631242"
 }
 
 test "nor does one that was asleep, and didn't hear of it" {
   tab = open_still()
-  draft = `{"labels":"YPLOUG","route":["south","south"],"sketch":["west"]}`
-  journal = "\{\"entries\":\{\"2027-03-01\":\{\"draft\":{draft}}}}"
-  tab.store(:local, "spelling-die", journal, is_heard: false)
+  entry = `{"draft":{"labels":"YPLOUG","route":["south","south"],"sketch":["west"]}}`
+  store_monday(tab, entry, is_heard: false)
   steer(tab, "D")
   expect record_of(tab) == ["UG"]
   steer(tab, "L")
   tab.reload()
-  expect work_in(tab) == (par_die, "Rolls 3", 1)
+  expect on_show_in_pencil(tab) == "YPLOUG, Rolls 3, Pencil: 3"
 }
 
 test "two tabs that take turns on the same day play one game" {

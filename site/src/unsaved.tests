@@ -1,8 +1,8 @@
 import random
 import test_tabs { BrowserTab, css, open_tab, role }
 import ./player {
-  die_of, mode_of, monday, open_challenge, open_still, open_still_with_die, open_with_die, par_die,
-  par_route, saturday, sketched_faces, steer, sunday, write_die,
+  die_of, figures, mode_of, monday, on_show_in_pencil, open_challenge, open_still,
+  open_still_with_die, open_with_die, par_die, par_route, saturday, steer, sunday, write_die,
 }
 
 with test_tabs
@@ -137,14 +137,14 @@ fn upset(tab: BrowserTab, kind: Upset) {
 }
 
 // The letters, sketch, rolls, score and hints of both days, in both modes.
-fn all_work_in(tab: BrowserTab) -> List<Text> {
+fn tour_of(tab: BrowserTab) -> List<Text> {
   var work = List<Text>()
   for mode in ["Free play", "Challenge"] {
     tab.click(mode)
     for day in [monday, sunday] {
-      for label in [day, "Pencil"] { tab.click(label) }
-      work.push("{mode}, {day}: {die_of(tab)} {sketched_faces(tab)}")
-      work.append(tab.texts(css(".scoreline p, .hints")))
+      tab.click(day)
+      work.push("{mode}, {day}: {on_show_in_pencil(tab)}")
+      work.append(figures(tab) + tab.texts(css(".hints")))
     }
   }
 
@@ -188,7 +188,7 @@ test "whatever is played and whatever upsets saving, a tab warns unless a reload
 
   // Opening a day that's won would save it.
   tab.set_storage_full(true)
-  held = all_work_in(tab)
+  held = tour_of(tab)
   tab.reload()
-  expect all_work_in(tab) == held
+  expect tour_of(tab) == held
 }

@@ -73,3 +73,7 @@ fn mark_on(board: Board, square: Square) -> Char {
     none => ' '
   }
 }
+
+// A saved journal with these days, each written as in `"warm-up":{"hints":1}`. It doesn't use the
+// page's own encoder, so that a change of format can't pass unnoticed.
+pub fn journal_text(days: [Text]) -> Text { `{"entries":{` + days.join(",") + `}}` }

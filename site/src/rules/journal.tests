@@ -1,3 +1,5 @@
+import ./fixtures { journal_text }
+
 test "only a shorter way out replaces the best score" {
   var journal = Journal {}
   for rolls in [some(11), none, some(13), some(9), some(11)] {
@@ -29,7 +31,7 @@ test "a win in a tab that's behind is scored, though the newer work stays" {
 test "a journal that an earlier release saved is read back" {
   warm_up = `"warm-up":{"draft":{"labels":"NL.ITS","route":[],"sketch":["north","east"]},"hints":1}`
   daily = `"2027-01-05":{"draft":{"route":["south","west"]},"hints":3,"best":{"rolls":9,"hints":2}}`
-  journal = json.decode<Journal>("\{\"entries\":\{{warm_up},{daily}}}")
+  journal = json.decode<Journal>(journal_text([warm_up, daily]))
   expect journal.entry(:warm_up)
     == Entry { draft: Draft { labels: "NL.ITS", sketch: [:north, :east] }, hints: 1 }
   expect journal.entry(:daily(Date { year: 2027, month: 1, day: 5 })) == Entry {

@@ -1,5 +1,6 @@
 import time { Date }
 import ./compass { Direction }
+import ./fixtures { journal_text }
 
 const days = [
   PuzzleId.daily(Date { year: 2027, month: 3, day: 1 }),
@@ -94,12 +95,12 @@ test "damage that leaves good JSON is noticed too" {
 
 test "a date that's damaged into another day's doesn't take that day's place" {
   route = `["south","south","west","west","south","west","south"]`
-  real = "\"2027-03-01\":\{\"draft\":\{\"labels\":\"YPLOUG\",\"route\":{route}}}"
+  real = `"2027-03-01":{"draft":{"labels":"YPLOUG","route":` + route + `}}`
   stray = each(
     `"2027-03-01":{"draft":{"labels":"ABCDEF","sketch":["east","east"]}}`,
     `"2027-03-01":{"draft":{"labels":"ABCDEF","route":["north"]}}`,
   )
-  text = "\{\"entries\":\{{each([real, stray], [stray, real]).join(",")}}}"
+  text = journal_text(each([real, stray], [stray, real]))
   expect read_intact(text, :free_play) is none
   expect salvage(text, :free_play).entry(days[0]).draft.labels == "YPLOUG"
 }

@@ -1,7 +1,7 @@
 import test_tabs { BrowserTab, css, open_blank_tab, open_tab, wait }
 import ../player {
   day_of, die_of, figures, mode_of, monday, open_challenge, open_with_die, par_die, par_route,
-  record_of, steer, sunday, write_die,
+  record_of, steer, store_monday, sunday, write_die,
 }
 
 with test_tabs
@@ -86,8 +86,7 @@ test "a second tab doesn't erase the first one's score" {
 
 test "a saved route is replayed only as far as the rules allow" {
   tab = open_tab("/")
-  draft = `{"labels":"YPLOUG","route":["south","south","east","east"]}`
-  tab.store(:local, "spelling-die", "\{\"entries\":\{\"2027-03-01\":\{\"draft\":{draft}}}}")
+  store_monday(tab, `{"draft":{"labels":"YPLOUG","route":["south","south","east","east"]}}`)
   tab.reload()
   expect record_of(tab) == ["UG"]
   tab.store(:local, "spelling-die", "not JSON")
@@ -107,8 +106,7 @@ test "a very long game is restored, and goes on" {
   // Rolling down and back up again spells MAMA for as long as anyone likes.
   tab = open_tab("/")
   route = List.filled(200, `"south","north"`).join(",")
-  draft = "\{\"labels\":\"ABCDMF\",\"route\":[{route}]}"
-  tab.store(:local, "spelling-die", "\{\"entries\":\{\"2027-03-01\":\{\"draft\":{draft}}}}")
+  store_monday(tab, `{"draft":{"labels":"ABCDMF","route":[` + route + `]}}`)
   tab.reload()
   steer(tab, "DU")
   wait(1s)
@@ -130,8 +128,7 @@ test "a day's stars go by its own par, whichever puzzle is open" {
 test "a saved route that comes back as a win is scored" {
   tab = open_tab("/")
   route = `["south","south","west","west","south","west","south"]`
-  draft = "\{\"labels\":\"{par_die}\",\"route\":{route}}"
-  tab.store(:local, "spelling-die", "\{\"entries\":\{\"2027-03-01\":\{\"draft\":{draft}}}}")
+  store_monday(tab, `{"draft":{"labels":"YPLOUG","route":` + route + `}}`)
   if each(true, false) {
     tab.reload()
   } else {
@@ -155,7 +152,7 @@ fn has_copy_of(tab: BrowserTab, text: Str) -> Bool {
 // What's saved, with an entry for February 28 that can't be read.
 fn with_damaged_day(tab: BrowserTab) -> Text {
   entry = `"2027-02-28":{"draft":{"labels":"ABCDEF","route":["sideways"],"sketch":[]},"hints":0}`
-  (tab.stored(:local, "spelling-die") else "").replace(`"entries":{`, "\"entries\":\{{entry},")
+  (tab.stored(:local, "spelling-die") else "").replace(`"entries":{`, `"entries":{` + entry + ",")
 }
 
 test "a damaged day costs only that day, and the page says so" {
