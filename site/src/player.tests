@@ -64,6 +64,16 @@ pub fn open_challenge() -> BrowserTab {
   tab
 }
 
+// The die has rolled UGL, and the sketch is par's route.
+pub fn open_partway() -> BrowserTab {
+  tab = open_still_with_die(par_die)
+  tab.click("Pencil")
+  steer(tab, par_route)
+  tab.click("Roll")
+  steer(tab, "DDL")
+  tab
+}
+
 pub fn write_die(tab: BrowserTab, letters: Str) {
   for i, field in fields { tab.type(field, letters[i..i + 1]) }
 }
@@ -72,6 +82,10 @@ pub fn day_of(tab: BrowserTab) -> Text { tab.texts(css(".scoreline h2")).join(""
 
 // The numbers above the board, such as ["Rolls 1", "Par 7", "Best 7"].
 pub fn figures(tab: BrowserTab) -> List<Text> { tab.texts(css(".scoreline p")) }
+
+pub fn stars(tab: BrowserTab, place: Str) -> Text? {
+  tab.attribute(css("{place} .stars"), "aria-label")
+}
 
 pub fn mode_of(tab: BrowserTab) -> Text { tab.texts(css(`.modes [aria-pressed="true"]`)).join("") }
 

@@ -1,8 +1,8 @@
 import clock { FakeClock }
 import test_tabs { BrowserTab, css, open_tab, wait }
 import ./player {
-  day_of, die_of, mode_of, open_challenge, open_still, open_still_with_die, open_with_die, par_die,
-  par_route, record_of, sketched_faces, steer, store_monday, type_on_sketch, write_die,
+  day_of, die_of, figures, mode_of, open_challenge, open_still, open_still_with_die, open_with_die,
+  par_die, par_route, record_of, sketched_faces, steer, store_monday, type_on_sketch, write_die,
 }
 
 with test_tabs
@@ -16,6 +16,13 @@ test "par earns three stars, and the score can be shared" {
   expect tab.copied() == "The Spelling Die 🎲 Monday, Mar 1, 2027\n★★★ 7 rolls, par 7, no hints"
   tab.click("Try another way")
   expect record_of(tab).is_empty() and tab.count(css(".result")) == 0
+}
+
+test "a sketch that reaches the exit earns nothing" {
+  tab = open_with_die(par_die)
+  tab.click("Pencil")
+  steer(tab, par_route)
+  expect figures(tab) == ["Rolls 0", "Par 7"]
 }
 
 test "any words in the list will do" {

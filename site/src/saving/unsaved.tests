@@ -1,8 +1,10 @@
+// Playing on when a save fails, and the notice of that: rule 7 of the README.
 import random
-import test_tabs { BrowserTab, css, open_tab, role }
-import ./player {
+import test_tabs { BrowserTab, css, open_tab, role, wait }
+import ../player {
   die_of, figures, mode_of, monday, on_show_in_pencil, open_challenge, open_still,
-  open_still_with_die, open_with_die, par_die, par_route, saturday, steer, sunday, write_die,
+  open_still_with_die, open_with_die, par_die, par_route, record_of, saturday, steer, sunday,
+  write_die,
 }
 
 with test_tabs
@@ -15,6 +17,29 @@ fn warns(tab: BrowserTab) -> Bool {
 
 fn has_three_stars(tab: BrowserTab, day: Str) -> Bool {
   (tab.attribute(day, "aria-description") else "").starts_with("3 of 3 stars")
+}
+
+test "the game still plays when nothing can be saved" {
+  tab = open_tab("/")
+  tab.set_storage_full(true)
+  write_die(tab, par_die)
+  steer(tab, par_route)
+  expect record_of(tab) == ["UGLY", "POP"]
+}
+
+test "both modes still play, and share their hints, when nothing can be saved" {
+  set_time_limit(120s)
+  tab = open_with_die(par_die)
+  tab.set_storage_full(true)
+  steer(tab, "DDL")
+  tab.click("Challenge")
+  write_die(tab, "POYLGU")
+  for label in ["Show a route", "Roll the sketch"] { tab.click(label) }
+  wait(3s)
+  tab.click("Free play")
+  expect record_of(tab) == ["UGL"] and tab.is_visible("Show initials")
+  for label in ["Challenge", "Share"] { tab.click(label) }
+  expect record_of(tab) == ["GUY", "POLO"] and (tab.copied() else "").ends_with("par 7, 1 hint")
 }
 
 test "a tab that has stopped saving says so after each win" {
