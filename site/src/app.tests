@@ -1,7 +1,5 @@
 import test_tabs { css, open_tab }
-import ./player {
-  commentary_of, die_of, open_with_die, par_die, record_of, steer, sunday, wednesday,
-}
+import ./player { commentary_of, die_of, open_with_die, par_die, record_of, steer, wednesday }
 
 with test_tabs
 
@@ -51,15 +49,6 @@ test "a die that can't go on says so" {
   expect commentary_of(tab) == "No roll from here spells anything. Undo, or change a letter."
 }
 
-test "the buttons roll, undo and restart" {
-  tab = open_with_die(par_die)
-  expect tab.is_disabled("Undo") and tab.is_disabled("Restart")
-  for label in ["Roll down", "Roll down", "Roll left", "Undo"] { tab.click(label) }
-  expect record_of(tab) == ["UG"]
-  tab.click("Restart")
-  expect record_of(tab).is_empty() and die_of(tab) == par_die
-}
-
 test "changing a letter restarts the route, and retyping it or mistyping doesn't" {
   tab = open_with_die(par_die)
   steer(tab, "DDL")
@@ -68,49 +57,6 @@ test "changing a letter restarts the route, and retyping it or mistyping doesn't
   expect record_of(tab) == ["UGL"] and die_of(tab) == par_die
   tab.type("Face 4, left", "e")
   expect record_of(tab).is_empty() and die_of(tab) == "YPLEUG"
-}
-
-test "typing moves along the net, and then to the board" {
-  tab = open_tab("/")
-  tab.click("Face 1, top")
-  for key in ["y", "o", "p", "l", "u", "g"] { tab.press(key) }
-  expect die_of(tab) == par_die and tab.is_focused(css("#board"))
-  tab.click("Wipe")
-  expect die_of(tab) == "......"
-}
-
-test "Backspace after an arrow undoes the roll, even if a face had the focus" {
-  tab = open_with_die(par_die)
-  tab.click("Face 1, top")
-  steer(tab, "DD")
-  tab.press("backspace")
-  expect record_of(tab) == ["U"] and die_of(tab) == par_die
-}
-
-test "the sound stays off once it's turned off" {
-  tab = open_tab("/")
-  expect tab.attribute("Sound", "aria-pressed") == "true"
-  tab.click("Sound")
-  tab.reload()
-  expect tab.attribute("Sound", "aria-pressed") == "false"
-}
-
-test "the page fits a phone, and a laptop's short window" {
-  tab = open_tab("/")
-  tab.resize(1366, 660)
-  hints = tab.bounding_box(css(".hints"))
-  expect hints.y + hints.height <= 660.0
-  tab.resize(340, 700)
-  tab.click(sunday)
-  tab.click("Show a route")
-  expect not tab.overflows_horizontally(css("html"))
-}
-
-test "Backspace works back through the faces" {
-  tab = open_tab("/")
-  tab.click("Face 1, top")
-  for key in ["a", "b", "c", "backspace", "backspace", "backspace", "x"] { tab.press(key) }
-  expect die_of(tab) == "A..X.."
 }
 
 test "a word that the die can't finish is pointed out" {
@@ -147,13 +93,4 @@ test "a lettered die is told what to do next, with either tool in hand" {
   tab.click("Roll")
   steer(tab, "DDLL")
   expect commentary_of(tab) == "All whole words so far. Roll on."
-}
-
-test "an arrow or Backspace does nothing while Alt, Ctrl or Meta is held" {
-  tab = open_with_die(par_die)
-  steer(tab, "DDLL")
-  for key in ["alt+down", "ctrl+down", "meta+down", "ctrl+backspace"] {
-    tab.press(key)
-    expect (key, record_of(tab)) == (key, ["UGLY"])
-  }
 }

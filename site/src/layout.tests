@@ -1,5 +1,6 @@
+// Fitting the page to its window: rule 25 of the README.
 import random
-import test_tabs { BrowserTab, css }
+import test_tabs { BrowserTab, css, open_tab }
 import ./picture/camera { Camera }
 import ./player { Pointer, friday, height_in_play, monday, open_window, steer, sunday, wednesday }
 import ./rules/maze { Maze }
@@ -81,4 +82,34 @@ test "in any window, even a crowded board can be played, and nothing overlaps or
     ]
     expect (width, height, faults.filter(it => it.0).map(it => it.1)) == (width, height, [])
   }
+}
+
+test "the page fits a phone, and a laptop's short window" {
+  tab = open_tab("/")
+  tab.resize(1366, 660)
+  hints = tab.bounding_box(css(".hints"))
+  expect hints.y + hints.height <= 660.0
+  tab.resize(340, 700)
+  tab.click(sunday)
+  tab.click("Show a route")
+  expect not tab.overflows_horizontally(css("html"))
+}
+
+test "the board, two rows of tiles and the tray fit together on any phone" {
+  set_time_limit(120s)
+  (width, height) = each((390, 780), (360, 640), (320, 568), (780, 390))
+  tab = open_window(:finger, width, height)
+  tab.tap("Challenge")
+  steer(tab, "DU".repeat(12))
+  expect tab.is_visible(css(".tray"))
+  expect height_in_play(tab) <= F64(height) and not tab.overflows_horizontally(css("html"))
+}
+
+test "on a phone, a refusal is repeated beside the net" {
+  tab = open_window(:finger, 390, 780)
+  tab.tap("Challenge")
+  tab.press_in("Face 1, top", "e")
+  expect tab.texts(css(".net-refusal")) == ["E isn’t in the tray. Your letters are G L O P U Y."]
+  tab.resize(1280, 800)
+  expect tab.texts(css(".net-refusal")) == []
 }

@@ -103,7 +103,7 @@ test "a paste that leaves the die as it was doesn't restart the route" {
   expect record_of(tab) == ["UGLY", "P"]
 }
 
-test "it makes no difference where the caret is" {
+test "a paste does the same wherever the caret is" {
   key = each("ctrl+a", "home", "end")
   tab = open_with_die(par_die)
   tab.press_in(top, key)

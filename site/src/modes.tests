@@ -68,7 +68,7 @@ test "a foreign letter is refused, a trade is one loss, and switching lets lost 
   expect record_of(tab) == ["UGLY", "P"] and tab.is_disabled("Bring back")
 }
 
-test "a tile refuses a foreign letter too, and deleting or wiping refills the tray" {
+test "a tile refuses a foreign letter, and deleting or wiping refills the tray" {
   tab = open_challenge()
   steer(tab, par_route)
   type_on_sketch(tab, "ugx")

@@ -1,5 +1,6 @@
-import test_tabs { BrowserTab, css, open_blank_tab }
+import test_tabs { BrowserTab, css, open_blank_tab, open_tab }
 import ./picture/camera { Vector }
+import ./player { die_of, par_die }
 
 with test_tabs
 
@@ -63,4 +64,20 @@ test "the net folds up into the die, and not its mirror image" {
     expect flaps.get(face)?.normal
       == Vector { x: F64(face.normal.x), y: F64(face.normal.y), z: F64(face.normal.z) }
   }
+}
+
+test "typing moves along the net, and then to the board" {
+  tab = open_tab("/")
+  tab.click("Face 1, top")
+  for key in ["y", "o", "p", "l", "u", "g"] { tab.press(key) }
+  expect die_of(tab) == par_die and tab.is_focused(css("#board"))
+  tab.click("Wipe")
+  expect die_of(tab) == "......"
+}
+
+test "Backspace works back through the faces" {
+  tab = open_tab("/")
+  tab.click("Face 1, top")
+  for key in ["a", "b", "c", "backspace", "backspace", "backspace", "x"] { tab.press(key) }
+  expect die_of(tab) == "A..X.."
 }

@@ -95,17 +95,6 @@ test "a hint's route outlasts a longer one that's lost, even with the pencil dow
   expect sketched_faces(tab) == "5631242"
 }
 
-test "the die stops following the sketch when the player steps in" {
-  tab = open_with_die(par_die)
-  tab.click("Pencil")
-  steer(tab, par_route)
-  tab.double_click("Roll the sketch")
-  wait(1s)
-  tab.click("Undo")
-  wait(3s)
-  expect record_of(tab) == ["UG"]
-}
-
 test "the advice follows a sketch from blank to ready" {
   tab = open_tab("/")
   steer(tab, "RDDDLLLL")
@@ -141,7 +130,7 @@ test "a sketch works if the die would get out partway, and is kept whole for oth
   expect record_of(tab) == ["LEG", "EAR", "ARE"] and tab.is_visible("Out in 9!")
 }
 
-test "that holds whatever the later tiles are, and wherever the sketch ends" {
+test "a sketch that gets out partway works, whatever its later tiles are and wherever it ends" {
   tab = open_with_die(par_die)
   tab.click("Pencil")
   steer(tab, "{par_route}RL")

@@ -1,5 +1,8 @@
 import test_tabs { wait }
-import ./player { commentary_of, on_show_in_pencil, open_partway, open_with_die, record_of, steer }
+import ./player {
+  commentary_of, on_show_in_pencil, open_partway, open_with_die, par_die, par_route, record_of,
+  steer,
+}
 
 with test_tabs
 
@@ -40,4 +43,15 @@ test "a new letter, an arrow or the pencil stops a die that's following the sket
 
   expect on_show_in_pencil(tab).ends_with(", Rolls {rolls}, Pencil: 5631242")
   expect commentary_of(tab) == "That works! Now roll it."
+}
+
+test "the die stops following the sketch when the player steps in" {
+  tab = open_with_die(par_die)
+  tab.click("Pencil")
+  steer(tab, par_route)
+  tab.double_click("Roll the sketch")
+  wait(1s)
+  tab.click("Undo")
+  wait(3s)
+  expect record_of(tab) == ["UG"]
 }

@@ -30,3 +30,11 @@ test "a refusal, each landing and the way out have their notes" {
   landings: List<F64> = [659.25, 783.99, 523.25, 392.0, 440.0, 587.33, 440.0]
   expect notes_started() == [130.0] + landings + [523.25, 659.25, 783.99, 1046.5]
 }
+
+test "the sound stays off once it's turned off" {
+  tab = open_tab("/")
+  expect tab.attribute("Sound", "aria-pressed") == "true"
+  tab.click("Sound")
+  tab.reload()
+  expect tab.attribute("Sound", "aria-pressed") == "false"
+}

@@ -317,7 +317,7 @@ fn board_of_february(day: Int) -> Board {
   puzzle_for(:daily(Date.of(2027, 2, day) else panic("that isn't a date"))).board()
 }
 
-// Reads a spinner's way from its arrowheads, as the test above does.
+// Reads a spinner's way from whether an arrowhead spreads at three o'clock or at nine.
 fn drawn_spin(tab: BrowserTab, center: Vector, maze: Maze) -> Spin? {
   at_three = color_of(tab, center.plus(Vector { x: 0.25, y: 0.01 }), maze: maze)
   at_nine = color_of(tab, center.plus(Vector { x: -0.25, y: 0.01 }), maze: maze)

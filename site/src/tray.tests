@@ -29,16 +29,6 @@ test "on a phone, taps letter the die, with no scrolling and no keyboard" {
   expect tab.count(css("input:focus")) == 0 and die_of(tab) == "GPLOUY"
 }
 
-test "the board, two rows of tiles and the tray fit together on any phone" {
-  set_time_limit(120s)
-  (width, height) = each((390, 780), (360, 640), (320, 568), (780, 390))
-  tab = open_window(:finger, width, height)
-  tab.tap("Challenge")
-  steer(tab, "DU".repeat(12))
-  expect tab.is_visible(css(".tray"))
-  expect height_in_play(tab) <= F64(height) and not tab.overflows_horizontally(css("html"))
-}
-
 test "a picked letter goes on the face that's clicked, and picking it again puts it down" {
   tab = open_challenge()
   for letter in ["G", "Y"] { tab.click(in_tray(letter)) }
@@ -112,15 +102,6 @@ test "a digit or a rubbing out puts a picked letter down, but a key on a blank f
   tab.click(in_tray("G"))
   for key in ["delete", "backspace"] { tab.press_in("Face 2, front", key) }
   expect picked_in(tab) == "G" and tab.is_focused("Face 4, left")
-}
-
-test "on a phone, a refusal is repeated beside the net" {
-  tab = open_window(:finger, 390, 780)
-  tab.tap("Challenge")
-  tab.press_in("Face 1, top", "e")
-  expect tab.texts(css(".net-refusal")) == ["E isn’t in the tray. Your letters are G L O P U Y."]
-  tab.resize(1280, 800)
-  expect tab.texts(css(".net-refusal")) == []
 }
 
 test "clicking and typing at random in a Challenge breaks nothing" {

@@ -43,7 +43,9 @@ test "every day has a puzzle whose par is the shortest way out" {
   }
 }
 
-test "so does the warm-up" { expect_fair(puzzle_for(:warm_up), warm_up_recipe) }
+test "the warm-up's par is its shortest way out" {
+  expect_fair(puzzle_for(:warm_up), warm_up_recipe)
+}
 
 // People compare their scores, and their saved routes are replayed, so a day's board mustn't move.
 test "a day's puzzle stays the same from one release to the next" {
@@ -83,7 +85,7 @@ test "no wall, spinner, word or hint of any day's puzzle has moved" {
   expect fingerprints(year) == released
 }
 
-test "nor has the warm-up" {
+test "no wall, word or hint of the warm-up has moved" {
   expect portrait(puzzle_for(:warm_up)) == """
     +---+---+---+---+
     |   |         X |

@@ -19,7 +19,7 @@ test "a clockwise spin carries the north face round to the east" {
   expect (pose.top, pose.north, pose.east) == (Face.one, Face.four, Face.five)
 }
 
-test "a counterclockwise spin carries it round to the west" {
+test "a counterclockwise spin carries the north face round to the west" {
   pose = Pose.start().spun(:counterclockwise)
   expect (pose.top, pose.north, pose.east) == (Face.one, Face.three, Face.two)
 }

@@ -85,7 +85,7 @@ test "whatever the page saves is read back whole, and isn't called damaged" (pla
   expect read_intact(text, :free_play) == journal and salvage(text, :free_play) == journal
 }
 
-test "damage that leaves good JSON is noticed too" {
+test "damage that leaves good JSON is noticed" {
   text = `{"entries":{"2027-03-01":{"hints":1,"best":{"rolls":7,"hints":0}},"warm-up":{"hints":2}}}`
   (good, bad) = each(("entries", "entrie"), ("best", "bust"), ("03-01", "13-01"), (":1,", ":-1,"))
   expect read_intact(text, :free_play) is not none
