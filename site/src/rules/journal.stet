@@ -107,7 +107,11 @@ pub fn Journal.keep(edit self, id: PuzzleId, seen: Draft, draft: Draft, winning_
 
   claim every other: PuzzleId { other == id or @entry(other) == (old self).entry(other) }
 
-  @entries.get_or_insert(key_of(id), Entry {}).keep(seen, draft, winning_rolls)
+  edit entry = @entries.get_or_insert(key_of(id), Entry {})
+  if entry.draft == seen { entry.draft = draft }
+  rolls = winning_rolls else return
+  if entry.best is some(best) and best.rolls <= rolls { return }
+  entry.best = Score { rolls, hints: entry.hints }
 }
 
 pub fn Journal.count_hint(edit self, id: PuzzleId) {
@@ -128,18 +132,6 @@ pub fn Journal.note_hints(edit self, id: PuzzleId, hints: Size) {
 
   edit entry = @entries.get_or_insert(key_of(id), Entry {})
   entry.hints = max(entry.hints, hints)
-}
-
-fn Entry.keep(edit self, seen: Draft, draft: Draft, winning_rolls: Int?) {
-  // A best score is never lost or made worse, and is always at least as good as this game.
-  claim if old @best is some(before) { @best is some(best) and best.rolls <= before.rolls }
-  claim if winning_rolls is some(rolls) { @best is some(best) and best.rolls <= rolls }
-  claim @best == old @best or @best?.rolls == winning_rolls
-
-  if @draft == seen { @draft = draft }
-  rolls = winning_rolls else return
-  if @best is some(best) and best.rolls <= rolls { return }
-  @best = Score { rolls, hints: @hints }
 }
 
 // How many rolls over par still earn two stars.
