@@ -10,19 +10,43 @@ import ./picture/motion { Motion }
 import ./picture/scenery { paint_floor, paint_walls }
 import ./picture/solid { Solid }
 import ./pointer
+import ./rules/compass { Direction }
 import ./session
 
 const wobble_seconds = 0.3
 
+// What plays once the drawn die has caught up with the game.
+type Flourish = nothing | wobble(Direction) | confetti
+
+table duration(flourish: Flourish) -> F64 {
+  :nothing   => 0.0
+  :wobble(_) => wobble_seconds
+  :confetti  => confetti_seconds
+}
+
 var motion = Motion.resting(session.active_route)
 
-// The other mode's route is on the same board, but the die never rolls from one to the other.
-var drawn_mode = session.mode
-
-// Each winning roll has its confetti once, so coming back to a win throws none.
+// How many of the session's wins have had their turn for confetti.
 var celebrated = 0
 
 live camera = Camera.framing(session.active_route.board.maze)
+
+// The die never rolls from one board to another, or from one mode's route to the other's.
+task place_die {
+  restart on session.puzzle_id, session.mode
+
+  skip_rolling()
+}
+
+fn skip_rolling() { @motion = Motion.resting(session.active_route) }
+
+// Each winning roll has its confetti once, so coming back to a win throws none.
+fn take_flourish() -> Flourish {
+  is_new_win = @celebrated != session.wins
+  @celebrated = session.wins
+  if session.refused_move is some(refused) { return :wobble(refused.direction) }
+  if is_new_win and session.is_out { :confetti } else { :nothing }
+}
 
 task animate {
   restart on session.game,
@@ -32,24 +56,20 @@ task animate {
     session.mode,
     session.wins
 
-  is_celebrating = @celebrated != session.wins and session.is_out and session.refused_move is none
-  @celebrated = session.wins
-  if @drawn_mode != session.mode { @motion = Motion.resting(session.active_route) }
-  @drawn_mode = session.mode
+  flourish = take_flourish()
   await next_draw()
   brush = board_brush() else return
   if Window.matches_media("(prefers-reduced-motion: reduce)") {
-    @motion = Motion.resting(session.active_route)
-    return paint(brush, 0.0)
+    skip_rolling()
+    return paint(brush, @motion.solid())
   }
 
-  var last_frame = await Window.next_frame(), seconds = 0.016, rested = 0.0
+  var last_frame = await Window.next_frame(), seconds = 0.016, played = 0.0
   loop {
     @motion.advance(session.active_route, seconds)
-    if @motion.is_resting(session.active_route) { rested += seconds }
-    paint(brush, rested)
-    if is_celebrating { paint_confetti(brush, session.game, rested) }
-    if rested >= if is_celebrating { confetti_seconds } else { wobble_seconds } { return }
+    if @motion.is_resting(session.active_route) { played += seconds }
+    paint_frame(brush, flourish, played)
+    if played > duration(flourish) { return }
     now = await Window.next_frame()
 
     // A hidden tab gets no frames, so a long gap counts as a short one.
@@ -63,16 +83,22 @@ fn board_brush() -> Brush? {
 }
 
 // A browser that restarts its graphics gives back an empty canvas. Starting `animate` again would
-// repeat a wobble, or cut confetti short.
+// repeat a wobble, or cut confetti short. If either is playing, its next frame covers this one.
 fn repaint() {
-  if board_brush() is some(brush) { paint(brush, 0.0) }
+  if board_brush() is some(brush) { paint(brush, @motion.solid()) }
 }
 
-// `rested` is how many seconds ago the drawn die caught up with the game.
-fn paint(brush: Brush, rested: F64) {
+// `played` is how many seconds of the flourish have gone by.
+fn paint_frame(brush: Brush, flourish: Flourish, played: F64) {
+  solid = @motion.solid()
+  paint(brush, if flourish is :wobble(toward) { wobbled(solid, toward, played) } else { solid })
+  if flourish == :confetti { paint_confetti(brush, session.game, played) }
+}
+
+// Paints the board, with the die standing as `solid` does.
+fn paint(brush: Brush, solid: Solid) {
   (game, sketch) = (session.game, session.sketch)
   landed = @motion.landed(session.active_route)
-  solid = wobbled(@motion.solid(), rested)
   brush.pen.reset_transform()
   brush.pen.clear_rect(0, 0, @camera.size.x, @camera.size.y)
   paint_floor(brush, game.route.board)
@@ -92,9 +118,8 @@ fn paint(brush: Brush, rested: F64) {
 }
 
 // After a refused roll, the die leans that way and falls back.
-fn wobbled(solid: Solid, rested: F64) -> Solid {
-  refused = session.refused_move else return solid
-  solid.tipped(refused.direction, 0.12 * (pi * min(1.0, rested / wobble_seconds)).sin())
+fn wobbled(solid: Solid, toward: Direction, played: F64) -> Solid {
+  solid.tipped(toward, 0.12 * (pi * min(1.0, played / wobble_seconds)).sin())
 }
 
 pub view Stage() {

@@ -19,9 +19,8 @@ pub fn Motion.landed(self, target: Route) -> Int {
   @position.floor().to_int_clamped(0, @route.shared_rolls(target))
 }
 
-// Rolls back to where the two routes part, and then on along the target.
+// Rolls back to where the two routes part, and then on along the target, on the same board.
 pub fn Motion.advance(edit self, target: Route, seconds: F64) {
-  if @route.board != target.board { self = Motion.resting(target) }
   (fork, end) = (F64(@route.shared_rolls(target)), F64(target.steps.size))
   if @position > fork {
     @position =
