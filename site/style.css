@@ -92,9 +92,16 @@ aside { display: flex; flex-direction: column; gap: 12px; overflow-y: auto; cont
 /* The table */
 
 .felt {
+  --felt-gap: 8px;
+  --rack-tile: 40px;
+  --tray-padding: 4px;
+
+  /* The rack scrolls once it has more than two rows, with their underlines and gaps. */
+  --full-rack: calc(2 * var(--rack-tile) + 28px);
+
   display: flex;
   flex-direction: column;
-  gap: 8px;
+  gap: var(--felt-gap);
   padding: 12px 16px 16px;
   border-radius: 20px;
   color: #f4f1e6;
@@ -155,15 +162,15 @@ input.tile:focus { outline: 3px solid var(--foreground); outline-offset: 1px }
 }
 
 .rack {
+  --tile: var(--rack-tile);
   flex: none;
-  --tile: 40px;
   display: flex;
   flex-wrap: wrap;
   align-items: start;
   justify-content: center;
   gap: 4px;
   min-height: calc(var(--tile) + 8px);
-  max-height: calc(2 * var(--tile) + 28px);
+  max-height: var(--full-rack);
   padding-top: 4px;
   overflow-y: auto;
 }
@@ -176,7 +183,7 @@ input.tile:focus { outline: 3px solid var(--foreground); outline-offset: 1px }
 .group.unused { opacity: 0.4 }
 .slot { background: rgb(0 0 0 / 0.2) }
 
-.tray { --tile: 36px; display: flex; flex: none; align-self: center; gap: 6px; padding: 4px 6px; border-radius: 12px; background: rgb(0 0 0 / 0.25) }
+.tray { --tile: 36px; display: flex; flex: none; align-self: center; gap: 6px; padding: var(--tray-padding) 6px; border-radius: 12px; background: rgb(0 0 0 / 0.25) }
 .felt .tray button.tile:enabled { color: var(--ink); background: #f4f1e6; touch-action: manipulation }
 .felt .tray button.tile[aria-pressed="true"] { background: var(--gold); opacity: 1; translate: 0 -4px }
 .tray .placed { opacity: 0.4 }
@@ -238,6 +245,11 @@ input.tile:focus { outline: 3px solid var(--foreground); outline-offset: 1px }
 .words li { margin: 0; padding: 1px 6px; border-radius: 6px; background: var(--paper); font-size: 0.78rem; letter-spacing: 0.04em }
 .under-way li { color: var(--ink); background: #b5efd3; font-weight: 600 }
 
+/* Smaller windows
+
+   The rules above are for a large window. These go from the widest to the narrowest, and a later one
+   overrides an earlier. layout.tests tries windows around these sizes. */
+
 /* The switch has a row to itself, so that a first score can't wrap the line and resize the board. */
 @media (max-width: 1200px) {
   .scoreline { flex-wrap: wrap; row-gap: 4px }
@@ -246,19 +258,19 @@ input.tile:focus { outline: 3px solid var(--foreground); outline-offset: 1px }
   .modes button { flex: 1 }
 }
 
-@media (max-width: 1000px) {
-  .week { position: relative; padding-top: 16px }
-  .week-mode { position: absolute; inset: 0 0 auto; width: auto; text-align: center }
-}
-
 /* With room for two lines, a long sentence doesn't resize the board in the middle of a drag. */
 @media (max-width: 1100px) {
   .commentary { min-height: 3em }
 }
 
-/* A short window */
+/* The week's caption goes above it, to leave the days room beside the title. */
+@media (max-width: 1000px) {
+  .week { position: relative; padding-top: 16px }
+  .week-mode { position: absolute; inset: 0 0 auto; width: auto; text-align: center }
+}
 
-@media (min-height: 501px) and (max-height: 780px) and (min-width: 901px) {
+/* In a short window that isn't a phone's, the panels close up so that the hints stay in view. */
+@media (min-width: 901px) and (min-height: 501px) and (max-height: 780px) {
   .panel { gap: 6px; padding-block: 8px }
   .net { --tile: 48px }
   .net .tile { font-size: 22px }
@@ -266,10 +278,12 @@ input.tile:focus { outline: 3px solid var(--foreground); outline-offset: 1px }
   .primer ol { font-size: 0.85rem }
 }
 
-/* A phone, upright or sideways */
-
+/* On a phone, upright or sideways, the panels go under the table. */
 @media (max-width: 900px), (max-height: 500px) {
   .app { min-height: 0; padding: 8px 8px 20px }
+  main { grid-template: none / minmax(0, 1fr); gap: 12px }
+  aside { contain: none }
+
   .masthead { flex-wrap: wrap; gap: 4px }
   .masthead h1 { margin: 0 auto 0 6px; font-size: 1.25rem }
   .week { order: 1; width: 100%; gap: 0 }
@@ -277,20 +291,30 @@ input.tile:focus { outline: 3px solid var(--foreground); outline-offset: 1px }
   .day { flex: 1; width: auto; font-size: 0.7rem }
   .scoreline { gap: 4px 10px; font-size: 0.8rem }
   .scoreline h2 { font-size: 0.85rem }
-  main { grid-template: none / minmax(0, 1fr); gap: 12px }
-  aside { contain: none }
-  .felt { padding: 8px 8px 12px }
-  .stage { flex: none }
+
+  .rack, .group { gap: 3px }
+  .commentary { font-size: 0.9rem }
+  .net-refusal { display: block }
   .scroller { max-height: 220px }
   .word-list { min-height: 0 }
 
-  /* Two rows of tiles and the tray take 152 pixels, and have to be in view with the board. */
-  .stage canvas { position: static; display: block; max-height: clamp(var(--least-board), 100dvh - 152px, 60dvh) }
-  .rack { --tile: 30px; gap: 3px }
-  .group { gap: 3px }
-  .tray { --tile: 40px }
-  .net-refusal { display: block }
-  .commentary { font-size: 0.9rem }
+  /* The board has to be in view with a full rack and the tray, so it gets the height that they leave.
+     They take 88 and 48 pixels, which with two gaps comes to 152. */
+  .felt {
+    --rack-tile: 30px;
+    --finger-tile: 40px;
+    --under-board: calc(var(--full-rack) + var(--finger-tile) + 2 * var(--tray-padding) + 2 * var(--felt-gap));
+    padding: 8px 8px 12px;
+  }
+
+  .stage { flex: none }
+  .stage canvas { position: static; display: block; max-height: clamp(var(--least-board), 100dvh - var(--under-board), 60dvh) }
+
+  /* 332 is --least-board (180) plus --under-board (152), written out since a query can't use a variable.
+     Under that, the board can't shrink any more. So the tray's tiles aren't enlarged for a finger, and
+     the gaps close up, which saves the 12 pixels that a window 320 high needs. */
+  @media not all and (max-height: 332px) { .tray { --tile: var(--finger-tile) } }
+  @media (max-height: 332px) { .felt { gap: 4px } }
 }
 
 /* A day's number goes under its name, so that the week fits even beside a scroll bar. */
@@ -298,10 +322,4 @@ input.tile:focus { outline: 3px solid var(--foreground); outline-offset: 1px }
   .masthead h1 { font-size: 1rem }
   .day { align-self: stretch; align-content: space-between; white-space: normal; word-spacing: 100vw; text-align: center }
   .day .stars { font-size: 0.6rem }
-}
-
-/* The board can't be any smaller here, so what's under it closes up. */
-@media (max-height: 332px) {
-  .felt { gap: 4px }
-  .tray { --tile: 36px }
 }
